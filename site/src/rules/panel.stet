@@ -1,0 +1,67 @@
+// A panel is a rectangle that's covered by squares of different sizes.
+import ./box { Box, has_crossing }
+import ./plan { Plan, Seam, in_plan_order }
+
+pub type Panel { pub readonly plan: Plan, pub readonly sides: List<Int> }
+  claim @sides.size == @plan.leaves.size
+  claim every side in @sides { side >= 1 }
+  // No two leaves are the same size.
+  claim every later in 0..@sides.size {
+    every earlier in 0..later { @sides[earlier] != @sides[later] }
+  }
+  claim every seam in @plan.seams { balances(seam, @sides) }
+
+// The leaves on either side of a seam have equal totals.
+pub spec fn balances(seam: Seam, sides: [Int]) -> Bool {
+  (every leaf in seam.before { 0 <= leaf < sides.size })
+    and (every leaf in seam.after { 0 <= leaf < sides.size })
+    and seam.before.sum(leaf => sides[leaf]) == seam.after.sum(leaf => sides[leaf])
+}
+
+// Lays squares with these sides across a panel, each in the highest gap that's left, and leftmost
+// among those. This is Bouwkamp's notation. The result is none unless they make a panel.
+pub fn Panel.lay(width: Int, sides: [Int]) -> Panel? {
+  squares = try lay_squares(width, sides)
+  if has_crossing(squares) { return none }
+  plan = Plan.of(squares)
+  Panel.checked(plan, in_plan_order(squares).map(square => square.width()))
+}
+
+fn Panel.checked(take plan: Plan, take sides: List<Int>) -> Panel? {
+  if sides.size != plan.leaves.size or sides.any(side => side < 1) { return none }
+  if has_repeat(sides) or not plan.seams.all(seam => is_balanced(seam, sides)) { return none }
+  Panel { plan, sides }
+}
+
+fn has_repeat(sides: [Int]) -> Bool {
+  for later, side in sides {
+    if sides[..later].has(side) { return true }
+  }
+
+  false
+}
+
+fn is_balanced(seam: Seam, sides: [Int]) -> Bool {
+  claim result == balances(seam, sides)
+
+  seam.before.all(leaf => 0 <= leaf < sides.size)
+    and seam.after.all(leaf => 0 <= leaf < sides.size)
+    and seam.before.sum(leaf => sides[leaf]) == seam.after.sum(leaf => sides[leaf])
+}
+
+// The result is none if a square doesn't fit its gap, or if the last ones leave a ragged edge.
+pub fn lay_squares(width: Int, sides: [Int]) -> List<Box>? {
+  if width < 1 or sides.is_empty() { return none }
+  var depths = List.filled(width, 0), squares = List<Box>()
+  for side in sides {
+    top = try depths.min()
+    left = try depths.find(top)
+    if side < 1 or side > width - left { return none }
+    if depths[left..left + side].any(depth => depth != top) { return none }
+    depths[left..left + side].fill(top + side)
+    squares.push(Box { left, top, right: left + side, bottom: top + side })
+  }
+
+  if depths.min() != depths.max() { return none }
+  squares
+}

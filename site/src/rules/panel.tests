@@ -1,0 +1,48 @@
+import ./samples { leaf_of, nine, nine_sides, twenty_one }
+
+fn sides_along(panel: Panel, seam: Seam) -> (List<Int>, List<Int>) {
+  (seam.before.map(leaf => panel.sides[leaf]), seam.after.map(leaf => panel.sides[leaf]))
+}
+
+test "the seams of Moroń's rectangle are those in its picture" {
+  panel = nine()
+  found = panel.plan.seams.map(seam => "{sides_along(panel, seam)}")
+  expected: List<Text> = [
+    "([14, 10, 9], [18, 15])",
+    "([15, 8, 9], [18, 14])",
+    "([18], [14, 4])",
+    "([15], [7, 8])",
+    "([4, 7], [10, 1])",
+    "([1, 8], [9])",
+    "([14], [4, 10])",
+    "([18, 4], [15, 7])",
+    "([10], [1, 9])",
+    "([7, 1], [8])",
+  ]
+
+  expect found.sorted() == expected.sorted()
+}
+
+test "a leaf's four seams are listed clockwise from the top" {
+  panel = nine()
+  around = panel.plan.seams_around(leaf_of(panel, 9))
+  expect around.map(seam => sides_along(panel, panel.plan.seams[seam]))
+    == [([1, 8], [9]), ([15, 8, 9], [18, 14]), ([14, 10, 9], [18, 15]), ([10], [1, 9])]
+}
+
+test "the leaves of Duijvestijn's square cover its area" {
+  expect twenty_one().sides.sum(side => side * side) == 112 * 112
+}
+
+test "squares that don't make a panel are refused" {
+  expect Panel.lay(33, nine_sides[..8]) is none
+  expect Panel.lay(34, nine_sides) is none
+  expect Panel.lay(33, []) is none
+  expect Panel.lay(0, [1]) is none
+  expect Panel.lay(3, [3, 0]) is none
+}
+
+test "a panel has no two leaves alike" {
+  expect lay_squares(3, [2, 1, 1]) is not none
+  expect Panel.lay(3, [2, 1, 1]) is none
+}
