@@ -1,0 +1,110 @@
+// How amounts are written and read.
+import ./amount { Amount, Letter }
+
+pub const longest_entry = 60
+
+pub type Slip = unreadable | too_large
+
+// Writes an amount as a person would, as in "2x + y − 7" or "13 − x".
+pub fn written(amount: Amount) -> Text { terms(amount).join(" ") }
+
+// The terms of an amount, each with its sign. Those that are added come first.
+pub fn terms(amount: Amount) -> List<Text> {
+  var parts = amount.letters().map(letter => (amount.count(letter), copy letter.name))
+  if amount.number != 0 or parts.is_empty() { parts.push((amount.number, "")) }
+  parts.sort_by(((count, _)) => count < 0)
+
+  var texts = List<Text>()
+  for at, (count, name) in parts {
+    size = if count.abs() == 1 and not name.is_empty() { "" } else { "{count.abs()}" }
+    texts.push("{sign(count < 0, at == 0)}{size}{name}")
+  }
+
+  texts
+}
+
+table sign(is_negative: Bool, is_first: Bool) -> Str {
+  true  | true  => "−"
+  true  | false => "− "
+  false | true  => ""
+  false | false => "+ "
+}
+
+// Reads what the player typed, and does any arithmetic in it, as in "18 - 4" or "2(x+3) - (y-1)".
+pub fn parse(entry: Str) -> Amount {
+  tidy = entry.replace("−", "-").trim().lower_ascii()
+  if tidy.size > longest_entry { fail Slip.too_large }
+  var reader = Reader { bytes: tidy.into_bytes() }
+  amount = reader.sum()
+  if reader.next() is not none { fail Slip.unreadable }
+  amount
+}
+
+type Reader { bytes: List<u8>, at: Int = 0 }
+
+fn Reader.next(self) -> u8? { @bytes.get(@at) }
+
+fn Reader.skip(edit self, byte: u8) -> Bool {
+  @skip_spaces()
+  if @next() != byte { return false }
+  @at += 1
+  true
+}
+
+fn Reader.skip_spaces(edit self) {
+  while @next() == ' ' { @at += 1 }
+}
+
+fn Reader.sum(edit self) -> Amount fails Slip {
+  var total = if @skip('-') { @term().times(-1) } else { @term() }
+  loop {
+    if @skip('+') {
+      total = modest(total.plus(@term()))
+    } else if @skip('-') {
+      total = modest(total.minus(@term()))
+    } else {
+      return total
+    }
+  }
+}
+
+// A number, a letter or a bracket, or a number that multiplies one of the last two.
+fn Reader.term(edit self) -> Amount fails Slip {
+  count = @number()
+  match (count, @unit()) {
+    (some(factor), some(unit)) => modest(unit.times(factor))
+    (none, some(unit)) => unit
+    (some(number), none) => Amount { number }
+    (none, none) => fail Slip.unreadable
+  }
+}
+
+fn Reader.unit(edit self) -> Amount? fails Slip {
+  if @skip('(') {
+    inner = @sum()
+    if not @skip(')') { fail Slip.unreadable }
+    return inner
+  }
+
+  for letter in Letter.all {
+    if @skip(letter.name[0]) { return Amount.of(letter) }
+  }
+
+  none
+}
+
+fn Reader.number(edit self) -> Int? fails Slip {
+  @skip_spaces()
+  var number: Int? = none
+  while @next()?.to_digit(10) is some(digit) {
+    number = modest(Amount { number: (number else 0) * 10 + Int(digit) }).number
+    @at += 1
+  }
+
+  number
+}
+
+fn modest(amount: Amount) -> Amount {
+  if not amount.is_modest() { fail Slip.too_large }
+  amount
+}
