@@ -1,0 +1,80 @@
+// What can be concluded from equations. Each is given as an amount that's known to come to zero.
+import ./amount { Amount, Letter, Values, worth }
+
+pub spec fn all_hold(equations: [Amount], values: Values) -> Bool {
+  every equation in equations { worth(equation, values) == 0 }
+}
+
+// Whether the equations force `statement` to come to zero too.
+pub fn follows(equations: [Amount], statement: Amount) -> Bool {
+  claim every values: Values {
+    if result and all_hold(equations, values) { worth(statement, values) == 0 }
+  }
+
+  var rows: List<Amount> = equations, rest = statement
+  for letter in Letter.all {
+    invariant every values: Values {
+      if all_hold(equations, values) {
+        all_hold(rows, values) and (worth(rest, values) == 0) == (worth(statement, values) == 0)
+      }
+    }
+
+    pivot = rows.first_where(row => row.count(letter) != 0) else continue
+    rest = cancel(rest, letter, pivot)
+    rows = cancel_in_all(rows, letter, pivot)
+  }
+
+  rest.is_zero()
+}
+
+// The letter's value, if the equations leave it only one.
+pub fn solve_for(equations: [Amount], wanted: Letter) -> Int? {
+  var rows: List<Amount> = equations
+  for letter in Letter.all {
+    if letter == wanted { continue }
+    pivot = rows.first_where(row => row.count(letter) != 0) else continue
+    rows = cancel_in_all(rows, letter, pivot)
+  }
+
+  last = try rows.first_where(row => row.count(wanted) != 0)
+  -last.number / last.count(wanted)
+}
+
+fn cancel_in_all(rows: [Amount], letter: Letter, pivot: Amount) -> List<Amount> {
+  require pivot.count(letter) != 0
+  claim every values: Values {
+    if all_hold(rows, values) and worth(pivot, values) == 0 { all_hold(result, values) }
+  }
+
+  var canceled = List<Amount>()
+  for row in rows { canceled.push(cancel(row, letter, pivot)) }
+  canceled
+}
+
+// Uses the equation `pivot` to get rid of a letter in `row`.
+fn cancel(row: Amount, letter: Letter, pivot: Amount) -> Amount {
+  require pivot.count(letter) != 0
+  claim every values: Values {
+    if worth(pivot, values) == 0 { (worth(result, values) == 0) == (worth(row, values) == 0) }
+  }
+
+  in_lowest_terms(row.times(pivot.count(letter)).minus(pivot.times(row.count(letter))))
+}
+
+// This keeps the numbers from growing with each letter that's canceled.
+fn in_lowest_terms(row: Amount) -> Amount {
+  claim every values: Values { (worth(result, values) == 0) == (worth(row, values) == 0) }
+
+  row.divided(common_factor([row.number, row.x, row.y, row.z, row.w])) else row
+}
+
+// The greatest number that divides all of these, or 0 if they're all 0.
+pub fn common_factor(numbers: [Int]) -> Int {
+  var factor = 0
+  for number in numbers {
+    var rest = number.abs()
+    while rest != 0 { (factor, rest) = (rest, factor % rest) }
+  }
+
+  factor
+}
