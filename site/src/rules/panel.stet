@@ -12,10 +12,12 @@ pub type Panel { pub readonly plan: Plan, pub readonly sides: List<Int> }
   claim every seam in @plan.seams { balances(seam, @sides) }
 
 // The leaves on either side of a seam have equal totals.
-pub spec fn balances(seam: Seam, sides: [Int]) -> Bool {
-  (every leaf in seam.before { 0 <= leaf < sides.size })
-    and (every leaf in seam.after { 0 <= leaf < sides.size })
-    and seam.before.sum(leaf => sides[leaf]) == seam.after.sum(leaf => sides[leaf])
+pub spec fn balances(seam: Seam, sides: [Int]) -> Bool { are_level(seam.before, seam.after, sides) }
+
+pub spec fn are_level(one: [Int], other: [Int], sides: [Int]) -> Bool {
+  (every leaf in one { 0 <= leaf < sides.size })
+    and (every leaf in other { 0 <= leaf < sides.size })
+    and one.sum(leaf => sides[leaf]) == other.sum(leaf => sides[leaf])
 }
 
 // Lays squares with these sides across a panel, each in the highest gap that's left, and leftmost

@@ -1,0 +1,159 @@
+// The board is a puzzle in the course of being solved. It doesn't hold the answer: a mark goes into
+// ink only when the seams force it.
+import ./algebra { all_hold, follows }
+import ./amount { Amount, Letter, Values, worth }
+import ./marks { Mark, forced_by, inked_total, is_truthful, written_total }
+import ./panel { Panel, balances }
+import ./plan { Plan, indexes }
+
+// Only proofs can read `sides` and `values`. They say what the truth is, and the page never gets
+// them.
+pub type Board {
+  pub readonly plan: Plan,
+  pub readonly marks: List<Mark>,
+  pub readonly sides: ProofOnly<List<Int>>,
+  values: ProofOnly<Values>,
+}
+  claim every seam in @plan.seams { balances(seam, @sides) }
+  claim is_truthful(@marks, @sides, @values)
+
+pub fn Board.new(panel: Panel, givens: [Int]) -> Board {
+  claim result.sides == panel.sides
+
+  var marks = List<Mark>()
+  for leaf, side in panel.sides {
+    marks.push(if givens.has(leaf) { :ink(Amount { number: side }) } else { :blank })
+  }
+
+  Board { plan: panel.plan, marks, sides: proof_only(panel.sides), values: proof_only(Values {}) }
+}
+
+// The leaf's side, once it's in ink as a plain number.
+pub fn Board.settled(self, leaf: Int) -> Int? {
+  claim if result is some(side) { side == @sides[leaf] }
+
+  if @marks[leaf] is :ink(amount) and amount.is_number() { amount.number } else { none }
+}
+
+pub fn Board.settled_sides(self) -> List<Int?> { indexes(@marks.size).map(leaf => @settled(leaf)) }
+
+pub fn Board.is_finished(self) -> Bool {
+  indexes(@marks.size).all(leaf => @settled(leaf) is not none)
+}
+
+pub fn Board.is_free(self, letter: Letter) -> Bool { not @marks.any(mark => mark.mentions(letter)) }
+
+pub fn Board.free_letters(self) -> List<Letter> { Letter.all.filter(letter => @is_free(letter)) }
+
+// The leaf that the letter names.
+pub fn Board.home_of(self, letter: Letter) -> Int? { try @marks.find(:ink(Amount.of(letter))) }
+
+// Names a leaf's side with a letter that isn't in use.
+pub fn Board.name(edit self, leaf: Int, letter: Letter) {
+  require @is_free(letter)
+  claim @sides == old @sides
+
+  @marks[leaf] = :ink(Amount.of(letter))
+  @values = proof_only(with_value(@values, letter, @sides[leaf]))
+}
+
+spec fn with_value(values: Values, letter: Letter, value: Int) -> Values {
+  match letter {
+    :x => Values { ..values, x: value }
+    :y => Values { ..values, y: value }
+    :z => Values { ..values, z: value }
+    :w => Values { ..values, w: value }
+  }
+}
+
+pub fn Board.pencil_in(edit self, leaf: Int, amount: Amount) {
+  claim @sides == old @sides
+
+  @marks[leaf] = :pencil(amount)
+}
+
+pub fn Board.rub_out(edit self, leaf: Int) {
+  claim @sides == old @sides
+
+  @marks[leaf] = :blank
+}
+
+// Inks each pencil mark that a seam bears out, and then those that follow from it, and so on.
+pub fn Board.ink_in(edit self) {
+  claim @sides == old @sides
+
+  while @next_to_ink() is some((leaf, amount)) { @marks[leaf] = :ink(amount) }
+}
+
+fn Board.next_to_ink(self) -> (Int, Amount)? {
+  claim if result is some((leaf, amount)) { worth(amount, @values) == @sides[leaf] }
+
+  for leaf, mark in @marks {
+    if mark is :pencil(amount) and @witness(leaf, amount) is not none { return (leaf, amount) }
+  }
+
+  none
+}
+
+// A seam that shows this amount to be the leaf's side.
+pub fn Board.witness(self, leaf: Int, amount: Amount) -> Int? {
+  claim if result is not none { worth(amount, @values) == @sides[leaf] }
+
+  for at, seam in @plan.seams {
+    if forced_by(seam, @marks, leaf) is some(forced) and @is_known(forced.minus(amount)) {
+      return at
+    }
+  }
+
+  none
+}
+
+// Whether the seams that are all in ink force this amount to be zero.
+pub fn Board.is_known(self, statement: Amount) -> Bool {
+  claim if result { worth(statement, @values) == 0 }
+
+  statement.is_zero() or follows(@differences(), statement)
+}
+
+// For each seam that's all in ink, one side's total less the other's.
+pub fn Board.differences(self) -> List<Amount> {
+  claim all_hold(result, @values)
+
+  var found = List<Amount>()
+  for seam in @plan.seams {
+    before = inked_total(@marks, seam.before) else continue
+    after = inked_total(@marks, seam.after) else continue
+    if before != after { found.push(before.minus(after)) }
+  }
+
+  found
+}
+
+// Writes `amount` in place of the letter everywhere, if the seams show that the two are equal.
+pub fn Board.substitute(edit self, letter: Letter, amount: Amount) -> Bool {
+  claim @sides == old @sides
+  claim if not result { @marks == old @marks }
+
+  change = amount.minus(Amount.of(letter))
+  if not @is_known(change) { return false }
+  var marks = List<Mark>()
+  for mark in @marks {
+    marks.push(match mark {
+      :blank => :blank
+      :pencil(written) => :pencil(written.plus(change.times(written.count(letter))))
+      :ink(written) => :ink(written.plus(change.times(written.count(letter))))
+    })
+  }
+
+  @marks = marks
+  true
+}
+
+// Whether a seam has a pencil mark on it and no blanks, and yet its totals differ.
+pub fn Board.is_clashing(self, seam_number: Int) -> Bool {
+  seam = @plan.seams[seam_number]
+  before = written_total(@marks, seam.before) else return false
+  after = written_total(@marks, seam.after) else return false
+  (seam.before + seam.after).any(leaf => @marks[leaf] is :pencil(_))
+    and not @is_known(before.minus(after))
+}
