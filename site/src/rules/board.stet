@@ -78,6 +78,13 @@ pub fn Board.rub_out(edit self, leaf: Int) {
   @marks[leaf] = :blank
 }
 
+// Frees a letter, by rubbing out every mark that has it.
+pub fn Board.take_back(edit self, letter: Letter) {
+  claim @sides == old @sides
+
+  @marks = @marks.map(mark => if mark.mentions(letter) { :blank } else { mark })
+}
+
 // Inks each pencil mark that a seam bears out, and then those that follow from it, and so on.
 pub fn Board.ink_in(edit self) {
   claim @sides == old @sides
