@@ -84,6 +84,17 @@ pub fn Amount.minus(self, other: Amount) -> Amount {
   @plus(other.times(-1))
 }
 
+pub fn Amount.replacing(self, letter: Letter, by: Amount) -> Amount {
+  claim result.count(letter) == @count(letter) * by.count(letter)
+  claim every values: Values {
+    if worth(by, values) == worth(Amount.of(letter), values) {
+      worth(result, values) == worth(self, values)
+    }
+  }
+
+  @plus(by.minus(Amount.of(letter)).times(@count(letter)))
+}
+
 // The result is none unless every part divides exactly.
 pub fn Amount.divided(self, divisor: Int) -> Amount? {
   claim if result is some(share) {

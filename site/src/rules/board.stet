@@ -30,7 +30,9 @@ pub fn Board.new(panel: Panel, givens: [Int]) -> Board {
 
 // The leaf's side, once it's in ink as a plain number.
 pub fn Board.settled(self, leaf: Int) -> Int? {
+  require 0 <= leaf < @marks.size
   claim if result is some(side) { side == @sides[leaf] }
+  claim never panics
 
   if @marks[leaf] is :ink(amount) and amount.is_number() { amount.number } else { none }
 }
@@ -141,14 +143,13 @@ pub fn Board.substitute(edit self, letter: Letter, amount: Amount) -> Bool {
   claim @sides == old @sides
   claim if not result { @marks == old @marks }
 
-  change = amount.minus(Amount.of(letter))
-  if not @is_known(change) { return false }
+  if not @is_known(amount.minus(Amount.of(letter))) { return false }
   var marks = List<Mark>()
   for mark in @marks {
     marks.push(match mark {
       :blank => :blank
-      :pencil(written) => :pencil(written.plus(change.times(written.count(letter))))
-      :ink(written) => :ink(written.plus(change.times(written.count(letter))))
+      :pencil(written) => :pencil(written.replacing(letter, amount))
+      :ink(written) => :ink(written.replacing(letter, amount))
     })
   }
 

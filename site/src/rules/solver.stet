@@ -25,6 +25,7 @@ pub fn solved(take board: Board) -> Board {
   while next_step(board) is some(step) {
     match step {
       :carry(leaf, _, amount) => board.pencil_in(leaf, amount)
+      // allow(slow-guard): Checking that the letter is free takes one look at each leaf.
       :name(leaf, letter) => board.name(leaf, letter)
       :solve(_, letter, value) => _ = board.substitute(letter, Amount { number: value })
       :take_back(_, letter) => board.take_back(letter)

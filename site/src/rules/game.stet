@@ -1,0 +1,162 @@
+// A game takes what the player writes on a leaf, and decides what it means.
+import ./algebra { follows, solve_for }
+import ./amount { Amount, Letter }
+import ./board { Board }
+import ./marks { inked_total }
+import ./notation { Slip, parse }
+import ./panel { Panel }
+import ./plan { indexes }
+import ./solver { solved }
+
+pub data Puzzle { panel: Panel, givens: List<Int> }
+
+// An empty entry rubs the leaf out.
+pub data Move { leaf: Int, entry: Text }
+
+pub type Outcome =
+  | inked(seam: Int)
+  | penciled
+  | clashed(seam: Int)
+  | named(Letter)
+  | replaced(letter: Letter, by: Amount)
+  | rubbed_out
+  | took_back(Letter)
+  | balanced_throughout
+
+// A move that's refused changes nothing.
+pub type Refusal =
+  | slip(Slip)
+  | already_settled
+  | not_positive
+  | unknown_letter(Letter)
+  | in_ink
+  | contradicted
+  | not_yet_shown
+  | no_simpler
+
+// A seam that's all in ink, and whose totals say something about the letters.
+pub data Equation { seam: Int, before: Amount, after: Amount }
+
+pub type Game { pub readonly board: Board, start: Board, pub readonly letters_named: Int = 0 }
+  claim @board.sides == @start.sides
+
+pub fn Game.new(puzzle: Puzzle) -> Game {
+  claim result.board.sides == puzzle.panel.sides
+
+  start = Board(puzzle.panel, puzzle.givens)
+  Game { board: start, start }
+}
+
+// Saved moves may have been edited by hand, so those that make no sense are passed over.
+pub fn Game.after(puzzle: Puzzle, moves: [Move]) -> Game {
+  // Whatever was played, each side that's settled is the panel's own.
+  claim every leaf in 0..puzzle.panel.sides.size {
+    if result.board.settled(leaf) is some(side) { side == puzzle.panel.sides[leaf] }
+  }
+
+  var game = Game(puzzle)
+  for move in moves {
+    if 0 <= move.leaf < game.board.marks.size {
+      _ = game.play(move) catch _ { continue }
+    }
+  }
+
+  game
+}
+
+pub fn Game.is_given(self, leaf: Int) -> Bool { @start.marks[leaf] != :blank }
+
+pub fn Game.play(edit self, move: Move) -> Outcome {
+  claim @board.sides == old @board.sides
+  claim if fails {
+    @board.marks == old @board.marks and @letters_named == old @letters_named
+  }
+
+  if @board.settled(move.leaf) is not none { fail Refusal.already_settled }
+  if move.entry.is_blank() { return erase(edit @board, move.leaf) }
+  amount = parse(move.entry) catch slip { fail Refusal.slip(slip) }
+  outcome = write(edit @board, move.leaf, amount)
+  if outcome is :named(_) { @letters_named += 1 }
+  @board.ink_in()
+  if not is_right_in_pencil(@board) { return outcome }
+  @board = solved(@start)
+  :balanced_throughout
+}
+
+// The equations that the board shows, without those that only repeat the others.
+pub fn equations(board: Board) -> List<Equation> {
+  var found = List<Equation>(), differences = List<Amount>()
+  for at, seam in board.plan.seams {
+    before = inked_total(board.marks, seam.before) else continue
+    after = inked_total(board.marks, seam.after) else continue
+    if follows(differences, before.minus(after)) { continue }
+    differences.push(before.minus(after))
+    found.push(Equation { seam: at, before, after })
+  }
+
+  found
+}
+
+fn erase(edit board: Board, leaf: Int) -> Outcome {
+  if board.marks[leaf] is :ink(amount) {
+    letter = amount.as_letter() else fail Refusal.in_ink
+    board.take_back(letter)
+    return :took_back(letter)
+  }
+
+  board.rub_out(leaf)
+  :rubbed_out
+}
+
+fn write(edit board: Board, leaf: Int, amount: Amount) -> Outcome {
+  is_inked = board.marks[leaf] is :ink(_)
+  if not is_inked and amount.as_letter() is some(letter) and board.is_free(letter) {
+    board.name(leaf, letter)
+    return :named(letter)
+  }
+
+  if amount.is_number() and amount.number < 1 { fail Refusal.not_positive }
+  if amount.letters().first_where(letter => board.is_free(letter)) is some(letter) {
+    fail Refusal.unknown_letter(letter)
+  }
+
+  if board.marks[leaf] is :ink(inked) { return rewrite(edit board, copy inked, amount) }
+  board.pencil_in(leaf, amount)
+  if board.witness(leaf, amount) is some(seam) { return :inked(seam) }
+  clash = board.plan.seams_around(leaf).first_where(seam => board.is_clashing(seam))
+  if clash is some(seam) { :clashed(seam) } else { :penciled }
+}
+
+// Writing over ink says that the two amounts are equal, which is how a letter is solved. Writing 8
+// over x + 3 makes x 5, and writing 13 − 2x over y gets rid of y.
+fn rewrite(edit board: Board, inked: Amount, amount: Amount) -> Outcome {
+  statement = inked.minus(amount)
+  if not board.is_known(statement) {
+    is_fixed = statement.letters().all(letter => solve_for(board.differences(), letter) is not none)
+    fail if is_fixed { Refusal.contradicted } else { Refusal.not_yet_shown }
+  }
+
+  for letter in inked.letters() {
+    if amount.count(letter) != 0 { continue }
+    by = Amount.of(letter).minus(statement.divided(inked.count(letter)) else continue)
+    if stays_modest(board, letter, by) and board.substitute(letter, by) {
+      return :replaced(letter, by)
+    }
+  }
+
+  fail Refusal.no_simpler
+}
+
+// A true but outlandish substitution could make the amounts too large to read or to work with.
+fn stays_modest(board: Board, letter: Letter, by: Amount) -> Bool {
+  by.is_number()
+    or board.marks.all(mark => (mark.amount() else Amount {}).replacing(letter, by).is_modest())
+}
+
+// Only the answer balances every seam, so a player who has penciled it in has solved the panel,
+// even if no seam can confirm any one mark.
+fn is_right_in_pencil(board: Board) -> Bool {
+  not board.is_finished()
+    and board.marks.all(mark => mark.amount() is some(amount) and amount.is_number())
+    and not indexes(board.plan.seams.size).any(seam => board.is_clashing(seam))
+}

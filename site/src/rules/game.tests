@@ -1,0 +1,79 @@
+import ./notation { written }
+import ./samples { leaf_of, nine, twenty_one }
+
+// Moroń's rectangle, with only its smallest leaf given.
+fn puzzle() -> Puzzle { Puzzle { panel: nine(), givens: [leaf_of(nine(), 1)] } }
+
+fn on(side: Int, entry: Str) -> Move { Move { leaf: leaf_of(nine(), side), entry } }
+
+fn carried() -> Game {
+  Game.after(puzzle(), [
+    on(7, "x"), on(8, "x+1"), on(9, "x+2"), on(10, "x+3"),
+    on(15, "2x+1"), on(4, "4"), on(14, "x+7"), on(18, "x+11"),
+  ])
+}
+
+test "a closed seam gives an equation, and its repeats are left out" {
+  found = equations(carried().board)
+  expect found.map(it => "{written(it.before)} = {written(it.after)}") == ["4x + 4 = 2x + 18"]
+}
+
+test "a letter is solved on its own leaf, or on any that has only that letter" {
+  var game = carried()
+  expect game.play(each(on(7, "7"), on(15, "15"))) == :replaced(:x, parse("7"))
+  expect game.board.is_finished() and game.letters_named == 1
+}
+
+test "each kind of mistake gets its own refusal" {
+  var game = Game.after(puzzle(), [on(7, "x"), on(8, "x+1")])
+  expect game.play(on(1, "1")) fails Refusal.already_settled
+  expect game.play(on(9, "x+")) fails Refusal.slip(:unreadable)
+  expect game.play(on(9, "3-3")) fails Refusal.not_positive
+  expect game.play(on(9, "y+1")) fails Refusal.unknown_letter(:y)
+  expect game.play(on(8, "")) fails Refusal.in_ink
+  expect game.play(on(7, "7")) fails Refusal.not_yet_shown
+  expect game.play(on(8, "x+2")) fails Refusal.contradicted
+  expect game.play(on(8, "x+1")) fails Refusal.no_simpler
+  game = carried()
+  expect game.play(on(7, "6")) fails Refusal.contradicted
+}
+
+test "taking a letter back rubs out every mark that has it, and no other" {
+  var game = carried()
+  expect game.play(on(7, "")) == :took_back(:x)
+  expect game.board.marks.count(mark => mark != :blank) == 2
+  expect game.board.settled(leaf_of(nine(), 4)) == 4 and game.letters_named == 1
+}
+
+test "one letter can be written in terms of another" {
+  var game = Game.after(puzzle(), [on(7, "x"), on(8, "y"), on(15, "x+y")])
+  expect game.play(on(8, "x+1")) == :replaced(:y, parse("x+1"))
+  expect game.board.marks[leaf_of(nine(), 15)] == :ink(parse("2x+1"))
+  expect game.board.is_free(:y) and game.letters_named == 2
+}
+
+test "the whole answer in pencil finishes the panel, and a near miss doesn't" {
+  moves = [7, 8, 9, 10, 15, 4, 14].map(side => on(side, "{side}"))
+  var game = Game.after(puzzle(), moves)
+  expect game.play(on(18, "19")) is :clashed(_)
+  expect not game.board.is_finished()
+  expect game.play(on(18, "18")) == :balanced_throughout
+  expect game.board.is_finished()
+}
+
+test "saved moves that make no sense are passed over" {
+  moves = [Move { leaf: -1, entry: "3" }, Move { leaf: 9, entry: "3" }, on(7, "?"), on(7, "x")]
+  expect Game.after(puzzle(), moves).board.home_of(:x) == leaf_of(nine(), 7)
+}
+
+test "whatever the player has done, the solver can finish from there" (picks: List<(u8, u8)>) {
+  entries = ["x", "y", "z", "w", "", "x+2", "x+y", "99x-99y+9999", "z-w", "7", "9", "9999"]
+  panel = twenty_one()
+  moves = picks.map(((leaf, entry)) => Move {
+    leaf: Int(leaf) % 21,
+    entry: entries[Int(entry) % entries.size],
+  })
+
+  game = Game.after(Puzzle { panel, givens: [leaf_of(panel, 2)] }, moves)
+  expect solved(game.board).settled_sides() == panel.sides.map(side => some(side))
+}
