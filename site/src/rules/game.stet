@@ -37,22 +37,34 @@ pub type Refusal =
 // A seam that's all in ink, and whose totals say something about the letters.
 pub data Equation { seam: Int, before: Amount, after: Amount }
 
-pub type Game { pub readonly board: Board, start: Board, pub readonly letters_named: Int = 0 }
+pub data Settled { leaf: Int, side: Int }
+
+// `settled` is in the order in which the sides were found, beginning with the givens.
+pub type Game {
+  pub readonly board: Board,
+  pub readonly settled: List<Settled>,
+  pub readonly letters_named: Int = 0,
+  start: Board,
+}
   claim @board.sides == @start.sides
+  claim are_true(@settled, @board.sides)
+
+spec fn are_true(settled: [Settled], sides: [Int]) -> Bool {
+  every it in settled { 0 <= it.leaf < sides.size and it.side == sides[it.leaf] }
+}
 
 pub fn Game.new(puzzle: Puzzle) -> Game {
   claim result.board.sides == puzzle.panel.sides
 
   start = Board(puzzle.panel, puzzle.givens)
-  Game { board: start, start }
+  Game { board: start, settled: newly_settled(start, []), start }
 }
 
 // Saved moves may have been edited by hand, so those that make no sense are passed over.
 pub fn Game.after(puzzle: Puzzle, moves: [Move]) -> Game {
   // Whatever was played, each side that's settled is the panel's own.
-  claim every leaf in 0..puzzle.panel.sides.size {
-    if result.board.settled(leaf) is some(side) { side == puzzle.panel.sides[leaf] }
-  }
+  claim result.board.sides == puzzle.panel.sides
+  claim are_true(result.settled, puzzle.panel.sides)
 
   var game = Game(puzzle)
   for move in moves {
@@ -75,12 +87,24 @@ pub fn Game.play(edit self, move: Move) -> Outcome {
   if @board.settled(move.leaf) is not none { fail Refusal.already_settled }
   if move.entry.is_blank() { return erase(edit @board, move.leaf) }
   amount = parse(move.entry) catch slip { fail Refusal.slip(slip) }
-  outcome = write(edit @board, move.leaf, amount)
+  var outcome = write(edit @board, move.leaf, amount)
   if outcome is :named(_) { @letters_named += 1 }
   @board.ink_in()
-  if not is_right_in_pencil(@board) { return outcome }
-  @board = solved(@start)
-  :balanced_throughout
+  if is_right_in_pencil(@board) { (@board, outcome) = (solved(@start), :balanced_throughout) }
+  @settled += newly_settled(@board, @settled)
+  outcome
+}
+
+fn newly_settled(board: Board, earlier: [Settled]) -> List<Settled> {
+  claim are_true(result, board.sides)
+
+  var found = List<Settled>()
+  for leaf in 0..board.marks.size {
+    side = board.settled(leaf) else continue
+    if not earlier.any(it => it.leaf == leaf) { found.push(Settled { leaf, side }) }
+  }
+
+  found
 }
 
 // The equations that the board shows, without those that only repeat the others.

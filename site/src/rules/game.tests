@@ -24,6 +24,13 @@ test "a letter is solved on its own leaf, or on any that has only that letter" {
   expect game.board.is_finished() and game.letters_named == 1
 }
 
+test "the sides are listed in the order in which they were settled" {
+  var game = carried()
+  expect game.settled.map(it => it.side) == [1, 4]
+  _ = game.play(on(7, "7"))
+  expect game.settled.map(it => it.side) == [1, 4, 18, 15, 7, 8, 14, 10, 9]
+}
+
 test "each kind of mistake gets its own refusal" {
   var game = Game.after(puzzle(), [on(7, "x"), on(8, "x+1")])
   expect game.play(on(1, "1")) fails Refusal.already_settled
