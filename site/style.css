@@ -11,6 +11,7 @@
   --graphite: #4a4238;
   --sepia: #38220a;
   --lapis: #23469c;
+  --lapis-light: #a9c1ff;
   --verdigris: #0f8a76;
   --vermilion: #c2351d;
   font-variant-numeric: lining-nums;

@@ -1,12 +1,8 @@
-import ./puzzles/book { patterns }
-import ./rules/game { Game }
+import ./play/job { book_job }
 import ./views/drawing { Paints }
-import ./views/sheet { Sheet }
+import ./views/workbench { Workbench }
 
 view Page() {
   <Paints/>
-  <main class="flow dark">
-    <h1>"Squares of Gold Leaf"</h1>
-    <Sheet game={Game(patterns[0].puzzle)} given={2}/>
-  </main>
+  if book_job(1) is some(job) { <Workbench job={job}/> }
 }

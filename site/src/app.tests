@@ -1,7 +1,93 @@
-import test_tabs { css, open_tab }
+import test_tabs { css }
+import ./steps { open_panel }
 
-test "the first panel shows nine leaves, with its two givens in gold" with test_tabs {
-  tab = open_tab("/")
-  expect tab.texts(css(".leaf")) == ["", "", "7", "8", "", "", "", "", ""]
-  expect tab.count(css(".gold")) == 2
+with test_tabs
+
+test "the first panel shows nine leaves, with its two givens in gold" {
+  player = open_panel(1)
+  expect player.tab.texts(css(".leaf")) == ["", "", "7", "8", "", "", "", "", ""]
+  expect player.tab.count(css(".gold")) == 2 and player.tally() == "2 of 9 gilded"
+}
+
+test "a side that a seam forces is gilded, and is still there after a reload" {
+  player = open_panel(1)
+  player.write(15, "7 + 8")
+  expect player.notice() == "The seam balances: 15 = 7 + 8."
+  player.tab.reload()
+  expect player.reading(15) == "15" and player.tally() == "3 of 9 gilded"
+  expect player.tab.count(css(".gold")) == 3
+}
+
+test "a wrong side is pointed out, and can be rubbed out" {
+  player = open_panel(1)
+  player.write(15, "16")
+  expect player.notice() == "That doesn't balance: 16 ≠ 7 + 8."
+  expect player.reading(15) == "16, which doesn't balance" and player.tally() == "2 of 9 gilded"
+  player.tab.click("Backspace")
+  expect player.reading(15) == "blank"
+}
+
+test "a guess stays in pencil, right or wrong, until a seam reaches it" {
+  player = open_panel(1)
+  player.write(9, "9")
+  player.write(18, "50")
+  expect player.reading(9) == "9, in pencil" and player.reading(18) == "50, in pencil"
+  player.write(1, "1")
+  expect player.reading(9) == "9" and player.tally() == "4 of 9 gilded"
+}
+
+test "an entry that can't be read stays in the field" {
+  player = open_panel(1)
+  player.write(15, "7+")
+  expect player.notice().starts_with("That can't be read.")
+  expect player.tab.value("Side of the leaf") == "7+" and player.reading(15) == "blank"
+}
+
+test "the keypad writes on the leaf that's picked, and moving on hands the entry in" {
+  player = open_panel(1)
+  player.tab.click("1")
+  expect player.notice() == "Pick a leaf to write on first."
+  player.tab.click(player.leaf(15))
+  for key in ["1", "−", "Backspace", "5"] { player.tab.click(key) }
+  expect player.tab.texts(player.leaf(15)) == ["15"] and player.reading(15) == "blank"
+  player.tab.click(player.leaf(1))
+  expect player.reading(15) == "15" and player.tab.value("Side of the leaf") == ""
+}
+
+test "a given can't be written over" {
+  player = open_panel(1)
+  player.tab.click(player.leaf(7))
+  player.tab.click("1")
+  expect player.notice() == "This leaf is already settled. Pick another."
+  expect player.tab.is_disabled("Side of the leaf") and player.reading(7) == "7"
+}
+
+test "two tabs can work on the same panel at once" {
+  (one, other) = (open_panel(1), open_panel(1))
+  other.tab.click(other.leaf(15))
+  other.tab.type("Side of the leaf", "16")
+  one.write(15, "15")
+  other.write(1, "1")
+  expect one.tally() == "4 of 9 gilded" and other.tally() == "4 of 9 gilded"
+  expect other.reading(15) == "15"
+}
+
+test "a saved game that's been damaged doesn't stop the page" {
+  player = open_panel(1)
+  player.tab.store(
+    :local,
+    "gold-leaf",
+    each("?", `{"records":{"panel/1":{"moves":[{"leaf":99,"entry":"1"}]}}}`),
+  )
+  player.tab.reload()
+  player.write(15, "15")
+  expect player.tally() == "3 of 9 gilded"
+}
+
+test "play goes on when the browser has no room to save it" {
+  player = open_panel(1)
+  player.tab.set_storage_full(true)
+  player.write(15, "15")
+  player.write(1, "1")
+  expect player.tally() == "4 of 9 gilded"
 }

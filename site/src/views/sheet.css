@@ -34,3 +34,17 @@ svg { display: block; width: 100%; height: 100% }
   white-space: nowrap;
   pointer-events: none;
 }
+
+/* A speck of a leaf is still large enough to press, so it has to lie above its neighbors. */
+.leaf.tiny { z-index: 1 }
+
+.leaf:hover { background: #23469c12 }
+.leaf.lettered { background: #23469c1c; color: var(--lapis) }
+.leaf.lettered .label, .leaf.pencil .label, .leaf.clashing .label { font-style: italic }
+.leaf.pencil .label { color: #6c655a; font-weight: 400 }
+.leaf.clashing .label { color: var(--vermilion); text-decoration: underline wavy 0.05em; text-underline-offset: 0.15em }
+.leaf.drafting .label { color: var(--graphite); font-weight: 400; text-decoration: none }
+
+.leaf[aria-current], .leaf:focus-visible { outline: 3px solid var(--lapis); outline-offset: -3px }
+.leaf[aria-current]:not(.settled) { background: #ffffff8c }
+.leaf:focus-visible:not([aria-current]) { outline-style: dotted }

@@ -1,40 +1,74 @@
-// The sheet of paper with the sketch on it, which eases into each new shape.
-import ../rules/game { Game }
-import ../rules/marks { Mark }
-import ../rules/notation { terms }
+// The sheet of paper with the sketch on it. A button lies over each leaf, with what's written
+// there.
+import ../play/session { session }
+import ../rules/board { Board }
+import ../rules/notation { terms, written }
 import ../sketch/canvas { Rect, rect_of, sheet_height, sheet_width }
 import ../sketch/label { fitted }
 import ../sketch/rough { rough_layout }
 import ../sketch/straighten { straightened }
 import ./drawing { Drawing }
 
-pub view Sheet(game: Game, given: Size) {
-  live plan = game.board.plan
-  live layout = straightened(@plan, rough_layout(@plan), game.settled, given)
+type Look = blank | pencil | clashing | lettered | settled
 
-  <div class="sheet">
+pub view Sheet(sitting: session, given: Size) {
+  live plan = sitting.game.board.plan
+  live rough = rough_layout(@plan)
+  live layout = straightened(@plan, @rough, sitting.game.settled, given)
+
+  <div class="sheet" role="group" aria-label="The sketch">
     <svg viewBox="0 0 {sheet_width} {sheet_height}" aria-hidden="true">
-      <Drawing plan={@plan} layout={@layout} gilded={game.settled} looseness={1.0}/>
+      <Drawing plan={@plan} layout={@layout} gilded={sitting.game.settled} looseness={1.0}/>
     </svg>
-    for leaf, mark in game.board.marks key leaf {
-      <Leaf mark={mark} rect={rect_of(@layout, @plan.leaves[leaf])}/>
+    for leaf, lines in @plan.leaves key leaf {
+      <Leaf sitting={sitting} leaf={leaf} rect={rect_of(@layout, lines)}/>
     }
   </div>
 }
 
-view Leaf(mark: Mark, rect: Rect) {
+view Leaf(sitting: session, leaf: Int, rect: Rect) {
+  live is_selected = sitting.selected == leaf
+  live is_drafting = @is_selected and not sitting.draft.is_blank()
+  live look = look_of(sitting.game.board, leaf)
+  live amount = sitting.game.board.marks[leaf].amount()
+  live writing: List<Text> = if @is_drafting {
+    [sitting.draft]
+  } else {
+    @amount.map(it => terms(it)) else []
+  }
+
+  live label = fitted(@writing, rect)
+
   <button
-    class="plain leaf"
+    id="leaf-{leaf}"
+    class="plain leaf {@look.name}"
+    class.drafting={@is_drafting}
+    class.tiny={min(rect.width, rect.height) < 60.0}
+    aria-label="Leaf {leaf + 1}: {@amount.map(it => written(it)) else "blank"}{remark(@look)}"
+    aria-current={if @is_selected { "true" }}
     style.left="{(rect.x + rect.width / 2.0) / sheet_width * 100.0}%"
     style.top="{(rect.y + rect.height / 2.0) / sheet_height * 100.0}%"
     style.width="{rect.width / sheet_width * 100.0}%"
     style.height="{rect.height / sheet_height * 100.0}%"
+    on.click={sitting.select(leaf)}
   >
-    if mark.amount() is some(amount) {
-      label = fitted(terms(amount), rect)
-      <span class="label" style.font-size="max(0.625rem, {label.size / sheet_width * 100.0}cqw)">
-        for at, line in label.lines key at { <span>{line}</span> }
-      </span>
-    }
+    <span class="label" style.font-size="max(0.625rem, {@label.size / sheet_width * 100.0}cqw)">
+      for at, line in @label.lines key at { <span>{line}</span> }
+    </span>
   </button>
+}
+
+fn look_of(board: Board, leaf: Int) -> Look {
+  match board.marks[leaf] {
+    :blank => :blank
+    :ink(amount) => if amount.is_number() { :settled } else { :lettered }
+    :pencil(_) if board.plan.seams_around(leaf).any(seam => board.is_clashing(seam)) => :clashing
+    :pencil(_) => :pencil
+  }
+}
+
+table remark(look: Look) -> Str {
+  :pencil   => ", in pencil"
+  :clashing => ", which doesn't balance"
+  else      => ""
 }

@@ -1,0 +1,59 @@
+// A sitting at one panel: which leaf is picked, what's being typed, and what was last said.
+import ../rules/game { Game, Move }
+import ../rules/notation { longest_entry }
+import ./job { Job }
+import ./progress
+import ./wording { Notice, explain, tell }
+
+pub helper session(job: Job) {
+  pub live record = progress.record_of(job.key)
+  pub live game = Game.after(job.puzzle, @record.moves)
+  pub live is_finished = @game.board.is_finished()
+  pub var selected: Int? = none
+  pub var draft = ""
+  pub var notice: Notice? = none
+
+  pub live can_write = @selected is some(leaf) and @game.board.settled(leaf) is none
+
+  // Moving on hands in whatever was typed, as it would in a spreadsheet.
+  pub fn select(leaf: Int) {
+    if @selected == leaf { return }
+    if @draft.is_blank() { @notice = none } else { submit() }
+    (@selected, @draft) = (leaf, "")
+  }
+
+  pub fn set_draft(text: Str) {
+    if @can_write {
+      @draft = text.first_bytes(longest_entry)
+    } else if @selected is none {
+      @notice = Notice { text: "Pick a leaf to write on first." }
+    } else {
+      @notice = explain(:already_settled)
+    }
+  }
+
+  pub fn backspace() {
+    if not @draft.is_empty() {
+      @draft = @draft.first_bytes(@draft.size - 1)
+    } else if @selected is some(leaf) and @game.board.marks[leaf] is :pencil(_) {
+      play("")
+    }
+  }
+
+  pub fn submit() {
+    if not @draft.is_blank() { play(copy @draft) }
+  }
+
+  // An entry that's refused stays in the field, to be corrected.
+  pub fn play(entry: Str) {
+    move = Move { leaf: @selected else return, entry }
+    var after = copy @game
+    outcome = after.play(move) catch refusal {
+      @notice = explain(refusal)
+      return
+    }
+
+    (@notice, @draft) = (tell(outcome, @game, after), "")
+    progress.add_move(job.key, move)
+  }
+}

@@ -1,0 +1,66 @@
+// What the page says about a move.
+import ../rules/board { Board }
+import ../rules/game { Game, Outcome, Refusal, equations }
+import ../rules/notation { terms, written }
+
+pub type Tone = plain | good | bad
+pub data Notice { text: Text, tone: Tone = :plain }
+
+// A leaf as a term of a sum. One that's blank is a question mark.
+pub fn term_of(board: Board, leaf: Int, is_alone: Bool) -> Text {
+  amount = board.marks[leaf].amount() else return "?"
+  if is_alone or terms(amount).size == 1 { written(amount) } else { "({written(amount)})" }
+}
+
+// A seam as a sum, such as "15 = 7 + 8".
+pub fn seam_sum(board: Board, seam_number: Int) -> Text {
+  seam = board.plan.seams[seam_number]
+  "{side_sum(board, seam.before)} = {side_sum(board, seam.after)}"
+}
+
+fn side_sum(board: Board, leaves: [Int]) -> Text {
+  leaves.map(leaf => term_of(board, leaf, leaves.size == 1)).join(" + ")
+}
+
+pub fn tell(outcome: Outcome, before: Game, after: Game) -> Notice {
+  board = after.board
+  match outcome {
+    :inked(_) if equations(board).size > equations(before.board).size => {
+      good("That closes a seam whose two sides read differently, so you have an equation.")
+    }
+    :inked(seam) => good("The seam balances: {seam_sum(board, seam)}.")
+    :penciled => Notice {
+      text: "No seam bears that out yet, so it stays in pencil until one does.",
+    }
+    :clashed(seam) => bad("That doesn't balance: {seam_sum(board, seam).replace("=", "≠")}.")
+    :named(letter) => good(
+      "This side is now {letter.name}. Carry it along a seam, and write a neighbor in terms of it."
+    )
+    :replaced(letter, by) => good("So {letter.name} = {written(by)}, wherever it was written.")
+    :rubbed_out => Notice { text: "Rubbed out." }
+    :took_back(letter) => Notice {
+      text: "Rubbed out {letter.name}, and everything that was written with it.",
+    }
+    :balanced_throughout => good("Every seam balances.")
+  }
+}
+
+pub fn explain(refusal: Refusal) -> Notice {
+  bad(match refusal {
+    :slip(:unreadable) =>
+      "That can't be read. Write a number or a sum, such as 12, 18 − 4 or 2x + 3."
+    :slip(:too_large) => "That's far too large for a leaf."
+    :already_settled => "This leaf is already settled. Pick another."
+    :not_positive => "A side is a whole number, and at least 1."
+    :unknown_letter(letter) =>
+      "No leaf is called {letter.name}. To name one, write {letter.name} on it by itself."
+    :in_ink => "The seams bear this out, so it's in ink. It goes only if its letter is rubbed out."
+    :contradicted => "That doesn't agree with the seams. Check your working."
+    :not_yet_shown => "The seams don't show that yet. Carry on until they give enough equations."
+    :no_simpler => "That's true, but no simpler. Write a letter's value on the leaf that it names."
+  })
+}
+
+fn good(text: Str) -> Notice { Notice { text, tone: :good } }
+
+fn bad(text: Str) -> Notice { Notice { text, tone: :bad } }

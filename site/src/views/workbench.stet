@@ -1,0 +1,30 @@
+// The screen on which a panel is solved.
+import ../play/job { Job }
+import ../play/session { session }
+import ../puzzles/grade { letters_in_words }
+import ./entry { Entry }
+import ./sheet { Sheet }
+
+pub view Workbench(job: Job) {
+  live sitting = session(job)
+
+  <main class="workbench">
+    <title>"{job.title} · Squares of Gold Leaf"</title>
+    <hgroup>
+      <h1>{job.title}</h1>
+      <p>
+        <span>"{job.grade.title} · takes {letters_in_words(job.grade.letters)}"</span>
+        <span class="tally">
+          "{@sitting.game.settled.size} of {job.puzzle.panel.sides.size} gilded"
+        </span>
+      </p>
+    </hgroup>
+    <div class="easel"><Sheet sitting={@sitting} given={job.puzzle.givens.size}/></div>
+    <div class="desk">
+      <p class="notice" role="status" data-tone={@sitting.notice?.tone}>
+        {@sitting.notice?.text else ""}
+      </p>
+      <Entry sitting={@sitting}/>
+    </div>
+  </main>
+}
