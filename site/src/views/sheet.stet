@@ -5,20 +5,24 @@ import ../rules/board { Board }
 import ../rules/notation { terms, written }
 import ../sketch/canvas { Rect, rect_of, sheet_height, sheet_width }
 import ../sketch/label { fitted }
-import ../sketch/rough { rough_layout }
-import ../sketch/straighten { straightened }
 import ./drawing { Drawing }
+import ./easing { easing }
 
 type Look = blank | pencil | clashing | lettered | settled
 
 pub view Sheet(sitting: session, given: Size) {
   live plan = sitting.game.board.plan
-  live rough = rough_layout(@plan)
-  live layout = straightened(@plan, @rough, sitting.game.settled, given)
+  live eased = easing(@plan, sitting.game.settled, given)
+  live layout = @eased.shape.layout
 
   <div class="sheet" role="group" aria-label="The sketch">
     <svg viewBox="0 0 {sheet_width} {sheet_height}" aria-hidden="true">
-      <Drawing plan={@plan} layout={@layout} gilded={sitting.game.settled} looseness={1.0}/>
+      <Drawing
+        plan={@plan}
+        layout={@layout}
+        gilded={@eased.gilded}
+        looseness={@eased.shape.looseness}
+      />
     </svg>
     for leaf, lines in @plan.leaves key leaf {
       <Leaf sitting={sitting} leaf={leaf} rect={rect_of(@layout, lines)}/>

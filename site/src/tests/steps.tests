@@ -1,6 +1,6 @@
 // Steps that the page tests share. They name a leaf by its true side, since no two are alike.
 import test_tabs { BrowserTab, css, open_tab }
-import ./puzzles/book { patterns }
+import ../puzzles/book { patterns }
 
 pub data Player { tab: BrowserTab, sides: List<Int> }
 
