@@ -13,6 +13,9 @@
   --lapis: #23469c;
   --lapis-light: #a9c1ff;
   --verdigris: #0f8a76;
+  --verdigris-light: #7fdcc8;
+  --madder: #a83c78;
+  --madder-light: #f3a5cf;
   --vermilion: #c2351d;
   font-variant-numeric: lining-nums;
 }

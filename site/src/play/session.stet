@@ -1,9 +1,11 @@
 // A sitting at one panel: which leaf is picked, what's being typed, and what was last said.
-import ../rules/game { Game, Move }
+import ../rules/amount { Letter }
+import ../rules/game { Game, Move, Outcome }
 import ../rules/notation { longest_entry }
+import ./guidance { guidance, telling_seam }
 import ./job { Job }
 import ./progress
-import ./wording { Notice, explain, tell }
+import ./wording { Notice, explain, new_equation, tell }
 
 pub helper session(job: Job) {
   pub live record = progress.record_of(job.key)
@@ -11,15 +13,32 @@ pub helper session(job: Job) {
   pub live is_finished = @game.board.is_finished()
   pub var selected: Int? = none
   pub var draft = ""
-  pub var notice: Notice? = none
+  var notice: Notice? = none
+  var picked_seam: Int? = none
 
   pub live can_write = @selected is some(leaf) and @game.board.settled(leaf) is none
+  pub live message = @notice else Notice { text: guidance(@game.board, @selected) }
+
+  pub live shown_seam: Int? = if @picked_seam is some(seam) {
+    seam
+  } else if @selected is some(leaf) {
+    telling_seam(@game.board, leaf)
+  } else {
+    none
+  }
+
+  pub fn show_seam(seam: Int) { @picked_seam = seam }
+
+  pub fn go_to_letter(letter: Letter) {
+    select(@game.board.home_of(letter) else return)
+    @notice = none
+  }
 
   // Moving on hands in whatever was typed, as it would in a spreadsheet.
   pub fn select(leaf: Int) {
     if @selected == leaf { return }
     if @draft.is_blank() { @notice = none } else { submit() }
-    (@selected, @draft) = (leaf, "")
+    (@selected, @draft, @picked_seam) = (leaf, "", none)
   }
 
   pub fn set_draft(text: Str) {
@@ -54,6 +73,13 @@ pub helper session(job: Job) {
     }
 
     (@notice, @draft) = (tell(outcome, @game, after), "")
+    @picked_seam = seam_behind(outcome, @game, after)
     progress.add_move(job.key, move)
   }
+}
+
+// The seam that the notice about a move speaks of.
+fn seam_behind(outcome: Outcome, before: Game, after: Game) -> Int? {
+  if new_equation(before, after) is some(equation) { return equation.seam }
+  if outcome is :inked(seam) | :clashed(seam) { seam } else { none }
 }

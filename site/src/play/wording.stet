@@ -1,6 +1,6 @@
 // What the page says about a move.
 import ../rules/board { Board }
-import ../rules/game { Game, Outcome, Refusal, equations }
+import ../rules/game { Equation, Game, Outcome, Refusal, equations }
 import ../rules/notation { terms, written }
 
 pub type Tone = plain | good | bad
@@ -22,12 +22,24 @@ fn side_sum(board: Board, leaves: [Int]) -> Text {
   leaves.map(leaf => term_of(board, leaf, leaves.size == 1)).join(" + ")
 }
 
+pub fn equation_text(equation: Equation) -> Text {
+  "{written(equation.before)} = {written(equation.after)}"
+}
+
+// An equation that a move has added to those on the board.
+pub fn new_equation(before: Game, after: Game) -> Equation? {
+  (earlier, later) = (equations(before.board), equations(after.board))
+  if later.size <= earlier.size { return none }
+  later.first_where(equation => not earlier.has(equation))
+}
+
 pub fn tell(outcome: Outcome, before: Game, after: Game) -> Notice {
+  if new_equation(before, after) is some(equation) {
+    return good("That closes a seam, which gives you an equation: {equation_text(equation)}.")
+  }
+
   board = after.board
   match outcome {
-    :inked(_) if equations(board).size > equations(before.board).size => {
-      good("That closes a seam whose two sides read differently, so you have an equation.")
-    }
     :inked(seam) => good("The seam balances: {seam_sum(board, seam)}.")
     :penciled => Notice {
       text: "No seam bears that out yet, so it stays in pencil until one does.",

@@ -49,7 +49,7 @@ fn letter_to_solve(board: Board) -> Step? {
 }
 
 // The shortest seam is the easiest to add up.
-fn amount_to_carry(board: Board) -> Step? {
+pub fn amount_to_carry(board: Board) -> Step? {
   var best: Step? = none, shortest = Int.max_value()
   for at, seam in board.plan.seams {
     leaves = seam.before + seam.after

@@ -1,6 +1,6 @@
 // Fits a layout to the sheet that it's drawn on, and works out the shapes to draw.
 import ../rules/box { Box, flip_all }
-import ../rules/plan { Plan, last_line }
+import ../rules/plan { Plan, Seam, last_line }
 import ./layout { Layout }
 
 pub const sheet_width = 1000.0
@@ -29,6 +29,25 @@ pub fn panel_rect(layout: Layout) -> Rect {
     right: layout.across.size - 1,
     bottom: layout.down.size - 1,
   })
+}
+
+// A bar along each leaf's edge on one side of a seam, as rods might be laid out to compare totals.
+pub fn bars(plan: Plan, layout: Layout, seam: Seam, is_before: Bool) -> List<Rect> {
+  leaves = if is_before { seam.before } else { seam.after }
+  leaves.map(leaf => {
+    rect = rect_of(layout, plan.leaves[leaf])
+    if seam.is_upright { bar(rect, is_before) } else { flipped(bar(flipped(rect), is_before)) }
+  })
+}
+
+fn bar(leaf: Rect, is_on_right: Bool) -> Rect {
+  (width, gap) = (min(11.0, leaf.width / 5.0), min(5.0, leaf.height / 8.0))
+  x = if is_on_right { leaf.x + leaf.width - width - 2.0 } else { leaf.x + 2.0 }
+  Rect { x, y: leaf.y + gap, width, height: leaf.height - 2.0 * gap }
+}
+
+fn flipped(rect: Rect) -> Rect {
+  Rect { x: rect.y, y: rect.x, width: rect.height, height: rect.width }
 }
 
 // An SVG path of every line. At a looseness of 1 they bow and overshoot as if drawn freehand, and

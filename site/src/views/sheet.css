@@ -39,7 +39,7 @@ svg { display: block; width: 100%; height: 100% }
 .leaf.tiny { z-index: 1 }
 
 .leaf:hover { background: #23469c12 }
-.leaf.lettered { background: #23469c1c; color: var(--lapis) }
+.leaf.lettered { background: #5b8cff2e; color: var(--lapis) }
 .leaf.lettered .label, .leaf.pencil .label, .leaf.clashing .label { font-style: italic }
 .leaf.pencil .label { color: #6c655a; font-weight: 400 }
 .leaf.clashing .label { color: var(--vermilion); text-decoration: underline wavy 0.05em; text-underline-offset: 0.15em }
@@ -48,3 +48,7 @@ svg { display: block; width: 100%; height: 100% }
 .leaf[aria-current], .leaf:focus-visible { outline: 3px solid var(--lapis); outline-offset: -3px }
 .leaf[aria-current]:not(.settled) { background: #ffffff8c }
 .leaf:focus-visible:not([aria-current]) { outline-style: dotted }
+
+.bars { position: absolute; inset: 0; z-index: 2; pointer-events: none }
+.before { fill: var(--verdigris) }
+.after { fill: var(--madder) }

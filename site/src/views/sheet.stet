@@ -3,9 +3,11 @@
 import ../play/session { session }
 import ../rules/board { Board }
 import ../rules/notation { terms, written }
-import ../sketch/canvas { Rect, rect_of, sheet_height, sheet_width }
+import ../rules/plan { Plan, Seam }
+import ../sketch/canvas { Rect, bars, rect_of, sheet_height, sheet_width }
 import ../sketch/label { fitted }
-import ./drawing { Drawing }
+import ../sketch/layout { Layout }
+import ./drawing { Block, Drawing }
 import ./easing { easing }
 
 type Look = blank | pencil | clashing | lettered | settled
@@ -27,7 +29,21 @@ pub view Sheet(sitting: session, given: Size) {
     for leaf, lines in @plan.leaves key leaf {
       <Leaf sitting={sitting} leaf={leaf} rect={rect_of(@layout, lines)}/>
     }
+    if sitting.shown_seam is some(seam) {
+      <SeamBars plan={@plan} layout={@layout} seam={@plan.seams[seam]}/>
+    }
   </div>
+}
+
+view SeamBars(plan: Plan, layout: Layout, seam: Seam) {
+  <svg class="bars" viewBox="0 0 {sheet_width} {sheet_height}" aria-hidden="true">
+    for at, bar in bars(plan, layout, seam, true) key at {
+      <Block class="before" rect={bar} rx="4"/>
+    }
+    for at, bar in bars(plan, layout, seam, false) key at {
+      <Block class="after" rect={bar} rx="4"/>
+    }
+  </svg>
 }
 
 view Leaf(sitting: session, leaf: Int, rect: Rect) {

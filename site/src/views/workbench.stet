@@ -4,6 +4,7 @@ import ../play/session { session }
 import ../puzzles/grade { letters_in_words }
 import ./entry { Entry }
 import ./sheet { Sheet }
+import ./working { Equations, Seams }
 
 pub view Workbench(job: Job) {
   live sitting = session(job)
@@ -21,10 +22,10 @@ pub view Workbench(job: Job) {
     </hgroup>
     <div class="easel"><Sheet sitting={@sitting} given={job.puzzle.givens.size}/></div>
     <div class="desk">
-      <p class="notice" role="status" data-tone={@sitting.notice?.tone}>
-        {@sitting.notice?.text else ""}
-      </p>
+      <p class="notice" role="status" data-tone={@sitting.message.tone}>{@sitting.message.text}</p>
       <Entry sitting={@sitting}/>
+      <Equations sitting={@sitting}/>
+      if @sitting.selected is some(leaf) { <Seams sitting={@sitting} leaf={leaf}/> }
     </div>
   </main>
 }

@@ -1,0 +1,64 @@
+import test_tabs { css }
+import ./steps { Player, open_panel }
+
+with test_tabs
+
+fn Player.seams(self) -> List<Text> { @tab.texts(css(".seams-list .sum")) }
+
+fn Player.equations(self) -> List<Text> { @tab.texts(css(".equations .sum")) }
+
+test "a leaf's four seams are written out, and the one that gives it is marked on the sketch" {
+  player = open_panel(1)
+  expect player.tab.count(css(".bars rect")) == 0
+  player.tab.click(player.leaf(1))
+  expect player.seams() == ["? + 7 = ? + ?", "7 + ? = 8", "? + 8 = ?", "? = ? + ?"]
+  expect player.notice().ends_with("you need 7 + ? = 8.")
+  expect player.tab.count(css(".bars .before")) == 2 and player.tab.count(css(".bars .after")) == 1
+  player.tab.click(css(".seams-list .line", showing: "Left"))
+  expect player.tab.count(css(".bars .before")) == 1 and player.tab.count(css(".bars .after")) == 2
+}
+
+test "an edge of the panel is set against the opposite edge" {
+  player = open_panel(1)
+  player.write(15, "15")
+  expect player.tab.texts(css(".seams-list .line small"))
+    == ["Top edge", "Right edge", "Bottom", "Left"]
+  expect player.seams()[1] == "15 + 8 + ? = ? + ?"
+}
+
+test "a letter is named, carried to an equation and solved" {
+  player = open_panel(1)
+  player.write(9, "x")
+  player.write(10, "2x - 8")
+  expect player.reading(9) == "x" and player.reading(10) == "2x − 8, in pencil"
+  expect player.equations() == []
+  player.write(1, "x - 8")
+  expect player.notice() == "That closes a seam, which gives you an equation: x − 1 = 8."
+  expect player.equations() == ["x − 1 = 8"] and player.reading(10) == "2x − 8"
+
+  player.write(9, "7")
+  expect player.notice() == "That doesn't agree with the seams. Check your working."
+  player.tab.click(player.leaf(18))
+  player.tab.click("Solve for x")
+  player.tab.click("9")
+  player.tab.click("Write")
+  expect [9, 10, 1].map(side => player.reading(side)) == ["9", "10", "1"]
+  expect player.equations() == []
+}
+
+test "one equation in two letters isn't enough, but it can get rid of one" {
+  player = open_panel(1)
+  for (side, entry) in [(18, "x"), (4, "y"), (15, "15")] { player.write(side, entry) }
+  expect player.equations() == ["x + y = 22"] and not player.tab.is_visible("Solve for x")
+  player.write(4, "4")
+  expect player.notice().starts_with("The seams don't show that yet.")
+  player.tab.type("Side of the leaf", "22 - x")
+  player.tab.click("Write")
+  expect player.reading(4) == "22 − x" and player.equations() == []
+}
+
+test "a letter isn't suggested while a seam still gives a leaf" {
+  player = open_panel(1)
+  player.tab.click(player.leaf(14))
+  expect player.notice() == "No seam gives this leaf yet. Look for a seam that has just one blank."
+}
