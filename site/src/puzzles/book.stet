@@ -16,23 +16,23 @@ pub const patterns: List<Pattern> = [
   pattern("The Book Cover", 112, "51 36 25 11 14 24 20* 3 17* 42 9 37 33"),
   pattern("The Shop Sign", 106, "28 36 42 20 8 12 17 15 9 33 27* 5 24 22*"),
   pattern("The Icon", 69, "33 36 28 5 2 9* 25 7 16"),
-  pattern("The Clock Face", 57, "25 17 15 2 13* 8 11 30 3 27"),
-  pattern("The Mirror Back", 98, "50 48 7 19 22* 45 5 12 28 3 25"),
-  pattern("The Fire Screen", 109, "25 24 21 39 3 18 7 20 19* 6 13 57 52"),
-  pattern("The Harpsichord Lid", 128, "49 37 42 12 20 5 15 32 61 22 13* 9 4 36 31"),
-  pattern("The Reliquary", 97, "40 26 31 14 12 7 24* 2 17 56 41"),
-  pattern("The Carriage Door", 120, "43 30 47 13 17 48 8 4 16* 44 12 28"),
-  pattern("The Jigsaw", 112, "33 24 19 36 5 14* 9 20 42 11 3 39 31", story: brooks),
-  pattern("The Folding Screen", 103, "33 20 27 23 13* 7 4 19 6 17 15 41 11 2 32 30"),
-  pattern("The Barge Stern", 136, "55 43 38 5 33 25 23 42 13 11 12* 29 9 7 26 20 19"),
+  pattern("The Clock Face", 57, "25 17 15 2* 13 8 11 30 3 27"),
+  pattern("The Harpsichord Lid", 115, "55 60 39 16 11 15 34 23 4* 19"),
+  pattern("The Mirror Back", 98, "50 48 7 19 22 45 5 12 28 3* 25"),
+  pattern("The Fire Screen", 109, "25 24 21 39 3 18 7 20 19 6* 13 57 52"),
+  pattern("The Reliquary", 97, "40 26 31 14 12* 7 24 2 17 56 41"),
+  pattern("The Carriage Door", 120, "43 30 47 13 17 48 8* 4 16 44 12 28"),
+  pattern("The Jigsaw", 112, "33 24 19 36 5* 14 9 20 42 11 3 39 31", story: brooks),
+  pattern("The Folding Screen", 103, "33 20 27 23 13 7 4* 19 6 17 15 41 11 2 32 30"),
+  pattern("The Barge Stern", 136, "55 43 38 5 33 25 23 42 13 11 12 29 9* 7 26 20 19"),
   pattern("The Throne Back", 161, "68 46 47 30 16 15 32 14 17 60 8* 52 49"),
   pattern("The Organ Case", 173, "65 48 60 17 31 19 15 26 58 24* 4 11 10 44 37 34"),
-  pattern("The Temple Gate", 112, "49 33 30 3 27* 16 9 11 7 2 13 46 18 8 10 38 28"),
-  pattern("The Altarpiece", 104, "44 26 34 18 8 13 29 31 28 3 16* 9 36 10 27 24 7 17"),
+  pattern("The Temple Gate", 112, "49 33 30 3 27 16 9 11 7 2 13 46 18 8* 10 38 28"),
+  pattern("The Altarpiece", 104, "44 26 34 18 8 13 29 31 28 3 16 9 36 10 27 24 7* 17"),
   pattern(
     "The Masterpiece",
     112,
-    "50 35 27 8 19 15 17 11 6 24 29 25 9 2 7 18 16* 42 4 37 33",
+    "50 35 27 8 19 15 17 11 6 24 29 25 9* 2 7 18 16 42 4 37 33",
     story: duijvestijn,
   ),
 ]

@@ -47,7 +47,12 @@ pub fn Amount.as_letter(self) -> Letter? {
 
 // Whether it's small enough to write on a leaf, and to work with and never overflow.
 pub fn Amount.is_modest(self) -> Bool {
-  @number.abs() <= 9999 and Letter.all.all(letter => @count(letter).abs() <= 99)
+  @number.abs() <= 99_999 and Letter.all.all(letter => @count(letter).abs() <= 999)
+}
+
+// A rough measure of how much work it is to write, in which a letter weighs as much as 20.
+pub fn Amount.bulk(self) -> Int {
+  @number.abs() + 20 * (@x.abs() + @y.abs() + @z.abs() + @w.abs())
 }
 
 pub fn Amount.plus(self, other: Amount) -> Amount {

@@ -74,7 +74,7 @@ test "saved moves that make no sense are passed over" {
 }
 
 test "whatever the player has done, the solver can finish from there" (picks: List<(u8, u8)>) {
-  entries = ["x", "y", "z", "w", "", "x+2", "x+y", "99x-99y+9999", "z-w", "7", "9", "9999"]
+  entries = ["x", "y", "z", "w", "", "x+2", "x+y", "999x-999y+99999", "z-w", "7", "9", "99999"]
   panel = twenty_one()
   moves = picks.map(((leaf, entry)) => Move {
     leaf: Int(leaf) % 21,

@@ -3,33 +3,35 @@
 import ./plan { Plan, Seam, indexes }
 
 pub fn letters_needed(plan: Plan, givens: [Int]) -> Int {
-  leaves_to_name(plan, indexes(plan.leaves.size).map(leaf => givens.has(leaf))).size
+  ways_to_name(plan, indexes(plan.leaves.size).map(leaf => givens.has(leaf)))[0].size
 }
 
-// The fewest leaves that have to be named, so that the seams reach every leaf that isn't known.
-pub fn leaves_to_name(plan: Plan, known: [Bool]) -> List<Int> {
+// Each smallest set of leaves that can be named so that the seams reach all the rest.
+pub fn ways_to_name(plan: Plan, known: [Bool]) -> List<List<Int>> {
   reached = spread(plan, known)
   var allowance = 0
   loop {
-    if search(plan, reached, 0, allowance) is some(leaves) { return leaves }
+    ways = search(plan, reached, 0, allowance)
+    if not ways.is_empty() { return ways }
     allowance += 1
   }
 }
 
 // Tries each way to name up to `allowance` more leaves, from the leaf `first` onward.
-fn search(plan: Plan, reached: [Bool], first: Int, allowance: Int) -> List<Int>? {
-  if not reached.has(false) { return some([]) }
-  if allowance == 0 { return none }
+fn search(plan: Plan, reached: [Bool], first: Int, allowance: Int) -> List<List<Int>> {
+  if not reached.has(false) { return [[]] }
+  if allowance == 0 { return [] }
+  var ways = List<List<Int>>()
   for leaf in first..reached.size {
     if reached[leaf] { continue }
     var known: List<Bool> = reached
     known[leaf] = true
-    if search(plan, spread(plan, known), leaf + 1, allowance - 1) is some(others) {
-      return [leaf] + others
+    for others in search(plan, spread(plan, known), leaf + 1, allowance - 1) {
+      ways.push([leaf] + others)
     }
   }
 
-  none
+  ways
 }
 
 // Carries what's known along the seams for as far as it will go.

@@ -21,7 +21,9 @@ test "half-finished entries are refused" {
 }
 
 test "entries that are far too large are refused" {
-  for entry in ["10000", "100x", "9999+1", "9999(9999(9999(9999(9999))))", "99999999999999999999"] {
+  for entry in [
+    "100000", "1000x", "99999+1", "9999(9999(9999(9999(9999))))", "99999999999999999999",
+  ] {
     expect parse(entry) fails Slip.too_large
   }
 

@@ -2,7 +2,7 @@
 import ./algebra { solve_for }
 import ./amount { Amount, Letter }
 import ./board { Board }
-import ./grading { leaves_to_name }
+import ./grading { ways_to_name }
 import ./marks { forced_by }
 
 pub type Step =
@@ -22,19 +22,22 @@ pub fn next_step(board: Board) -> Step? {
 pub fn solved(take board: Board) -> Board {
   claim result.sides == old board.sides
 
-  while next_step(board) is some(step) {
-    match step {
-      :carry(leaf, _, amount) => board.pencil_in(leaf, amount)
-      // allow(slow-guard): Checking that the letter is free takes one look at each leaf.
-      :name(leaf, letter) => board.name(leaf, letter)
-      :solve(_, letter, value) => _ = board.substitute(letter, Amount { number: value })
-      :take_back(_, letter) => board.take_back(letter)
-    }
+  while next_step(board) is some(step) { take_step(edit board, step) }
+  board
+}
 
-    board.ink_in()
+pub fn take_step(edit board: Board, step: Step) {
+  claim board.sides == old board.sides
+
+  match step {
+    :carry(leaf, _, amount) => board.pencil_in(leaf, amount)
+    // allow(slow-guard): Checking that the letter is free takes one look at each leaf.
+    :name(leaf, letter) => board.name(leaf, letter)
+    :solve(_, letter, value) => _ = board.substitute(letter, Amount { number: value })
+    :take_back(_, letter) => board.take_back(letter)
   }
 
-  board
+  board.ink_in()
 }
 
 fn letter_to_solve(board: Board) -> Step? {
@@ -48,24 +51,42 @@ fn letter_to_solve(board: Board) -> Step? {
   none
 }
 
-// The shortest seam is the easiest to add up.
+// Of the leaves that a seam gives, this takes the one with the smallest amount to write.
 pub fn amount_to_carry(board: Board) -> Step? {
-  var best: Step? = none, shortest = Int.max_value()
+  var best: Step? = none, least = Int.max_value()
   for at, seam in board.plan.seams {
-    leaves = seam.before + seam.after
-    leaf = leaves.first_where(leaf => board.marks[leaf] is not :ink(_)) else continue
-    if leaves.size < shortest and forced_by(seam, board.marks, leaf) is some(amount) {
-      (best, shortest) = (:carry(leaf, at, amount), leaves.size)
+    leaf =
+      (seam.before + seam.after).first_where(leaf => board.marks[leaf] is not :ink(_)) else continue
+    if forced_by(seam, board.marks, leaf) is some(amount) and amount.bulk() < least {
+      (best, least) = (:carry(leaf, at, amount), amount.bulk())
     }
   }
 
   best
 }
 
-fn letter_to_name(board: Board) -> Step? {
-  leaves = leaves_to_name(board.plan, board.marks.map(mark => mark is :ink(_)))
+// How heavy the sums get if these leaves are named. One choice can lead to 3x + 2 where another
+// that takes as few letters leads to 131x − 2821.
+fn effort(take board: Board, leaves: [Int]) -> Int {
   free = board.free_letters()
-  if leaves.size <= free.size { return :name(try leaves.first(), free[0]) }
+
+  for at, leaf in leaves { take_step(edit board, :name(leaf, free[at])) }
+  var total = 0
+  while amount_to_carry(board) is some(step) {
+    if step is :carry(_, _, amount) { total += amount.bulk() }
+    take_step(edit board, step)
+  }
+
+  total
+}
+
+fn letter_to_name(board: Board) -> Step? {
+  ways = ways_to_name(board.plan, board.marks.map(mark => mark is :ink(_)))
+  free = board.free_letters()
+  if ways[0].size <= free.size {
+    easiest = try ways.min_by(leaves => effort(copy board, leaves))
+    return :name(try easiest.first(), free[0])
+  }
 
   // The player has spent so many letters that those that are left won't reach every leaf.
   letter = try Letter.all.last_where(letter => not board.is_free(letter))

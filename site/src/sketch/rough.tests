@@ -4,7 +4,7 @@ import ../puzzles/grade { Grade }
 import ../rules/plan { indexes }
 
 fn plans() -> List<Plan> {
-  fresh = indexes(40).map(seed => fresh_puzzle(Grade.all[seed % 4], seed).panel.plan)
+  fresh = indexes(200).map(seed => fresh_puzzle(Grade.all[seed % 4], seed).panel.plan)
   patterns.map(it => it.puzzle.panel.plan) + fresh
 }
 
