@@ -1,8 +1,11 @@
 // A sitting at one panel: which leaf is picked, what's being typed, and what was last said.
 import ../rules/amount { Letter }
 import ../rules/game { Game, Move, Outcome }
+import ../rules/marks { Mark }
 import ../rules/notation { longest_entry }
+import ../rules/solver { Step, next_step }
 import ./guidance { guidance, telling_seam }
+import ./hints { advice, move_for }
 import ./job { Job }
 import ./progress
 import ./wording { Notice, explain, new_equation, tell }
@@ -16,7 +19,12 @@ pub helper session(job: Job) {
   var notice: Notice? = none
   var picked_seam: Int? = none
 
+  // A hint stands only for as long as nothing else is played, here or in another tab.
+  var hinted: (Step, List<Move>)? = none
+  pub live is_hinting = @hinted is some((_, moves)) and moves == @record.moves
+
   pub live can_write = @selected is some(leaf) and @game.board.settled(leaf) is none
+  pub live can_rub_out = @selected is some(leaf) and is_erasable(@game.board.marks[leaf])
   pub live message = @notice else Notice { text: guidance(@game.board, @selected) }
 
   pub live shown_seam: Int? = if @picked_seam is some(seam) {
@@ -38,7 +46,7 @@ pub helper session(job: Job) {
   pub fn select(leaf: Int) {
     if @selected == leaf { return }
     if @draft.is_blank() { @notice = none } else { submit() }
-    (@selected, @draft, @picked_seam) = (leaf, "", none)
+    turn_to(leaf)
   }
 
   pub fn set_draft(text: Str) {
@@ -55,7 +63,7 @@ pub helper session(job: Job) {
     if not @draft.is_empty() {
       @draft = @draft.first_bytes(@draft.size - 1)
     } else if @selected is some(leaf) and @game.board.marks[leaf] is :pencil(_) {
-      play("")
+      rub_out()
     }
   }
 
@@ -63,8 +71,40 @@ pub helper session(job: Job) {
     if not @draft.is_blank() { play(copy @draft) }
   }
 
+  pub fn rub_out() {
+    @draft = ""
+    if @can_rub_out { play("") }
+  }
+
+  pub fn hint() {
+    if @is_hinting and @hinted is some((step, _)) { return play(move_for(step).entry) }
+    step = next_step(@game.board) else return
+    turn_to(move_for(step).leaf)
+    if step is :carry(_, seam, _) { @picked_seam = seam }
+    @notice = Notice { text: advice(@game.board, step) }
+    @hinted = (step, @record.moves)
+    progress.count_hint(job.key)
+  }
+
+  pub fn undo() {
+    last = @record.moves.last() else return
+    turn_to(if 0 <= last.leaf < @game.board.marks.size { last.leaf } else { none })
+    @notice = Notice { text: "Took back your last move." }
+    progress.undo_move(job.key)
+  }
+
+  pub fn start_over() {
+    turn_to(none)
+    @notice = none
+    progress.wipe(job.key)
+  }
+
+  fn turn_to(leaf: Int?) {
+    (@selected, @draft, @picked_seam, @hinted) = (leaf, "", none, none)
+  }
+
   // An entry that's refused stays in the field, to be corrected.
-  pub fn play(entry: Str) {
+  fn play(entry: Str) {
     move = Move { leaf: @selected else return, entry }
     var after = copy @game
     outcome = after.play(move) catch refusal {
@@ -82,4 +122,12 @@ pub helper session(job: Job) {
 fn seam_behind(outcome: Outcome, before: Game, after: Game) -> Int? {
   if new_equation(before, after) is some(equation) { return equation.seam }
   if outcome is :inked(seam) | :clashed(seam) { seam } else { none }
+}
+
+fn is_erasable(mark: Mark) -> Bool {
+  match mark {
+    :blank => false
+    :pencil(_) => true
+    :ink(amount) => amount.as_letter() is not none
+  }
 }

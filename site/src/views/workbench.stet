@@ -4,6 +4,7 @@ import ../play/session { session }
 import ../puzzles/grade { letters_in_words }
 import ./entry { Entry }
 import ./sheet { Sheet }
+import ./tools { Tools }
 import ./working { Equations, Seams }
 
 pub view Workbench(job: Job) {
@@ -24,6 +25,7 @@ pub view Workbench(job: Job) {
     <div class="desk">
       <p class="notice" role="status" data-tone={@sitting.message.tone}>{@sitting.message.text}</p>
       <Entry sitting={@sitting}/>
+      <Tools sitting={@sitting}/>
       <Equations sitting={@sitting}/>
       if @sitting.selected is some(leaf) { <Seams sitting={@sitting} leaf={leaf}/> }
     </div>

@@ -1,0 +1,31 @@
+// A hint is the solver's next step. It first points the way, and makes the move only if asked
+// again.
+import ../rules/board { Board }
+import ../rules/game { Move }
+import ../rules/notation { written }
+import ../rules/solver { Step }
+import ./wording { seam_sum }
+
+pub fn advice(board: Board, step: Step) -> Text {
+  match step {
+    :carry(leaf, seam, _) => {
+      var clean = copy board
+      clean.rub_out(leaf)
+      "Look at the marked seam. This leaf is the only one that it still needs: {seam_sum(clean, seam)}."
+    }
+    :name(_, letter) =>
+      "No seam has just one blank. Call this side {letter.name}, and see how far it carries."
+    :solve(_, letter, _) =>
+      "The seams have fixed {letter.name}. Work it out, and write its value on this leaf."
+    :take_back(_, letter) => "There aren't enough letters left to reach every leaf. Rub out {letter.name}, and use it elsewhere."
+  }
+}
+
+pub fn move_for(step: Step) -> Move {
+  match step {
+    :carry(leaf, _, amount) => Move { leaf, entry: written(amount) }
+    :name(leaf, letter) => Move { leaf, entry: letter.name }
+    :solve(leaf, _, value) => Move { leaf, entry: "{value}" }
+    :take_back(leaf, _) => Move { leaf, entry: "" }
+  }
+}

@@ -1,0 +1,67 @@
+import test_tabs { css }
+import ./steps { open_panel }
+
+with test_tabs
+
+test "a hint points the way first, and makes the move when asked again" {
+  player = open_panel(1)
+  player.tab.click("Hint")
+  expect player.notice().ends_with("7 + ? = 8.") and player.reading(1) == "blank"
+  player.tab.click("Show me")
+  expect player.reading(1) == "1" and player.tab.is_visible("Hint")
+}
+
+test "a hint lapses when another leaf is picked, or another tab plays" {
+  (player, other) = (open_panel(1), open_panel(1))
+  player.tab.click("Hint")
+  player.tab.click(player.leaf(18))
+  expect not player.tab.is_visible("Show me")
+  player.tab.click("Hint")
+  expect player.tab.is_visible("Show me")
+  other.write(1, "1")
+  expect not player.tab.is_visible("Show me")
+}
+
+test "a hint looks past a wrong pencil mark, and drops what was half typed" {
+  player = open_panel(1)
+  player.write(1, "2")
+  player.tab.type("Side of the leaf", "3+")
+  player.tab.click("Hint")
+  expect player.notice().ends_with("7 + ? = 8.") and player.tab.value("Side of the leaf") == ""
+  player.tab.click("Show me")
+  expect player.reading(1) == "1"
+}
+
+test "rubbing out a letter takes what was written with it, and Undo brings it all back" {
+  player = open_panel(1)
+  player.write(9, "x")
+  player.write(1, "x-8")
+  expect player.tab.is_disabled("Rub out")
+  player.tab.click(player.leaf(9))
+  player.tab.click("Backspace")
+  expect player.reading(9) == "x"
+  player.tab.click("Rub out")
+  expect player.reading(9) == "blank" and player.reading(1) == "blank"
+  player.tab.reload()
+  player.tab.click("Undo")
+  expect player.reading(9) == "x" and player.reading(1) == "x − 8"
+}
+
+test "Undo takes the gold off again" {
+  player = open_panel(1)
+  expect player.tab.is_disabled("Undo")
+  player.write(15, "15")
+  player.tab.click("Undo")
+  expect player.tally() == "2 of 9 gilded" and player.tab.count(css(".gold")) == 2
+}
+
+test "starting over asks first" {
+  player = open_panel(1)
+  player.write(15, "15")
+  player.tab.click("Start over")
+  player.tab.click("Cancel")
+  expect player.reading(15) == "15"
+  player.tab.click("Start over")
+  player.tab.click("Wipe it")
+  expect player.reading(15) == "blank" and player.tab.is_disabled("Start over")
+}
