@@ -31,6 +31,7 @@ pub view Entry(sitting: session) {
           tabindex="-1"
           class.letter={key[0] is 'w'..='z'}
           on.click={sitting.set_draft(sitting.draft + key)}
+          on.keydown.enter.prevent={sitting.submit()}
         >
           {key}
         </button>

@@ -66,11 +66,14 @@ view Leaf(sitting: session, leaf: Int, rect: Rect) {
     class.tiny={min(rect.width, rect.height) < 60.0}
     aria-label="Leaf {leaf + 1}: {@amount.map(it => written(it)) else "blank"}{remark(@look)}"
     aria-current={if @is_selected { "true" }}
+    tabindex={if (sitting.selected else 0) == leaf { 0 } else { -1 }}
     style.left="{(rect.x + rect.width / 2.0) / sheet_width * 100.0}%"
     style.top="{(rect.y + rect.height / 2.0) / sheet_height * 100.0}%"
     style.width="{rect.width / sheet_width * 100.0}%"
     style.height="{rect.height / sheet_height * 100.0}%"
     on.click={sitting.select(leaf)}
+    on.focus={sitting.select(leaf)}
+    on.keydown.enter={sitting.submit()}
   >
     <span class="label" style.font-size="max(0.625rem, {@label.size / sheet_width * 100.0}cqw)">
       for at, line in @label.lines key at { <span>{line}</span> }

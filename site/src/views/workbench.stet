@@ -1,5 +1,6 @@
 // The screen on which a panel is solved.
 import ../play/job { Job }
+import ../play/keys { keyboard }
 import ../play/session { session }
 import ../puzzles/grade { letters_in_words }
 import ./entry { Entry }
@@ -9,8 +10,9 @@ import ./working { Equations, Seams }
 
 pub view Workbench(job: Job) {
   live sitting = session(job)
+  live keys = keyboard(@sitting)
 
-  <main class="workbench">
+  <main class="workbench" on.keydown={@keys.press(event)}>
     <title>"{job.title} · Squares of Gold Leaf"</title>
     <hgroup>
       <h1>{job.title}</h1>

@@ -1,0 +1,37 @@
+import test_tabs
+import ./steps { Player, open_panel }
+
+with test_tabs
+
+fn Player.press_all(self, keys: [Str]) {
+  for key in keys { @tab.press(key) }
+}
+
+test "a panel can be played by the keyboard alone" {
+  player = open_panel(1)
+  player.press_all(["right", "right", "7", "space", "+", "space", "8", "enter"])
+  expect player.reading(15) == "15" and player.tab.is_focused(player.leaf(15))
+  player.press_all(["down", "right", "down", "x", "up", "9", "backspace", "x", "-", "8", "enter"])
+  expect player.reading(9) == "x" and player.reading(1) == "x − 8"
+}
+
+test "Escape drops an entry, and Delete rubs a mark out" {
+  player = open_panel(1)
+  player.tab.click(player.leaf(18))
+  player.press_all(["5", "escape", "6", "enter"])
+  expect player.reading(18) == "6, in pencil"
+  player.tab.press("delete")
+  expect player.reading(18) == "blank"
+  player.tab.press("ctrl+z")
+  expect player.reading(18) == "6, in pencil" and player.tab.value("Side of the leaf") == ""
+}
+
+test "Enter hands in the entry, and doesn't press the last button again" {
+  player = open_panel(1)
+  player.tab.click("Hint")
+  player.press_all(["2", "enter"])
+  expect player.reading(1) == "2, which doesn't balance"
+  player.tab.click("1")
+  player.tab.press("enter")
+  expect player.reading(1) == "1"
+}
