@@ -9,6 +9,8 @@
   --radius: 8px;
   --gold: #e9c266;
   --graphite: #4a4238;
+  --bole: #6b2a16;
+  --velvet: radial-gradient(90% 90% at 40% 30%, #1f2d5c, #0e1430);
   --sepia: #38220a;
   --lapis: #23469c;
   --lapis-light: #a9c1ff;

@@ -1,10 +1,57 @@
+// The page's frame, and the screen that each address shows.
+import calls { CallError }
+import icons { Icon }
+import router
 import widgets/dialog
-import ./play/job { book_job }
+import ./play/job { FreshNumber, Job, book_source }
+import ./play/progress
+import ./puzzles/grade { Grade }
 import ./views/drawing { Paints }
+import ./views/gallery { Gallery }
 import ./views/workbench { Workbench }
 
-view Page() {
+view Frame(children: view()) {
   <Paints/>
+  <header>
+    <a class="wordmark" href="/"><img src="/icon.svg" alt=""/>"Squares of Gold Leaf"</a>
+    <nav>
+      <a
+        class="button ghost small"
+        href="/book"
+        aria-current={if router.segments() == ["book"] { "page" }}
+      >
+        <Icon name={icons.book_open}/>
+        <span>"Pattern book"</span>
+      </a>
+    </nav>
+  </header>
+  children()
   <dialog.ConfirmDialog/>
-  if book_job(1) is some(job) { <Workbench job={job}/> }
+}
+
+// The panel is chosen once, so that it stays to be admired when it's finished.
+view Home() at "/" in Frame {
+  var source = progress.first_unfinished(:book(1))
+
+  <Workbench job={Job.of(@source)}/>
+}
+
+view BookPanel(number: Int) at "/panel/{number}" in Frame {
+  if book_source(number) is some(source) { <Workbench job={Job.of(source)}/> } else { <Missing/> }
+}
+
+view FreshPanel(grade: Grade, number: FreshNumber) at "/fresh/{grade}/{number}" in Frame {
+  <Workbench job={Job.of(:fresh(grade, number))}/>
+}
+
+view Book() at "/book" in Frame { <Gallery/> }
+
+view Elsewhere(error: CallError) at else in Frame { <Missing/> }
+
+view Missing() {
+  <main class="flow narrow">
+    <title>"No such panel · Squares of Gold Leaf"</title>
+    <h1>"There's no such panel"</h1>
+    <p><a href="/book">"Choose one from the pattern book."</a></p>
+  </main>
 }

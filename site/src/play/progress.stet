@@ -2,9 +2,11 @@
 // and the board is played out from them, so a saved game can't hold anything that the rules forbid.
 import json { Json }
 import storage
-import ../rules/game { Move }
+import ../rules/game { Game, Move }
+import ./job { Job, Source }
 
-pub data Record { moves: List<Move> = [], hints: u16 = 0 }
+// `is_gilded` is noted so that a panel needn't be made afresh to learn whether it's finished.
+pub data Record { moves: List<Move> = [], hints: u16 = 0, is_gilded: Bool = false }
 
 pub fn Record.is_untouched(self) -> Bool { @moves.is_empty() and @hints == 0 }
 
@@ -13,23 +15,42 @@ Saved is Json
 
 live saved = storage.slot("gold-leaf", Saved {})
 
-pub fn record_of(key: Str) -> Record { @saved.value.records.get(key) else Record {} }
+pub fn record_of(source: Source) -> Record { @saved.value.records.get(source.key()) else Record {} }
 
-pub fn add_move(key: Str, move: Move) {
-  @saved.change(it => it.records.get_or_insert(key, Record {}).moves.push(move))
+// The first panel that's still to be finished, from this one on.
+pub fn first_unfinished(from: Source) -> Source {
+  var source = from
+  while record_of(source).is_gilded { source = source.next() }
+  source
 }
 
-pub fn undo_move(key: Str) {
-  @saved.change(it => { _ = it.records.get_or_insert(key, Record {}).moves.pop() })
-}
-
-pub fn count_hint(key: Str) {
+pub fn add_move(job: Job, move: Move) {
   @saved.change(it => {
-    edit record = it.records.get_or_insert(key, Record {})
+    edit record = it.record_for(job.source)
+    record.moves.push(move)
+    record.is_gilded = Game.after(job.puzzle, record.moves).board.is_finished()
+  })
+}
+
+pub fn undo_move(job: Job) {
+  @saved.change(it => {
+    edit record = it.record_for(job.source)
+    _ = record.moves.pop()
+    record.is_gilded = Game.after(job.puzzle, record.moves).board.is_finished()
+  })
+}
+
+pub fn count_hint(source: Source) {
+  @saved.change(it => {
+    edit record = it.record_for(source)
     record.hints = record.hints.checked_add(1) else record.hints
   })
 }
 
-pub fn wipe(key: Str) {
-  @saved.change(it => { _ = it.records.swap_remove(key) })
+pub fn wipe(source: Source) {
+  @saved.change(it => { _ = it.records.swap_remove(source.key()) })
+}
+
+fn Saved.record_for(edit self, source: Source) -> edit Record {
+  @records.get_or_insert(source.key(), Record {})
 }

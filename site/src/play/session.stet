@@ -11,7 +11,7 @@ import ./progress
 import ./wording { Notice, explain, new_equation, tell }
 
 pub helper session(job: Job) {
-  pub live record = progress.record_of(job.key)
+  pub live record = progress.record_of(job.source)
   pub live game = Game.after(job.puzzle, @record.moves)
   pub live is_finished = @game.board.is_finished()
   pub var selected: Int? = none
@@ -83,20 +83,20 @@ pub helper session(job: Job) {
     if step is :carry(_, seam, _) { @picked_seam = seam }
     @notice = Notice { text: advice(@game.board, step) }
     @hinted = (step, @record.moves)
-    progress.count_hint(job.key)
+    progress.count_hint(job.source)
   }
 
   pub fn undo() {
     last = @record.moves.last() else return
     turn_to(if 0 <= last.leaf < @game.board.marks.size { last.leaf } else { none })
     @notice = Notice { text: "Took back your last move." }
-    progress.undo_move(job.key)
+    progress.undo_move(job)
   }
 
   pub fn start_over() {
     turn_to(none)
     @notice = none
-    progress.wipe(job.key)
+    progress.wipe(job.source)
   }
 
   fn turn_to(leaf: Int?) {
@@ -114,7 +114,7 @@ pub helper session(job: Job) {
 
     (@notice, @draft) = (tell(outcome, @game, after), "")
     @picked_seam = seam_behind(outcome, @game, after)
-    progress.add_move(job.key, move)
+    progress.add_move(job, move)
   }
 }
 

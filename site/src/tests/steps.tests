@@ -5,7 +5,7 @@ import ../puzzles/book { patterns }
 pub data Player { tab: BrowserTab, sides: List<Int> }
 
 pub fn open_panel(number: Int) -> Player {
-  Player { tab: open_tab("/"), sides: patterns[number - 1].puzzle.panel.sides }
+  Player { tab: open_tab("/panel/{number}"), sides: patterns[number - 1].puzzle.panel.sides }
 }
 
 pub fn Player.leaf(self, side: Int) -> Text {
@@ -26,3 +26,11 @@ pub fn Player.reading(self, side: Int) -> Text {
 pub fn Player.notice(self) -> Text { @tab.texts(css(".notice")).join("") }
 
 pub fn Player.tally(self) -> Text { @tab.texts(css(".tally")).join("") }
+
+// Has the hints play the panel to its end.
+pub fn finish_by_hints(tab: BrowserTab) {
+  while tab.count(css(".leaf:not(.settled)")) > 0 {
+    tab.click("Hint")
+    tab.click("Show me")
+  }
+}

@@ -1,0 +1,60 @@
+import test_tabs { css, open_tab }
+import ./steps { finish_by_hints, open_panel }
+
+with test_tabs
+
+test "the book lists its panels by grade, and says how far each has got" {
+  open_panel(2).write(6, "6")
+  player = open_panel(1)
+  finish_by_hints(player.tab)
+  tab = player.tab
+  tab.click("Pattern book")
+  expect tab.texts(css("h2")) == [
+    "Apprentice no letters",
+    "Journeyman one letter",
+    "Gilder two letters",
+    "Master three letters",
+  ]
+  expect tab.texts(css("section:first-of-type .pattern small"))[..3]
+    == ["Gilded", "3 of 10 gilded", "10 leaves"]
+  expect tab.count(css("section:first-of-type li:nth-child(2) .gold")) == 3
+  tab.click(css(".pattern", showing: "The Icon"))
+  expect tab.address() == "/panel/6" and tab.is_visible("Journeyman · takes one letter")
+}
+
+test "the front page has the first panel that's unfinished, and keeps it when it's done" {
+  tab = open_tab("/")
+  finish_by_hints(tab)
+  expect tab.texts(css("h1")) == ["The Snuffbox"]
+  tab.reload()
+  expect tab.texts(css("h1")) == ["The Inkstand"]
+}
+
+test "a commission is waiting where it was left, and another follows it" {
+  tab = open_tab("/fresh/journeyman/1")
+  tab.click("Hint")
+  tab.click("Show me")
+  tab.click("Pattern book")
+  tab.click(css(".fresh", showing: "Under way"))
+  expect tab.texts(css(".lettered")) == ["x"]
+  finish_by_hints(tab)
+  tab.click("Pattern book")
+  tab.click(css("section:nth-of-type(2) .fresh"))
+  expect tab.address() == "/fresh/journeyman/2"
+}
+
+test "a half-typed entry doesn't follow the player to another panel" {
+  player = open_panel(1)
+  player.tab.click(player.leaf(15))
+  player.tab.click("1")
+  player.tab.click("Pattern book")
+  player.tab.click(css(".pattern", showing: "The Inkstand"))
+  expect player.tab.value("Side of the leaf") == "" and player.tally() == "2 of 10 gilded"
+}
+
+test "an address that names no panel says so" {
+  tab = open_tab(
+    each("/panel/0", "/panel/21", "/panel/x", "/fresh/master/0", "/fresh/king/1", "/nowhere")
+  )
+  expect tab.texts(css("h1")) == ["There's no such panel"]
+}
