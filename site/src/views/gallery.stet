@@ -2,6 +2,7 @@
 import icons { Icon }
 import ../play/job { Job, Source }
 import ../play/progress
+import ../play/verdict { Score }
 import ../puzzles/book { patterns }
 import ../puzzles/grade { Grade, letters_in_words }
 import ../rules/game { Game }
@@ -49,7 +50,7 @@ view Card(job: Job) {
     <strong>{job.title}</strong>
     <small>
       if @game.board.is_finished() {
-        "Gilded"
+        {Score.of(job, @game, @record.hints).title()}
       } else if @record.moves.is_empty() {
         "{@plan.leaves.size} leaves"
       } else {

@@ -10,7 +10,7 @@
   touch-action: manipulation;
 }
 
-svg { display: block; width: 100%; height: 100% }
+svg { position: relative; display: block; width: 100%; height: 100% }
 
 .leaf {
   position: absolute;
@@ -52,3 +52,18 @@ svg { display: block; width: 100%; height: 100% }
 .bars { position: absolute; inset: 0; z-index: 2; pointer-events: none }
 .before { fill: var(--verdigris) }
 .after { fill: var(--madder) }
+
+/* When the last leaf is on, the paper gives way to the velvet that the panel is shown on. */
+.sheet::before {
+  content: "";
+  position: absolute;
+  inset: 0;
+  border-radius: inherit;
+  background: var(--velvet);
+  opacity: 0;
+  transition: opacity 1.2s;
+}
+
+.sheet.finished { --seam-color: var(--bole); --seam-width: 1.8 }
+.sheet.finished::before { opacity: 1 }
+.leaf:disabled { background: none; color: inherit; opacity: 1; cursor: default }

@@ -4,11 +4,12 @@ import ../play/session { session }
 import ../rules/board { Board }
 import ../rules/notation { terms, written }
 import ../rules/plan { Plan, Seam }
-import ../sketch/canvas { Rect, bars, rect_of, sheet_height, sheet_width }
+import ../sketch/canvas { Rect, bars, panel_rect, rect_of, sheet_height, sheet_width }
 import ../sketch/label { fitted }
 import ../sketch/layout { Layout }
 import ./drawing { Block, Drawing }
 import ./easing { easing }
+import ./framing { Framing }
 
 type Look = blank | pencil | clashing | lettered | settled
 
@@ -16,8 +17,9 @@ pub view Sheet(sitting: session, given: Size) {
   live plan = sitting.game.board.plan
   live eased = easing(@plan, sitting.game.settled, given)
   live layout = @eased.shape.layout
+  live is_framed = @eased.gilded.size == @plan.leaves.size
 
-  <div class="sheet" role="group" aria-label="The sketch">
+  <div class="sheet" class.finished={@is_framed} role="group" aria-label="The sketch">
     <svg viewBox="0 0 {sheet_width} {sheet_height}" aria-hidden="true">
       <Drawing
         plan={@plan}
@@ -25,11 +27,12 @@ pub view Sheet(sitting: session, given: Size) {
         gilded={@eased.gilded}
         looseness={@eased.shape.looseness}
       />
+      if @is_framed { <Framing panel={panel_rect(@layout)}/> }
     </svg>
     for leaf, lines in @plan.leaves key leaf {
       <Leaf sitting={sitting} leaf={leaf} rect={rect_of(@layout, lines)}/>
     }
-    if sitting.shown_seam is some(seam) {
+    if not sitting.is_finished and sitting.shown_seam is some(seam) {
       <SeamBars plan={@plan} layout={@layout} seam={@plan.seams[seam]}/>
     }
   </div>
@@ -47,7 +50,7 @@ view SeamBars(plan: Plan, layout: Layout, seam: Seam) {
 }
 
 view Leaf(sitting: session, leaf: Int, rect: Rect) {
-  live is_selected = sitting.selected == leaf
+  live is_selected = sitting.selected == leaf and not sitting.is_finished
   live is_drafting = @is_selected and not sitting.draft.is_blank()
   live look = look_of(sitting.game.board, leaf)
   live amount = sitting.game.board.marks[leaf].amount()
@@ -66,6 +69,7 @@ view Leaf(sitting: session, leaf: Int, rect: Rect) {
     class.tiny={min(rect.width, rect.height) < 60.0}
     aria-label="Leaf {leaf + 1}: {@amount.map(it => written(it)) else "blank"}{remark(@look)}"
     aria-current={if @is_selected { "true" }}
+    disabled={sitting.is_finished}
     tabindex={if (sitting.selected else 0) == leaf { 0 } else { -1 }}
     style.left="{(rect.x + rect.width / 2.0) / sheet_width * 100.0}%"
     style.top="{(rect.y + rect.height / 2.0) / sheet_height * 100.0}%"

@@ -4,6 +4,7 @@ import ../play/keys { keyboard }
 import ../play/session { session }
 import ../puzzles/grade { letters_in_words }
 import ./entry { Entry }
+import ./result { Result }
 import ./sheet { Sheet }
 import ./tools { Tools }
 import ./working { Equations, Seams }
@@ -25,11 +26,19 @@ pub view Workbench(job: Job) {
     </hgroup>
     <div class="easel"><Sheet sitting={@sitting} given={job.puzzle.givens.size}/></div>
     <div class="desk">
-      <p class="notice" role="status" data-tone={@sitting.message.tone}>{@sitting.message.text}</p>
-      <Entry sitting={@sitting}/>
-      <Tools sitting={@sitting}/>
-      <Equations sitting={@sitting}/>
-      if @sitting.selected is some(leaf) { <Seams sitting={@sitting} leaf={leaf}/> }
+      if @sitting.is_finished {
+        <Result job={job} sitting={@sitting}/>
+      } else {
+        <Desk sitting={@sitting}/>
+      }
     </div>
   </main>
+}
+
+view Desk(sitting: session) {
+  <p class="notice" role="status" data-tone={sitting.message.tone}>{sitting.message.text}</p>
+  <Entry sitting={sitting}/>
+  <Tools sitting={sitting}/>
+  <Equations sitting={sitting}/>
+  if sitting.selected is some(leaf) { <Seams sitting={sitting} leaf={leaf}/> }
 }
