@@ -2,9 +2,10 @@
 import ../rules/algebra { solve_for }
 import ../rules/amount { Letter }
 import ../rules/board { Board }
+import ../rules/game { equations }
 import ../rules/marks { forced_by }
 import ../rules/solver { amount_to_carry }
-import ./wording { seam_sum }
+import ./wording { equation_text, seam_question }
 
 pub fn guidance(board: Board, selected: Int?) -> Text {
   leaf = selected else return opening(board)
@@ -13,8 +14,7 @@ pub fn guidance(board: Board, selected: Int?) -> Text {
       "This leaf is {amount.number} on every side, whatever the sketch suggests."
     :ink(amount) if amount.as_letter() is some(letter) => about_letter(board, letter)
     :ink(_) => "This leaf will settle once its letters are known."
-    _ if telling_seam(board, leaf) is some(seam) =>
-      "The two sides of a seam have equal totals, so here you need {seam_sum(board, seam)}."
+    _ if telling_seam(board, leaf) is some(seam) => "The two sides of a seam have equal totals, so here you need {seam_question(board, seam, leaf)}."
     _ if not solvable_letters(board).is_empty() =>
       "No seam gives this leaf yet, but you have enough to solve a letter."
     _ if can_carry(board) => "No seam gives this leaf yet. Look for a seam that has just one blank."
@@ -51,9 +51,11 @@ pub fn solvable_letters(board: Board) -> List<Letter> {
 }
 
 fn about_letter(board: Board, letter: Letter) -> Text {
-  if solvable_letters(board).has(letter) {
-    "You have enough to find {letter.name}. Work it out, and write its value on this leaf."
+  if not solvable_letters(board).has(letter) {
+    "Carry {letter.name} along the seams, until they give enough equations to fix it."
+  } else if equations(board) is [only] {
+    "Solve {equation_text(only)}, and write the value of {letter.name} on this leaf."
   } else {
-    "Carry {letter.name} along the seams until one of them closes and gives an equation."
+    "The equations are enough to fix {letter.name}. Work it out, and write its value on this leaf."
   }
 }

@@ -4,15 +4,11 @@ import ../rules/board { Board }
 import ../rules/game { Move }
 import ../rules/notation { written }
 import ../rules/solver { Step }
-import ./wording { seam_sum }
+import ./wording { seam_question }
 
 pub fn advice(board: Board, step: Step) -> Text {
   match step {
-    :carry(leaf, seam, _) => {
-      var clean = copy board
-      clean.rub_out(leaf)
-      "Look at the marked seam. This leaf is the only one that it still needs: {seam_sum(clean, seam)}."
-    }
+    :carry(leaf, seam, _) => "The marked seam gives this leaf: {seam_question(board, seam, leaf)}."
     :name(_, letter) =>
       "No seam has just one blank. Call this side {letter.name}, and see how far it carries."
     :solve(_, letter, _) =>

@@ -12,10 +12,29 @@ pub fn term_of(board: Board, leaf: Int, is_alone: Bool) -> Text {
   if is_alone or terms(amount).size == 1 { written(amount) } else { "({written(amount)})" }
 }
 
+// Sides that differ by some letters may yet be equal, so the page mustn't say that they aren't.
+pub table Relation | sign: Str {
+  equal            | "="
+  unequal          | "≠"
+  in_doubt         | "against"
+}
+
+pub fn relation(board: Board, seam_number: Int) -> Relation {
+  if not board.is_clashing(seam_number) { return :equal }
+  if board.written_difference(seam_number)?.is_number() == true { :unequal } else { :in_doubt }
+}
+
 // A seam as a sum, such as "15 = 7 + 8".
 pub fn seam_sum(board: Board, seam_number: Int) -> Text {
   seam = board.plan.seams[seam_number]
-  "{side_sum(board, seam.before)} = {side_sum(board, seam.after)}"
+  "{side_sum(board, seam.before)} {relation(board, seam_number).sign} {side_sum(board, seam.after)}"
+}
+
+// The same, with a question mark for this leaf, whatever has been penciled on it.
+pub fn seam_question(board: Board, seam_number: Int, leaf: Int) -> Text {
+  var clean = copy board
+  clean.rub_out(leaf)
+  seam_sum(clean, seam_number)
 }
 
 fn side_sum(board: Board, leaves: [Int]) -> Text {
@@ -44,7 +63,9 @@ pub fn tell(outcome: Outcome, before: Game, after: Game) -> Notice {
     :penciled => Notice {
       text: "No seam bears that out yet, so it stays in pencil until one does.",
     }
-    :clashed(seam) => bad("That doesn't balance: {seam_sum(board, seam).replace("=", "≠")}.")
+    :clashed(seam) if relation(board, seam) == :unequal =>
+      bad("That doesn't balance: {seam_sum(board, seam)}.")
+    :clashed(seam) => bad("The seam's two sides don't read the same: {seam_sum(board, seam)}.")
     :named(letter) => good(
       "This side is now {letter.name}. Carry it along a seam, and write a neighbor in terms of it."
     )

@@ -157,11 +157,14 @@ pub fn Board.substitute(edit self, letter: Letter, amount: Amount) -> Bool {
   true
 }
 
-// Whether a seam has a pencil mark on it and no blanks, and yet its totals differ.
-pub fn Board.is_clashing(self, seam_number: Int) -> Bool {
+// One side's total less the other's, in ink or in pencil, if the seam has no blanks.
+pub fn Board.written_difference(self, seam_number: Int) -> Amount? {
   seam = @plan.seams[seam_number]
-  before = written_total(@marks, seam.before) else return false
-  after = written_total(@marks, seam.after) else return false
-  (seam.before + seam.after).any(leaf => @marks[leaf] is :pencil(_))
-    and not @is_known(before.minus(after))
+  (try written_total(@marks, seam.before)).minus(try written_total(@marks, seam.after))
+}
+
+// Whether a seam has no blanks, and yet its totals differ in a way that the ink doesn't account
+// for.
+pub fn Board.is_clashing(self, seam_number: Int) -> Bool {
+  @written_difference(seam_number) is some(difference) and not @is_known(difference)
 }

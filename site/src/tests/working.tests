@@ -40,6 +40,7 @@ test "a letter is named, carried to an equation and solved" {
   expect player.notice() == "That doesn't agree with the seams. Check your working."
   player.tab.click(player.leaf(18))
   player.tab.click("Solve for x")
+  expect player.notice() == "Solve x − 1 = 8, and write the value of x on this leaf."
   player.tab.click("9")
   player.tab.click("Write")
   expect [9, 10, 1].map(side => player.reading(side)) == ["9", "10", "1"]
@@ -61,4 +62,21 @@ test "a letter isn't suggested while a seam still gives a leaf" {
   player = open_panel(1)
   player.tab.click(player.leaf(14))
   expect player.notice() == "No seam gives this leaf yet. Look for a seam that has just one blank."
+}
+
+test "the page doesn't call two sides unequal when it can't know" {
+  player = open_panel(1)
+  player.write(18, "x")
+  player.write(14, "14")
+  player.write(4, "4")
+  expect player.notice() == "The seam's two sides don't read the same: x against 14 + 4."
+  expect player.seams()[0] == "x against 14 + 4"
+}
+
+test "going back to a wrong mark asks the question again" {
+  player = open_panel(1)
+  player.write(15, "16")
+  player.tab.click(player.leaf(7))
+  player.tab.click(player.leaf(15))
+  expect player.notice().ends_with("you need ? = 7 + 8.") and player.seams()[2] == "16 ≠ 7 + 8"
 }

@@ -1,7 +1,7 @@
 // The player's working: the sums along a leaf's seams, and the equations that have turned up.
 import ../play/guidance { solvable_letters }
 import ../play/session { session }
-import ../play/wording { term_of }
+import ../play/wording { relation, term_of }
 import ../rules/board { Board }
 import ../rules/game { equations }
 import ../rules/notation { written }
@@ -25,7 +25,7 @@ pub view Seams(sitting: session, leaf: Int) {
         </small>
         <span class="sum">
           <span class="before"><Terms board={@board} leaves={seam.before} own={leaf}/></span>
-          if @board.is_clashing(number) { " ≠ " } else { " = " }
+          " {relation(@board, number).sign} "
           <span class="after"><Terms board={@board} leaves={seam.after} own={leaf}/></span>
         </span>
       </button>
