@@ -8,13 +8,29 @@ import ./play/progress
 import ./puzzles/grade { Grade }
 import ./views/drawing { Paints }
 import ./views/gallery { Gallery }
+import ./views/help { Help }
 import ./views/workbench { Workbench }
 
 view Frame(children: view()) {
+  var shows_help = false
+
+  // The focus goes back to the leaf that's picked, so that the player can go on typing.
+  action close_help() {
+    skip if running
+
+    @shows_help = false
+    await next_draw()
+    Window.focus_match(".leaf[aria-current]", 0)
+  }
+
   <Paints/>
   <header>
     <a class="wordmark" href="/"><img src="/icon.svg" alt=""/>"Squares of Gold Leaf"</a>
     <nav>
+      <button class="ghost small" on.click={@shows_help = true}>
+        <Icon name={icons.circle_question_mark}/>
+        <span>"How to play"</span>
+      </button>
       <a
         class="button ghost small"
         href="/book"
@@ -26,6 +42,7 @@ view Frame(children: view()) {
     </nav>
   </header>
   children()
+  if @shows_help { <Help on.close={close_help()}/> }
   <dialog.ConfirmDialog/>
 }
 

@@ -35,3 +35,14 @@ test "Enter hands in the entry, and doesn't press the last button again" {
   player.tab.press("enter")
   expect player.reading(1) == "1"
 }
+
+test "keys that are pressed while the help is open don't reach the sketch" {
+  player = open_panel(1)
+  player.tab.click(player.leaf(15))
+  player.tab.click("How to play")
+  expect player.tab.is_visible("Letters")
+  player.press_all(["5", "h", "escape"])
+  expect not player.tab.is_visible("Letters") and not player.tab.is_visible("Show me")
+  player.press_all(["1", "5", "enter"])
+  expect player.reading(15) == "15"
+}

@@ -11,6 +11,7 @@
   animation: arrive 0.8s ease-out;
 }
 
+h2, p { margin: 0 }
 h2 { color: var(--gold); font-size: 0.9375rem; letter-spacing: 0.18em; text-transform: uppercase }
 
 .measure {

@@ -57,7 +57,7 @@ svg { position: relative; display: block; width: 100%; height: 100% }
 .sheet::before {
   content: "";
   position: absolute;
-  inset: 0;
+  inset: -1px;
   border-radius: inherit;
   background: var(--velvet);
   opacity: 0;

@@ -20,6 +20,7 @@ hgroup p { display: flex; justify-content: space-between; gap: 1rem; color: var(
   display: grid;
   align-items: center;
   min-height: 5.25rem;
+  margin: 0;
   padding: 0.5rem 0.875rem;
   border-left: 3px solid #ffffff40;
   background: #ffffff0a;

@@ -4,6 +4,7 @@ import ../play/keys { keyboard }
 import ../play/session { session }
 import ../puzzles/grade { letters_in_words }
 import ./entry { Entry }
+import ./help { Primer }
 import ./result { Result }
 import ./sheet { Sheet }
 import ./tools { Tools }
@@ -40,5 +41,5 @@ view Desk(sitting: session) {
   <Entry sitting={sitting}/>
   <Tools sitting={sitting}/>
   <Equations sitting={sitting}/>
-  if sitting.selected is some(leaf) { <Seams sitting={sitting} leaf={leaf}/> }
+  if sitting.selected is some(leaf) { <Seams sitting={sitting} leaf={leaf}/> } else { <Primer/> }
 }

@@ -1,0 +1,64 @@
+// The rules: in brief beside the sketch, and in full in a dialog.
+import icons { Icon }
+import widgets/dialog
+import widgets/shortcuts
+import ../play/keys { commands }
+
+pub view Primer() {
+  <figure class="primer">
+    <svg viewBox="0 0 150 112" role="img" aria-label="A leaf of 9 lies on leaves of 5 and 4">
+      <path class="paper" d="M0 0h150v112H0z"/>
+      <path class="line" d="M12 12h126v88H12zM12 52h126M58 52v48"/>
+      <path class="before" d="M17 47.5h116"/>
+      <path class="after" d="M17 56.5h36M63 56.5h70"/>
+      <text x="75" y="37">"9"</text>
+      <text x="35" y="86">"5"</text>
+      <text x="98" y="86">"4"</text>
+    </svg>
+    <figcaption>
+      <strong>"9 = 5 + 4"</strong>
+      "The sketch shows which leaves meet, but don't trust its shapes. Each side that you settle pulls it straighter."
+    </figcaption>
+  </figure>
+}
+
+pub view Help(on.close) {
+  <dialog.Dialog class="help" aria-label="How to play" on.close={on.close()}>
+    <header>
+      <h2>"How to play"</h2>
+      <button class="ghost icon" aria-label="Close" on.click={on.close()}>
+        <Icon name={icons.x}/>
+      </button>
+    </header>
+    <p>
+      "A gilder has covered a panel with square leaves, no two alike and each a whole number wide. "
+      "Find the side of every one."
+    </p>
+    <Primer/>
+    <h3>"Seams"</h3>
+    <p>
+      "The leaves on either side of a seam have equal totals, and so do those along opposite edges of the panel. "
+      "Pick a leaf and write its side. You can leave the sums to the page, as in 18 − 4. "
+      "What a seam bears out is settled, and anything else waits in pencil."
+    </p>
+    <h3>"Letters"</h3>
+    <p>
+      "When no seam has just one blank, write "
+      <i>"x"</i>
+      " on a leaf and carry on, with "
+      <i>"x + 3"</i>
+      " or " <i>"2x − 1"</i> " on its neighbors. In time a seam closes and gives an equation. "
+      "Solve that, and write the value over "
+      <i>"x"</i>
+      ". With two letters, you can also write one in terms of the other. "
+      "Naming a leaf in the middle, near the gold, usually keeps the sums light."
+    </p>
+    <h3>"Grades"</h3>
+    <p>
+      "A panel's grade is the fewest letters that it takes. Use no more than that, and no hints, and your work is flawless."
+    </p>
+    <h3>"Keys"</h3>
+    <p>"Type straight onto the leaf that's picked, and press Enter."</p>
+    <shortcuts.Sheet commands={commands}/>
+  </dialog.Dialog>
+}
