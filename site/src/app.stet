@@ -63,7 +63,7 @@ view FreshPanel(grade: Grade, number: FreshNumber) at "/fresh/{grade}/{number}" 
 
 view Book() at "/book" in Frame { <Gallery/> }
 
-view Elsewhere(error: CallError) at else in Frame { <Missing/> }
+view Elsewhere(_: CallError) at else in Frame { <Missing/> }
 
 view Missing() {
   <main class="flow narrow">

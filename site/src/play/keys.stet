@@ -27,7 +27,10 @@ pub helper keyboard(sitting: session) {
       event.prevent_default()
       sitting.set_draft(sitting.draft + event.key.lower_ascii())
     } else {
-      run(@listener.press(event, commands) else return)
+      shortcut = @listener.press(event, commands) else return
+
+      // A key that's held a moment too long mustn't give the whole panel away.
+      if shortcut != :hint or not event.repeat { run(shortcut) }
     }
 
     // Enter should hand the entry in, and not press whichever button was used last.

@@ -46,3 +46,10 @@ test "keys that are pressed while the help is open don't reach the sketch" {
   player.press_all(["1", "5", "enter"])
   expect player.reading(15) == "15"
 }
+
+test "holding the hint key gives just one hint" {
+  player = open_panel(1)
+  player.tab.key_down("h")
+  for _ in 0..5 { player.tab.key_repeat("h") }
+  expect player.tab.is_visible("Show me") and player.tally() == "2 of 9 gilded"
+}

@@ -91,3 +91,8 @@ test "play goes on when the browser has no room to save it" {
   player.write(1, "1")
   expect player.tally() == "4 of 9 gilded"
 }
+
+test "no run of clicks, keys and reloads makes the page panic" {
+  set_time_limit(120s)
+  open_panel(each(1, 6, 13)).tab.run_random_steps(120)
+}

@@ -6,6 +6,8 @@
   background: radial-gradient(120% 120% at 30% 20%, #f8f1df, #eadbb9);
   box-shadow: 0 18px 50px #0009, inset 0 0 60px #a9803a33;
   color: var(--sepia);
+  overflow: clip;
+  overflow-clip-margin: 1px;
   user-select: none;
   touch-action: manipulation;
 }
@@ -37,6 +39,7 @@ svg { position: relative; display: block; width: 100%; height: 100% }
 
 /* A speck of a leaf is still large enough to press, so it has to lie above its neighbors. */
 .leaf.tiny { z-index: 1 }
+.leaf.tiny:not(.settled) { z-index: 2 }
 
 .leaf:hover { background: #23469c12 }
 .leaf.lettered { background: #5b8cff2e; color: var(--lapis) }
@@ -49,7 +52,7 @@ svg { position: relative; display: block; width: 100%; height: 100% }
 .leaf[aria-current]:not(.settled) { background: #ffffff8c }
 .leaf:focus-visible:not([aria-current]) { outline-style: dotted }
 
-.bars { position: absolute; inset: 0; z-index: 2; pointer-events: none }
+.bars { position: absolute; inset: 0; z-index: 3; pointer-events: none }
 .before { fill: var(--verdigris) }
 .after { fill: var(--madder) }
 

@@ -70,9 +70,7 @@ pub view Equations(sitting: session) {
       </button>
     }
     if @solvable.is_empty() {
-      <small>
-        "Find another, or use this to write one letter in terms of the rest, on its own leaf."
-      </small>
+      <small>"That isn't yet enough to fix a letter. Carry on to find another."</small>
     }
   </section>
 }
