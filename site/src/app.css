@@ -3,8 +3,6 @@ header {
   align-items: center;
   justify-content: space-between;
   height: 3.75rem;
-  max-width: 80rem;
-  margin-inline: auto;
   padding-inline: 1.5rem;
 }
 

@@ -76,8 +76,6 @@ pub fn Game.after(puzzle: Puzzle, moves: [Move]) -> Game {
   game
 }
 
-pub fn Game.is_given(self, leaf: Int) -> Bool { @start.marks[leaf] != :blank }
-
 pub fn Game.play(edit self, move: Move) -> Outcome {
   claim @board.sides == old @board.sides
   claim if fails {

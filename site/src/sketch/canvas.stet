@@ -72,7 +72,7 @@ fn uprights(leaves: [Box]) -> List<Box> {
 
 fn stroke(line: Rect, looseness: F64, seed: F64) -> Text {
   length = line.width + line.height
-  overshoot = looseness * (9.0 + 5.0 * seed.sin())
+  overshoot = looseness * (6.0 + 3.0 * seed.sin())
   sway = looseness * min(2.0 + length / 70.0, 8.0)
   start = point(line, -overshoot, 0.3 * sway * (seed * 1.3).sin())
   first = point(line, length * 0.3, sway * (seed * 2.1).sin())

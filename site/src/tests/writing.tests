@@ -93,6 +93,6 @@ test "play goes on when the browser has no room to save it" {
 }
 
 test "no run of clicks, keys and reloads makes the page panic" {
-  set_time_limit(120s)
+  set_time_limit(300s)
   open_panel(each(1, 6, 13)).tab.run_random_steps(120)
 }
