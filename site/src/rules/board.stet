@@ -37,8 +37,6 @@ pub fn Board.settled(self, leaf: Int) -> Int? {
   if @marks[leaf] is :ink(amount) and amount.is_number() { amount.number } else { none }
 }
 
-pub fn Board.settled_sides(self) -> List<Int?> { indexes(@marks.size).map(leaf => @settled(leaf)) }
-
 pub fn Board.is_finished(self) -> Bool {
   indexes(@marks.size).all(leaf => @settled(leaf) is not none)
 }

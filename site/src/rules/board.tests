@@ -1,5 +1,5 @@
 import ./notation { parse }
-import ./samples { leaf_of, nine }
+import ./samples { leaf_of, nine, settled_sides }
 
 // Moroń's rectangle, with these sides given.
 fn start(given: [Int]) -> Board { Board(nine(), given.map(side => leaf_of(nine(), side))) }
@@ -54,7 +54,7 @@ test "a letter is carried along the seams, and its value settles every leaf" {
   expect not board.is_finished() and board.free_letters() == [Letter.y, :z, :w]
   expect not board.substitute(:x, parse("6"))
   expect board.substitute(:x, parse("7"))
-  expect board.settled_sides() == nine().sides.map(side => some(side))
+  expect settled_sides(board) == nine().sides.map(side => some(side))
   expect board.is_finished() and board.is_free(:x)
 }
 

@@ -1,5 +1,5 @@
 import ./notation { written }
-import ./samples { leaf_of, nine, twenty_one }
+import ./samples { leaf_of, nine, settled_sides, twenty_one }
 
 // Moroń's rectangle, with only its smallest leaf given.
 fn puzzle() -> Puzzle { Puzzle { panel: nine(), givens: [leaf_of(nine(), 1)] } }
@@ -82,5 +82,5 @@ test "whatever the player has done, the solver can finish from there" (picks: Li
   })
 
   game = Game.after(Puzzle { panel, givens: [leaf_of(panel, 2)] }, moves)
-  expect solved(game.board).settled_sides() == panel.sides.map(side => some(side))
+  expect settled_sides(solved(game.board)) == panel.sides.map(side => some(side))
 }

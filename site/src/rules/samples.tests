@@ -1,5 +1,7 @@
 // Panels that several files' tests share.
+import ./board { Board }
 import ./panel { Panel }
+import ./plan { indexes }
 
 // Moroń's rectangle, 33 wide and 32 high:
 //
@@ -29,4 +31,8 @@ pub fn twenty_one() -> Panel {
 // Tests name a leaf by its side, since no two are alike.
 pub fn leaf_of(panel: Panel, side: Int) -> Int {
   panel.sides.find(side) else panic("no leaf has that side")
+}
+
+pub fn settled_sides(board: Board) -> List<Int?> {
+  indexes(board.marks.size).map(leaf => board.settled(leaf))
 }

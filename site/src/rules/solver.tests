@@ -1,7 +1,7 @@
 import ./grading { letters_needed }
 import ./panel { Panel }
 import ./plan { indexes }
-import ./samples { leaf_of, nine, twenty_one }
+import ./samples { leaf_of, nine, settled_sides, twenty_one }
 
 fn grade(panel: Panel, given: [Int]) -> Int {
   letters_needed(panel.plan, given.map(side => leaf_of(panel, side)))
@@ -43,7 +43,7 @@ test "the grade is the fewest letters with which the board can be filled" {
 test "the solver finds every side from any one" {
   leaf = each(0..21)
   panel = twenty_one()
-  expect solved(Board(panel, [leaf])).settled_sides() == panel.sides.map(side => some(side))
+  expect settled_sides(solved(Board(panel, [leaf]))) == panel.sides.map(side => some(side))
 }
 
 test "the solver gets out of a start that wasted every letter" {
@@ -52,4 +52,15 @@ test "the solver gets out of a start that wasted every letter" {
   for at, side in [50, 37, 19, 42] { board.name(leaf_of(panel, side), Letter.all[at]) }
   expect next_step(board) is some(:take_back(_, :w))
   expect solved(board).is_finished()
+}
+
+test "the ways to name two leaves are just the pairs from which the board can be filled" {
+  panel = nine()
+  var pairs = List<List<Int>>()
+  for first in 0..9 {
+    for second in first + 1..9 { pairs.push([first, second]) }
+  }
+
+  expect ways_to_name(panel.plan, List.filled(9, false))
+    == pairs.filter(pair => can_fill(Board(panel, pair), 0))
 }

@@ -55,7 +55,7 @@ fn flipped(rect: Rect) -> Rect {
 pub fn pencil_path(plan: Plan, layout: Layout, looseness: F64, hand: Int) -> Text {
   var path = ""
   for at, line in uprights(plan.leaves) + flip_all(uprights(flip_all(plan.leaves))) {
-    path.add(stroke(rect_of(layout, line), looseness, F64(at * 7 + hand * 131)))
+    path.add(stroke(rect_of(layout, line), looseness, F64(1 + at * 7 + hand * 131)))
   }
 
   path

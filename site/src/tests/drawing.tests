@@ -51,3 +51,35 @@ test "the sketch glides, unless the player has asked for less motion" {
   wait(2s)
   expect (player.seam_path() == early) == is_still
 }
+
+// The points of each stroke, as distances from the top left corner of the finished first panel.
+fn Player.strokes(self) -> List<List<(F64, F64)>> {
+  path = (@seam_path() else "").replace("C", " ")
+  path[1..].split('M').list().map(stroke => stroke.words().list().map(point => {
+    (x, y) = point.cut(',')
+    (across, down) =
+      (x.to_float() else panic("not a number"), y?.to_float() else panic("not a number"))
+    ((across - 500.0) * 32.0 / 748.0 + 16.5, (down - 46.0) * 32.0 / 748.0)
+  }))
+}
+
+fn is_ruled(stroke: [(F64, F64)]) -> Bool {
+  stroke.all(point => point.0 == stroke[0].0) or stroke.all(point => point.1 == stroke[0].1)
+}
+
+test "the seams start out freehand, and end up ruled along the true seams" {
+  player = open_panel(1)
+  expect not player.strokes().any(stroke => is_ruled(stroke))
+  for side in [15, 1, 9, 10, 4, 14, 18] { player.write(side, "{side}") }
+  wait(2s)
+  expect player.strokes().all(stroke => is_ruled(stroke))
+  ends = player.strokes().map(
+    stroke => [stroke[0].0, stroke[0].1, stroke[3].0, stroke[3].1]
+      .map(it => it.abs().to_fixed(0))
+      .join(" ")
+  )
+  expect ends[..6]
+    == ["0 0 0 32", "14 18 14 32", "18 0 18 22", "24 22 24 32", "25 15 25 23", "33 0 33 32"]
+  expect ends[6..]
+    == ["0 0 33 0", "18 15 33 15", "0 18 18 18", "14 22 25 22", "24 23 33 23", "0 32 33 32"]
+}
