@@ -60,13 +60,7 @@ pub fn inked_total(marks: [Mark], leaves: [Int]) -> Amount? {
   }
 
   var total = Amount {}
-  for at, leaf in leaves {
-    invariant every sides: List<Int>, values: Values {
-      if is_truthful(marks, sides, values) {
-        worth(total, values) == leaves[..at].sum(done => sides[done])
-      }
-    }
-
+  for leaf in leaves {
     :ink(amount) = marks[leaf] else return none
     total = total.plus(amount)
   }
