@@ -3,7 +3,6 @@
   gap: 0.875rem;
   padding: 1.75rem 1.5rem;
   border: 3px double #e9c26673;
-  outline: none;
   font-family: var(--font-heading);
   font-size: 1.0625rem;
   line-height: 1.35;
@@ -12,7 +11,7 @@
 }
 
 h2, p { margin: 0 }
-h2 { color: var(--gold); font-size: 0.9375rem; letter-spacing: 0.18em; text-transform: uppercase }
+h2 { outline: none; color: var(--gold); font-size: 0.9375rem; letter-spacing: 0.18em; text-transform: uppercase }
 
 .measure {
   background: linear-gradient(160deg, #c8932c, #fbe9a8 50%, #d3a23a) text;

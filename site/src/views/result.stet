@@ -11,8 +11,8 @@ pub view Result(job: Job, sitting: session) {
 
   (width, height) = measurements(sitting.game.board) else return
 
-  <section class="result" aria-label="Result" tabindex="-1" autofocus>
-    <h2>{@score.title()}</h2>
+  <section class="result" aria-label="Result">
+    <h2 tabindex="-1" autofocus>{@score.title()}</h2>
     <p class="measure">"{width} × {height}"</p>
     <p class="summary">{@score.summary()}</p>
     if not job.story.is_empty() { <p class="story">{job.story}</p> }
