@@ -43,6 +43,23 @@ test "a commission is waiting where it was left, and another follows it" {
   expect tab.address() == "/fresh/journeyman/2"
 }
 
+// The generator works in floats, so this pins it in the page's own JavaScript too.
+test "a commission's address opens the same panel as ever, and its saved game plays on" {
+  tab = open_tab("/fresh/apprentice/2")
+  tab.store(
+    :local,
+    "gold-leaf",
+    `{"records":{"fresh/apprentice/2":{"moves":[{"leaf":5,"entry":"25"}]}}}`,
+  )
+  tab.reload()
+  expect tab.texts(css(".leaf")) == ["", "", "", "", "6", "25", "", "19", "", "", ""]
+  expect tab.texts(css(".tally")) == ["3 of 11 gilded"]
+
+  tab.visit("/fresh/master/1")
+  finish_by_hints(tab)
+  expect tab.texts(css(".leaf")).join(" ") == "115 50 49 81 17 32 34 16 18 15 128 52 94 21 73"
+}
+
 test "a half-typed entry doesn't follow the player to another panel" {
   player = open_panel(1)
   player.tab.click(player.leaf(15))
