@@ -1,9 +1,12 @@
 import random
+import ../play/hints { move_for }
 import ../puzzles/book { patterns }
 import ../puzzles/fresh { fresh_puzzle }
 import ../puzzles/grade { Grade }
+import ../rules/game { Game, Puzzle }
 import ../rules/panel { Panel }
 import ../rules/plan { indexes, last_line }
+import ../rules/solver { next_step }
 import ./rough { rough_layout }
 
 // Where the lines truly are, worked out from all of the sides.
@@ -42,22 +45,39 @@ fn error(drawn: Layout, truth: Layout) -> F64 {
   max(0.0, 1.0 - dot(one, other) * dot(one, other) / dot(one, one) / dot(other, other)).sqrt()
 }
 
-// Settles the sides in a random order, and checks the drawing after each.
-fn check_straightening(panel: Panel, seed: Int) {
+// Checks the drawing after each side but the first `given`, which were there from the start.
+fn check_each_step(panel: Panel, settled: [Settled], given: Size) {
   (plan, truth, rough) = (panel.plan, true_layout(panel), rough_layout(panel.plan))
-  var rng = random.new(seed)
-  var settled = indexes(panel.sides.size).map(leaf => Settled { leaf, side: panel.sides[leaf] })
-  rng.shuffle(edit settled)
-
   var last_error = error(rough, truth)
-  for count in 2..=settled.size {
-    layout = straightened(plan, rough, settled[..count], 1)
+  for count in given + 1..=settled.size {
+    layout = straightened(plan, rough, settled[..count], given)
     expect Plan.of(plan.leaves.map(leaf => layout.place(leaf))) == plan
     expect error(layout, truth) < last_error
     last_error = error(layout, truth)
   }
 
   expect last_error < 0.0002
+}
+
+fn shuffled_sides(panel: Panel, seed: Int) -> List<Settled> {
+  var rng = random.new(seed)
+  var settled = indexes(panel.sides.size).map(leaf => Settled { leaf, side: panel.sides[leaf] })
+  rng.shuffle(edit settled)
+  settled
+}
+
+// Settles the sides in a random order, from one given and from two.
+fn check_straightening(panel: Panel, seed: Int) {
+  for given in 1..=2 { check_each_step(panel, shuffled_sides(panel, seed), given) }
+}
+
+// Starts from the puzzle's own givens, and goes on in the hints' order and in a random one.
+fn check_as_played(puzzle: Puzzle) {
+  var game = Game(puzzle)
+  rest = shuffled_sides(puzzle.panel, 1).filter(it => not puzzle.givens.has(it.leaf))
+  check_each_step(puzzle.panel, game.settled + rest, puzzle.givens.size)
+  while next_step(game.board) is some(step) { _ = game.play(move_for(step)) }
+  check_each_step(puzzle.panel, game.settled, puzzle.givens.size)
 }
 
 test "each settled side brings the drawing closer to the truth, and the same leaves still meet" {
@@ -71,6 +91,14 @@ test "fresh panels straighten too" {
   set_time_limit(120s)
   for seed in 0..40 {
     check_straightening(fresh_puzzle(Grade.all[seed % 4], seed).panel, seed)
+  }
+}
+
+test "a puzzle straightens from its own givens, of which an Apprentice panel has two" {
+  set_time_limit(120s)
+  for pattern in patterns { check_as_played(pattern.puzzle) }
+  for number in 1..=25 {
+    for grade in Grade.all { check_as_played(fresh_puzzle(grade, number)) }
   }
 }
 
