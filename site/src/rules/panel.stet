@@ -1,9 +1,21 @@
 // A panel is a rectangle that's covered by squares of different sizes.
-import ./box { Box, has_crossing }
+import ./box { Box, are_all_apart, fill, has_crossing, is_covered, is_square }
 import ./plan { Plan, Seam, in_plan_order }
 
-pub type Panel { pub readonly plan: Plan, pub readonly sides: List<Int> }
+pub type Panel {
+  pub readonly plan: Plan,
+  pub readonly sides: List<Int>,
+  squares: List<Box>,
+  width: Int,
+  height: Int,
+}
   claim @sides.size == @plan.leaves.size
+  // Each leaf is a square of its side, and together they cover the panel with no gap or overlap.
+  claim @squares.size == @sides.size and every leaf, square in @squares {
+    is_square(square) and square.right - square.left == @sides[leaf]
+  }
+  claim @width >= 1 and @height >= 1 and fill(@squares, @width, @height)
+  claim not has_crossing(@squares)
   claim every side in @sides { side >= 1 }
   // No two leaves are the same size.
   claim every later in 0..@sides.size {
@@ -25,14 +37,17 @@ pub spec fn are_level(one: [Int], other: [Int], sides: [Int]) -> Bool {
 pub fn Panel.lay(width: Int, sides: [Int]) -> Panel? {
   squares = try lay_squares(width, sides)
   if has_crossing(squares) { return none }
-  plan = Plan.of(squares)
-  Panel.checked(plan, in_plan_order(squares).map(square => square.width()))
+  Panel.checked(Plan.of(squares), in_plan_order(squares), width, height_of(squares))
 }
 
-fn Panel.checked(take plan: Plan, take sides: List<Int>) -> Panel? {
+fn Panel.checked(take plan: Plan, take squares: List<Box>, width: Int, height: Int) -> Panel? {
+  proved require width >= 1 and height >= 1 and fill(squares, width, height)
+  proved require not has_crossing(squares) and every square in squares { is_square(square) }
+
+  sides = squares.map(square => square.width())
   if sides.size != plan.leaves.size or sides.any(side => side < 1) { return none }
   if has_repeat(sides) or not plan.seams.all(seam => is_balanced(seam, sides)) { return none }
-  Panel { plan, sides }
+  Panel { plan, sides, squares, width, height }
 }
 
 fn has_repeat(sides: [Int]) -> Bool {
@@ -51,11 +66,39 @@ fn is_balanced(seam: Seam, sides: [Int]) -> Bool {
     and seam.before.sum(leaf => sides[leaf]) == seam.after.sum(leaf => sides[leaf])
 }
 
+fn height_of(squares: [Box]) -> Int { squares.map(square => square.bottom).max() else 0 }
+
 // The result is none if a square doesn't fit its gap, or if the last ones leave a ragged edge.
 pub fn lay_squares(width: Int, sides: [Int]) -> List<Box>? {
+  claim if result is some(laid) {
+    width >= 1 and height_of(laid) >= 1 and fill(laid, width, height_of(laid))
+  }
+
+  claim if result is some(laid) {
+    laid.size == sides.size and every at, square in laid {
+      is_square(square) and square.right - square.left == sides[at]
+    }
+  }
+
   if width < 1 or sides.is_empty() { return none }
   var depths = List.filled(width, 0), squares = List<Box>()
-  for side in sides {
+  for done, side in sides {
+    invariant depths.size == width and squares.size == done and are_all_apart(squares)
+    invariant every at, square in squares {
+      is_square(square) and square.right - square.left == sides[at]
+    }
+
+    // Each column is covered down to its depth, and no further.
+    invariant every x in 0..width {
+      depths[x] >= 0 and every y in 0..depths[x] { is_covered(squares, x, y) }
+    }
+
+    invariant every square in squares {
+      0 <= square.left < square.right <= width
+        and square.top >= 0
+        and every x in square.left..square.right { square.bottom <= depths[x] }
+    }
+
     top = try depths.min()
     left = try depths.find(top)
     if side < 1 or side > width - left { return none }

@@ -22,6 +22,8 @@ pub fn Plan.of(boxes: [Box]) -> Plan {
 
 // Puts the boxes in the order in which their plan lists them, which is roughly that of reading.
 pub fn in_plan_order(boxes: [Box]) -> List<Box> {
+  claim is_permutation(result, boxes)
+
   tight = tightened(boxes)
   positions = indexes(boxes.size).sorted_by(at => (tight[at].top, tight[at].left))
   positions.map(at => boxes[at])
