@@ -18,6 +18,10 @@ pub fn Box.rests_on(self, other: Box) -> Bool {
   @bottom == other.top and @left < other.right and other.left < @right
 }
 
+pub fn Box.is_left_of(self, other: Box) -> Bool {
+  @right == other.left and @top < other.bottom and other.top < @bottom
+}
+
 // Where four boxes share a corner, a sketch couldn't show which of the two seams runs through.
 pub fn has_crossing(boxes: [Box]) -> Bool {
   boxes.any(a => boxes.any(b => a.right == b.left and a.bottom == b.top))

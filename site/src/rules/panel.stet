@@ -1,6 +1,7 @@
 // A panel is a rectangle that's covered by squares of different sizes.
 import ./box { Box, are_all_apart, fill, has_crossing, is_covered, is_square }
 import ./plan { Plan, Seam, in_plan_order }
+import ./survey { has_true_seams, is_plan_of, meet_alike }
 
 pub type Panel {
   pub readonly plan: Plan,
@@ -16,6 +17,9 @@ pub type Panel {
   }
   claim @width >= 1 and @height >= 1 and fill(@squares, @width, @height)
   claim not has_crossing(@squares)
+  // The plan has just the squares' seams, and the same leaves meet in it.
+  claim has_true_seams(@plan, @squares, Box { left: 0, top: 0, right: @width, bottom: @height })
+  claim meet_alike(@plan.leaves, @squares)
   claim every side in @sides { side >= 1 }
   // No two leaves are the same size.
   claim every later in 0..@sides.size {
@@ -47,6 +51,10 @@ fn Panel.checked(take plan: Plan, take squares: List<Box>, width: Int, height: I
   sides = squares.map(square => square.width())
   if sides.size != plan.leaves.size or sides.any(side => side < 1) { return none }
   if has_repeat(sides) or not plan.seams.all(seam => is_balanced(seam, sides)) { return none }
+  if not is_plan_of(plan, squares, Box { left: 0, top: 0, right: width, bottom: height }) {
+    panic("the plan was misread from its squares")
+  }
+
   Panel { plan, sides, squares, width, height }
 }
 

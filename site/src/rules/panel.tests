@@ -1,3 +1,4 @@
+import ../puzzles/book { patterns }
 import ./samples { leaf_of, nine, nine_sides, twenty_one }
 
 fn sides_along(panel: Panel, seam: Seam) -> (List<Int>, List<Int>) {
@@ -28,6 +29,18 @@ test "a leaf's four seams are listed clockwise from the top" {
   around = panel.plan.seams_around(leaf_of(panel, 9))
   expect around.map(seam => sides_along(panel, panel.plan.seams[seam]))
     == [([1, 8], [9]), ([15, 8, 9], [18, 14]), ([14, 10, 9], [18, 15]), ([10], [1, 9])]
+}
+
+test "on each panel in the book, the seams round a leaf are those along its four edges" {
+  plan = patterns[each(0..patterns.size)].puzzle.panel.plan
+  for leaf in 0..plan.leaves.size {
+    [top, right, bottom, left] =
+      plan.seams_around(leaf).map(at => plan.seams[at]) else panic("a leaf has four seams")
+    expect not top.is_upright and top.after.has(leaf)
+    expect right.is_upright and right.before.has(leaf)
+    expect not bottom.is_upright and bottom.before.has(leaf)
+    expect left.is_upright and left.after.has(leaf)
+  }
 }
 
 test "the leaves of Duijvestijn's square cover its area" {
