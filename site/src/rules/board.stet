@@ -2,7 +2,7 @@
 // ink only when the seams force it.
 import ./algebra { all_hold, follows }
 import ./amount { Amount, Letter, Values, worth }
-import ./marks { Mark, forced_by, inked_total, is_truthful, written_total }
+import ./marks { Mark, forced_by, inked_total, is_settled, is_truthful, written_total }
 import ./panel { Panel, balances }
 import ./plan { Plan, indexes }
 
@@ -16,6 +16,7 @@ pub type Board {
 }
   claim every seam in @plan.seams { balances(seam, @sides) }
   claim is_truthful(@marks, @sides, @values)
+  claim @marks.size == @plan.leaves.size
 
 pub fn Board.new(panel: Panel, givens: [Int]) -> Board {
   claim result.sides == panel.sides
@@ -32,12 +33,15 @@ pub fn Board.new(panel: Panel, givens: [Int]) -> Board {
 pub fn Board.settled(self, leaf: Int) -> Int? {
   require 0 <= leaf < @marks.size
   claim if result is some(side) { side == @sides[leaf] }
+  claim (result is not none) == is_settled(@marks[leaf])
   claim never panics
 
   if @marks[leaf] is :ink(amount) and amount.is_number() { amount.number } else { none }
 }
 
 pub fn Board.is_finished(self) -> Bool {
+  claim result == every mark in @marks { is_settled(mark) }
+
   indexes(@marks.size).all(leaf => @settled(leaf) is not none)
 }
 
@@ -87,13 +91,18 @@ pub fn Board.take_back(edit self, letter: Letter) {
 
 // Inks each pencil mark that a seam bears out, and then those that follow from it, and so on.
 pub fn Board.ink_in(edit self) {
-  claim @sides == old @sides
+  claim @sides == old @sides and @plan == old @plan
+  claim every leaf, mark in old @marks {
+    @marks[leaf] == mark or (mark is :pencil(amount) and @marks[leaf] == :ink(amount))
+  }
 
   while @next_to_ink() is some((leaf, amount)) { @marks[leaf] = :ink(amount) }
 }
 
 fn Board.next_to_ink(self) -> (Int, Amount)? {
-  claim if result is some((leaf, amount)) { worth(amount, @values) == @sides[leaf] }
+  claim if result is some((leaf, amount)) {
+    @marks.get(leaf) == Mark.pencil(amount) and worth(amount, @values) == @sides[leaf]
+  }
 
   for leaf, mark in @marks {
     if mark is :pencil(amount) and @witness(leaf, amount) is not none { return (leaf, amount) }
@@ -139,7 +148,10 @@ pub fn Board.differences(self) -> List<Amount> {
 // Writes `amount` in place of the letter everywhere, if the seams show that the two are equal.
 pub fn Board.substitute(edit self, letter: Letter, amount: Amount) -> Bool {
   claim @sides == old @sides
-  claim if not result { @marks == old @marks }
+  claim if not result { identical(self, old self) }
+  claim every leaf, mark in old @marks {
+    if not mark.mentions(letter) { @marks[leaf] == mark }
+  }
 
   if not @is_known(amount.minus(Amount.of(letter))) { return false }
   var marks = List<Mark>()

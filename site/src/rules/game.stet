@@ -2,7 +2,7 @@
 import ./algebra { follows, solve_for }
 import ./amount { Amount, Letter }
 import ./board { Board }
-import ./marks { inked_total }
+import ./marks { Mark, inked_total, is_settled, keeps_settled }
 import ./notation { Slip, parse }
 import ./panel { Panel }
 import ./plan { indexes }
@@ -48,6 +48,28 @@ pub type Game {
 }
   claim @board.sides == @start.sides
   claim are_true(@settled, @board.sides)
+  // The list has each leaf that's settled on the board, just once, and no other.
+  claim @settled.all_distinct(it => it.leaf)
+  claim every it in @settled { is_settled(@board.marks[it.leaf]) }
+  claim every leaf, mark in @board.marks {
+    if is_settled(mark) { lists(@settled, leaf) }
+  }
+
+// The sketch is made true, and framed, when the list is as long as there are leaves.
+pub proof fn a_full_list_means_finished(game: Game) {
+  claim game.settled.size <= game.board.plan.leaves.size
+  claim (game.settled.size == game.board.plan.leaves.size)
+    == every mark in game.board.marks { is_settled(mark) }
+
+  pigeonhole_in_range(game.settled, it => it.leaf, 0, game.board.marks.size)
+  if every mark in game.board.marks { is_settled(mark) } {
+    pigeonhole(range_list(0, game.board.marks.size), leaf => leaf, game.settled.map(it => it.leaf))
+  }
+}
+
+spec fn lists(settled: [Settled], leaf: Int) -> Bool {
+  any it in settled { it.leaf == leaf }
+}
 
 spec fn are_true(settled: [Settled], sides: [Int]) -> Bool {
   every it in settled { 0 <= it.leaf < sides.size and it.side == sides[it.leaf] }
@@ -78,9 +100,11 @@ pub fn Game.after(puzzle: Puzzle, moves: [Move]) -> Game {
 
 pub fn Game.play(edit self, move: Move) -> Outcome {
   claim @board.sides == old @board.sides
-  claim if fails {
-    @board.marks == old @board.marks and @letters_named == old @letters_named
-  }
+  claim if fails { identical(self, old self) }
+
+  // No move takes gold off a leaf, or changes the order in which it was laid.
+  claim @settled.size >= old @settled.size
+  claim every at, it in old @settled { @settled[at] == it }
 
   if @board.settled(move.leaf) is not none { fail Refusal.already_settled }
   if move.entry.is_blank() { return erase(edit @board, move.leaf) }
@@ -88,13 +112,23 @@ pub fn Game.play(edit self, move: Move) -> Outcome {
   var outcome = write(edit @board, move.leaf, amount)
   if outcome is :named(_) { @letters_named += 1 }
   @board.ink_in()
-  if is_right_in_pencil(@board) { (@board, outcome) = (solved(@start), :balanced_throughout) }
+  if is_right_in_pencil(@board) {
+    (@board, outcome) = (confirmed(@board, @start), :balanced_throughout)
+  }
+
   @settled += newly_settled(@board, @settled)
   outcome
 }
 
 fn newly_settled(board: Board, earlier: [Settled]) -> List<Settled> {
-  claim are_true(result, board.sides)
+  claim are_true(result, board.sides) and result.all_distinct(it => it.leaf)
+  claim every it in result {
+    is_settled(board.marks[it.leaf]) and not lists(earlier, it.leaf)
+  }
+
+  claim every leaf, mark in board.marks {
+    if is_settled(mark) { lists(earlier, leaf) or lists(result, leaf) }
+  }
 
   var found = List<Settled>()
   for leaf in 0..board.marks.size {
@@ -120,6 +154,10 @@ pub fn equations(board: Board) -> List<Equation> {
 }
 
 fn erase(edit board: Board, leaf: Int) -> Outcome {
+  claim board.sides == old board.sides and keeps_settled(old board.marks, board.marks)
+  claim keeps_settled(board.marks, old board.marks)
+  claim if fails { identical(board, old board) }
+
   if board.marks[leaf] is :ink(amount) {
     letter = amount.as_letter() else fail Refusal.in_ink
     board.take_back(letter)
@@ -181,4 +219,23 @@ fn is_right_in_pencil(board: Board) -> Bool {
   not board.is_finished()
     and board.marks.all(mark => mark.amount() is some(amount) and amount.is_number())
     and not indexes(board.plan.seams.size).any(seam => board.is_clashing(seam))
+}
+
+// The same numbers in ink. The solver finds them afresh from the givens, so that they needn't be
+// taken on trust.
+fn confirmed(penciled: Board, start: Board) -> Board {
+  proved require penciled.sides == start.sides
+  claim result.sides == start.sides
+  claim every leaf, mark in result.marks {
+    is_settled(mark) and mark.amount() == penciled.marks[leaf].amount()
+  }
+
+  answer = solved(start)
+  for leaf, mark in answer.marks {
+    if answer.settled(leaf) is none or mark.amount() != penciled.marks[leaf].amount() {
+      panic("the solver didn't reach the answer that was penciled in")
+    }
+  }
+
+  answer
 }

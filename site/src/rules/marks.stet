@@ -17,6 +17,15 @@ pub fn Mark.mentions(self, letter: Letter) -> Bool {
   @amount() is some(amount) and amount.count(letter) != 0
 }
 
+pub spec fn is_settled(mark: Mark) -> Bool { mark is :ink(amount) and amount.is_number() }
+
+// Each side that was settled still is.
+pub spec fn keeps_settled(earlier: [Mark], later: [Mark]) -> Bool {
+  earlier.size == later.size and every leaf, mark in earlier {
+    if is_settled(mark) { later[leaf] == mark }
+  }
+}
+
 // Everything that's in ink is the true side of its leaf, when the letters have these values.
 pub spec fn is_truthful(marks: [Mark], sides: [Int], values: Values) -> Bool {
   marks.size == sides.size and every leaf, mark in marks {
