@@ -1,5 +1,4 @@
 // What the page suggests when there's no move to report.
-import ../rules/algebra { solve_for }
 import ../rules/amount { Letter }
 import ../rules/board { Board }
 import ../rules/game { equations }
@@ -47,7 +46,7 @@ pub fn telling_seam(board: Board, leaf: Int) -> Int? {
 
 // The letters whose values the equations have fixed.
 pub fn solvable_letters(board: Board) -> List<Letter> {
-  Letter.all.filter(letter => solve_for(board.differences(), letter) is not none)
+  Letter.all.filter(letter => board.value_of(letter) is not none)
 }
 
 fn about_letter(board: Board, letter: Letter) -> Text {

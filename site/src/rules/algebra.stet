@@ -5,6 +5,10 @@ pub spec fn all_hold(equations: [Amount], values: Values) -> Bool {
   every equation in equations { worth(equation, values) == 0 }
 }
 
+spec fn all_lack(equations: [Amount], letter: Letter) -> Bool {
+  every equation in equations { equation.count(letter) == 0 }
+}
+
 // Whether the equations force `statement` to come to zero too.
 pub fn follows(equations: [Amount], statement: Amount) -> Bool {
   claim every values: Values {
@@ -29,8 +33,22 @@ pub fn follows(equations: [Amount], statement: Amount) -> Bool {
 
 // The letter's value, if the equations leave it only one.
 pub fn solve_for(equations: [Amount], wanted: Letter) -> Int? {
+  claim every values: Values {
+    if result is some(value) and all_hold(equations, values) {
+      worth(Amount.of(wanted), values) == value
+    }
+  }
+
   var rows: List<Amount> = equations
-  for letter in Letter.all {
+  for done, letter in Letter.all {
+    invariant every values: Values {
+      if all_hold(equations, values) { all_hold(rows, values) }
+    }
+
+    invariant every gone: Letter {
+      if Int(gone) < done and gone != wanted { all_lack(rows, gone) }
+    }
+
     if letter == wanted { continue }
     pivot = rows.first_where(row => row.count(letter) != 0) else continue
     rows = cancel_in_all(rows, letter, pivot)
@@ -46,6 +64,12 @@ fn cancel_in_all(rows: [Amount], letter: Letter, pivot: Amount) -> List<Amount> 
     if all_hold(rows, values) and worth(pivot, values) == 0 { all_hold(result, values) }
   }
 
+  claim every gone: Letter {
+    if gone == letter or (all_lack(rows, gone) and pivot.count(gone) == 0) {
+      all_lack(result, gone)
+    }
+  }
+
   var canceled = List<Amount>()
   for row in rows { canceled.push(cancel(row, letter, pivot)) }
   canceled
@@ -58,12 +82,21 @@ fn cancel(row: Amount, letter: Letter, pivot: Amount) -> Amount {
     if worth(pivot, values) == 0 { (worth(result, values) == 0) == (worth(row, values) == 0) }
   }
 
+  claim every gone: Letter {
+    if gone == letter or (row.count(gone) == 0 and pivot.count(gone) == 0) {
+      result.count(gone) == 0
+    }
+  }
+
   in_lowest_terms(row.times(pivot.count(letter)).minus(pivot.times(row.count(letter))))
 }
 
 // This keeps the numbers from growing with each letter that's canceled.
 fn in_lowest_terms(row: Amount) -> Amount {
   claim every values: Values { (worth(result, values) == 0) == (worth(row, values) == 0) }
+  claim every gone: Letter {
+    if row.count(gone) == 0 { result.count(gone) == 0 }
+  }
 
   row.divided(common_factor([row.number, row.x, row.y, row.z, row.w])) else row
 }

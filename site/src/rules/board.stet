@@ -1,6 +1,6 @@
 // The board is a puzzle in the course of being solved. It doesn't hold the answer: a mark goes into
 // ink only when the seams force it.
-import ./algebra { all_hold, follows }
+import ./algebra { all_hold, follows, solve_for }
 import ./amount { Amount, Letter, Values, worth }
 import ./marks { Mark, forced_by, inked_total, is_settled, is_truthful, written_total }
 import ./panel { Panel, balances }
@@ -28,6 +28,9 @@ pub fn Board.new(panel: Panel, givens: [Int]) -> Board {
 
   Board { plan: panel.plan, marks, sides: proof_only(panel.sides), values: proof_only(Values {}) }
 }
+
+// What an amount comes to, given the sides that its letters name.
+pub spec fn Board.worth_of(self, amount: Amount) -> Int { worth(amount, @values) }
 
 // The leaf's side, once it's in ink as a plain number.
 pub fn Board.settled(self, leaf: Int) -> Int? {
@@ -143,6 +146,13 @@ pub fn Board.differences(self) -> List<Amount> {
   }
 
   found
+}
+
+// The letter's value, if the seams that are all in ink leave it only one.
+pub fn Board.value_of(self, letter: Letter) -> Int? {
+  claim if result is some(value) { @worth_of(Amount.of(letter)) == value }
+
+  solve_for(@differences(), letter)
 }
 
 // Writes `amount` in place of the letter everywhere, if the seams show that the two are equal.

@@ -1,5 +1,4 @@
 // The solver plays by the same rules as the player, and uses as few letters as it can.
-import ./algebra { solve_for }
 import ./amount { Amount, Letter }
 import ./board { Board }
 import ./grading { ways_to_name }
@@ -11,8 +10,19 @@ pub type Step =
   | solve(leaf: Int, letter: Letter, value: Int)
   | take_back(leaf: Int, letter: Letter)
 
+// Whatever the step would have written on its leaf is that leaf's true side.
+spec fn is_true(step: Step?, board: Board) -> Bool {
+  match step {
+    some(:carry(leaf, _, amount)) => board.sides.get(leaf) == board.worth_of(amount)
+    some(:solve(leaf, _, value)) => board.sides.get(leaf) == value
+    else => true
+  }
+}
+
 // A good thing to do next, unless the board is finished.
 pub fn next_step(board: Board) -> Step? {
+  claim is_true(result, board)
+
   if letter_to_solve(board) is some(step) { return step }
   if amount_to_carry(board) is some(step) { return step }
   letter_to_name(board)
@@ -41,9 +51,10 @@ pub fn take_step(edit board: Board, step: Step) {
 }
 
 fn letter_to_solve(board: Board) -> Step? {
-  equations = board.differences()
+  claim is_true(result, board)
+
   for letter in Letter.all {
-    if solve_for(equations, letter) is some(value) and board.home_of(letter) is some(leaf) {
+    if board.value_of(letter) is some(value) and board.home_of(letter) is some(leaf) {
       return :solve(leaf, letter, value)
     }
   }
@@ -53,6 +64,8 @@ fn letter_to_solve(board: Board) -> Step? {
 
 // Of the leaves that a seam gives, this takes the one with the smallest amount to write.
 pub fn amount_to_carry(board: Board) -> Step? {
+  claim is_true(result, board)
+
   var best: Step? = none, least = Int.max_value()
   for at, seam in board.plan.seams {
     leaf =
