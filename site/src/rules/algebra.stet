@@ -15,6 +15,27 @@ pub fn follows(equations: [Amount], statement: Amount) -> Bool {
     if result and all_hold(equations, values) { worth(statement, values) == 0 }
   }
 
+  reduced(equations, statement).is_zero()
+}
+
+// Whether they force it not to.
+pub fn rules_out(equations: [Amount], statement: Amount) -> Bool {
+  claim every values: Values {
+    if result and all_hold(equations, values) { worth(statement, values) != 0 }
+  }
+
+  rest = reduced(equations, statement)
+  rest.is_number() and rest.number != 0
+}
+
+// What's left of a statement, once the equations have got rid of all the letters that they can.
+fn reduced(equations: [Amount], statement: Amount) -> Amount {
+  claim every values: Values {
+    if all_hold(equations, values) {
+      (worth(result, values) == 0) == (worth(statement, values) == 0)
+    }
+  }
+
   var rows: List<Amount> = equations, rest = statement
   for letter in Letter.all {
     invariant every values: Values {
@@ -28,7 +49,7 @@ pub fn follows(equations: [Amount], statement: Amount) -> Bool {
     rows = cancel_in_all(rows, letter, pivot)
   }
 
-  rest.is_zero()
+  rest
 }
 
 // The letter's value, if the equations leave it only one.

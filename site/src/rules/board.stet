@@ -1,6 +1,6 @@
 // The board is a puzzle in the course of being solved. It doesn't hold the answer: a mark goes into
 // ink only when the seams force it.
-import ./algebra { all_hold, follows, solve_for }
+import ./algebra { all_hold, follows, rules_out, solve_for }
 import ./amount { Amount, Letter, Values, worth }
 import ./marks { Mark, forced_by, inked_total, is_settled, is_truthful, written_total }
 import ./panel { Panel, balances }
@@ -132,6 +132,13 @@ pub fn Board.is_known(self, statement: Amount) -> Bool {
   claim if result { worth(statement, @values) == 0 }
 
   statement.is_zero() or follows(@differences(), statement)
+}
+
+// Whether they force it not to be.
+pub fn Board.is_ruled_out(self, statement: Amount) -> Bool {
+  claim if result { worth(statement, @values) != 0 }
+
+  rules_out(@differences(), statement)
 }
 
 // For each seam that's all in ink, one side's total less the other's.

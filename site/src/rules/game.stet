@@ -1,5 +1,5 @@
 // A game takes what the player writes on a leaf, and decides what it means.
-import ./algebra { follows, solve_for }
+import ./algebra { follows }
 import ./amount { Amount, Letter }
 import ./board { Board }
 import ./marks { Mark, inked_total, is_settled, keeps_settled }
@@ -106,6 +106,11 @@ pub fn Game.play(edit self, move: Move) -> Outcome {
   claim @settled.size >= old @settled.size
   claim every at, it in old @settled { @settled[at] == it }
 
+  // A right entry is never called wrong.
+  claim if parse(move.entry) returns entered and fails Refusal.contradicted {
+    @board.worth_of(entered) != @board.sides[move.leaf]
+  }
+
   if @board.settled(move.leaf) is not none { fail Refusal.already_settled }
   if move.entry.is_blank() { return erase(edit @board, move.leaf) }
   amount = parse(move.entry) catch slip { fail Refusal.slip(slip) }
@@ -192,8 +197,7 @@ fn write(edit board: Board, leaf: Int, amount: Amount) -> Outcome {
 fn rewrite(edit board: Board, inked: Amount, amount: Amount) -> Outcome {
   statement = inked.minus(amount)
   if not board.is_known(statement) {
-    is_fixed = statement.letters().all(letter => solve_for(board.differences(), letter) is not none)
-    fail if is_fixed { Refusal.contradicted } else { Refusal.not_yet_shown }
+    fail if board.is_ruled_out(statement) { Refusal.contradicted } else { Refusal.not_yet_shown }
   }
 
   for letter in inked.letters() {

@@ -45,6 +45,16 @@ test "each kind of mistake gets its own refusal" {
   expect game.play(on(7, "6")) fails Refusal.contradicted
 }
 
+test "an entry that the equations rule out is contradicted, even if they fix none of its letters" {
+  given = Puzzle { panel: nine(), givens: [leaf_of(nine(), 7), leaf_of(nine(), 8)] }
+  var game = Game.after(given, [on(18, "x"), on(4, "y"), on(15, "15")])
+
+  // The seams say that x + y = 22, and no more.
+  expect game.play(on(4, "23-x")) fails Refusal.contradicted
+  expect game.play(on(4, "5")) fails Refusal.not_yet_shown
+  expect game.play(on(4, "22-x")) == :replaced(:y, parse("22-x"))
+}
+
 test "taking a letter back rubs out every mark that has it, and no other" {
   var game = carried()
   expect game.play(on(7, "")) == :took_back(:x)
