@@ -2,7 +2,7 @@
 // ink only when the seams force it.
 import ./algebra { all_hold, follows, rules_out, solve_for }
 import ./amount { Amount, Letter, Values, worth }
-import ./marks { Mark, forced_by, inked_total, is_settled, is_truthful, written_total }
+import ./marks { Mark, forced_by, inked_total, is_in_reach, is_settled, is_truthful, written_total }
 import ./panel { Panel, balances }
 import ./plan { Plan, indexes }
 
@@ -17,6 +17,7 @@ pub type Board {
   claim every seam in @plan.seams { balances(seam, @sides) }
   claim is_truthful(@marks, @sides, @values)
   claim @marks.size == @plan.leaves.size
+  claim every side in @sides { side >= 1 }
 
 pub fn Board.new(panel: Panel, givens: [Int]) -> Board {
   claim result.sides == panel.sides
@@ -99,6 +100,8 @@ pub fn Board.ink_in(edit self) {
     @marks[leaf] == mark or (mark is :pencil(amount) and @marks[leaf] == :ink(amount))
   }
 
+  claim @has_none_due()
+
   while @next_to_ink() is some((leaf, amount)) { @marks[leaf] = :ink(amount) }
 }
 
@@ -107,6 +110,8 @@ fn Board.next_to_ink(self) -> (Int, Amount)? {
     @marks.get(leaf) == Mark.pencil(amount) and worth(amount, @values) == @sides[leaf]
   }
 
+  claim if result is none { @has_none_due() }
+
   for leaf, mark in @marks {
     if mark is :pencil(amount) and @witness(leaf, amount) is not none { return (leaf, amount) }
   }
@@ -114,9 +119,23 @@ fn Board.next_to_ink(self) -> (Int, Amount)? {
   none
 }
 
+// The amount is the leaf's side as a plain number, and a seam's settled leaves show it.
+pub spec fn Board.is_due(self, leaf: Int, amount: Amount) -> Bool {
+  opaque
+
+  amount.is_number()
+    and @sides.get(leaf) == amount.number
+    and is_in_reach(@plan.seams, @marks, leaf)
+}
+
+spec fn Board.has_none_due(self) -> Bool {
+  every leaf, mark in @marks { not (mark is :pencil(amount) and @is_due(leaf, amount)) }
+}
+
 // A seam that shows this amount to be the leaf's side.
 pub fn Board.witness(self, leaf: Int, amount: Amount) -> Int? {
   claim if result is not none { worth(amount, @values) == @sides[leaf] }
+  claim if @is_due(leaf, amount) { result is not none }
 
   for at, seam in @plan.seams {
     if forced_by(seam, @marks, leaf) is some(forced) and @is_known(forced.minus(amount)) {
@@ -164,7 +183,7 @@ pub fn Board.value_of(self, letter: Letter) -> Int? {
 
 // Writes `amount` in place of the letter everywhere, if the seams show that the two are equal.
 pub fn Board.substitute(edit self, letter: Letter, amount: Amount) -> Bool {
-  claim @sides == old @sides
+  claim @sides == old @sides and @plan == old @plan
   claim if not result { identical(self, old self) }
   claim every leaf, mark in old @marks {
     if not mark.mentions(letter) { @marks[leaf] == mark }

@@ -2,7 +2,7 @@
 import ./algebra { follows }
 import ./amount { Amount, Letter }
 import ./board { Board }
-import ./marks { Mark, inked_total, is_settled, keeps_settled }
+import ./marks { Mark, inked_total, is_settled, keeps_settled, stays_in_reach }
 import ./notation { Slip, parse }
 import ./panel { Panel }
 import ./plan { indexes }
@@ -106,6 +106,23 @@ pub fn Game.play(edit self, move: Move) -> Outcome {
   claim @settled.size >= old @settled.size
   claim every at, it in old @settled { @settled[at] == it }
 
+  // Where a seam has one leaf left, the right number settles it, whatever was penciled there.
+  claim if not move.entry.is_blank()
+      and parse(move.entry) returns entered
+      and (old @board).is_due(move.leaf, entered)
+      and old @board.marks[move.leaf] is not :ink(_) {
+    succeeds and @board.marks[move.leaf] == :ink(entered)
+  }
+
+  // A letter that's free can name any leaf that isn't in ink.
+  claim if not move.entry.is_blank()
+      and parse(move.entry) returns entered
+      and names_a_side(old @board, move.leaf, entered) {
+    succeeds
+      and @board.marks[move.leaf] == :ink(entered)
+      and @letters_named == old @letters_named + 1
+  }
+
   // A right entry is never called wrong.
   claim if parse(move.entry) returns entered and fails Refusal.contradicted {
     @board.worth_of(entered) != @board.sides[move.leaf]
@@ -117,12 +134,18 @@ pub fn Game.play(edit self, move: Move) -> Outcome {
   var outcome = write(edit @board, move.leaf, amount)
   if outcome is :named(_) { @letters_named += 1 }
   @board.ink_in()
+  proof stays_in_reach(@board.plan.seams, old @board.marks, @board.marks, move.leaf)
   if is_right_in_pencil(@board) {
     (@board, outcome) = (confirmed(@board, @start), :balanced_throughout)
   }
 
   @settled += newly_settled(@board, @settled)
   outcome
+}
+
+spec fn names_a_side(board: Board, leaf: Int, amount: Amount) -> Bool {
+  board.marks.get(leaf) is some(:blank | :pencil(_))
+    and any letter: Letter { amount == Amount.of(letter) and board.is_free(letter) }
 }
 
 fn newly_settled(board: Board, earlier: [Settled]) -> List<Settled> {
@@ -174,6 +197,21 @@ fn erase(edit board: Board, leaf: Int) -> Outcome {
 }
 
 fn write(edit board: Board, leaf: Int, amount: Amount) -> Outcome {
+  claim board.sides == old board.sides and board.plan == old board.plan
+  claim keeps_settled(old board.marks, board.marks)
+  claim if fails { identical(board, old board) }
+  claim if fails Refusal.contradicted { board.worth_of(amount) != board.sides[leaf] }
+  claim if (old board).is_due(leaf, amount) and old board.marks[leaf] is not :ink(_) {
+    succeeds and board.marks[leaf] == :pencil(amount)
+  }
+
+  claim if names_a_side(old board, leaf, amount) {
+    succeeds
+      and result is :named(_)
+      and board.marks[leaf] == :ink(amount)
+      and not amount.is_number()
+  }
+
   is_inked = board.marks[leaf] is :ink(_)
   if not is_inked and amount.as_letter() is some(letter) and board.is_free(letter) {
     board.name(leaf, letter)

@@ -33,6 +33,32 @@ pub spec fn is_truthful(marks: [Mark], sides: [Int], values: Values) -> Bool {
   }
 }
 
+// Some seam has every leaf settled but this one.
+pub spec fn is_in_reach(seams: [Seam], marks: [Mark], leaf: Int) -> Bool {
+  any seam in seams { is_last_on(seam, marks, leaf) }
+}
+
+pub spec fn is_last_on(seam: Seam, marks: [Mark], leaf: Int) -> Bool {
+  if seam.before.find(leaf) is some(at) { return is_last_at(marks, seam.after, seam.before, at) }
+  seam.after.find(leaf) is some(at) and is_last_at(marks, seam.before, seam.after, at)
+}
+
+spec fn is_last_at(marks: [Mark], far: [Int], near: [Int], at: Int) -> Bool {
+  0 <= at < near.size and are_settled(marks, far) and every i, leaf in near {
+    i == at or (0 <= leaf < marks.size and is_settled(marks[leaf]))
+  }
+}
+
+spec fn are_settled(marks: [Mark], leaves: [Int]) -> Bool {
+  every leaf in leaves { 0 <= leaf < marks.size and is_settled(marks[leaf]) }
+}
+
+pub proof fn stays_in_reach(seams: [Seam], earlier: [Mark], later: [Mark], leaf: Int) {
+  claim if keeps_settled(earlier, later) and is_in_reach(seams, earlier, leaf) {
+    is_in_reach(seams, later, leaf)
+  }
+}
+
 // What a seam says that a leaf must be, if all of its other leaves are in ink.
 pub fn forced_by(seam: Seam, marks: [Mark], leaf: Int) -> Amount? {
   claim every sides: List<Int>, values: Values {
@@ -40,6 +66,8 @@ pub fn forced_by(seam: Seam, marks: [Mark], leaf: Int) -> Amount? {
       worth(amount, values) == sides[leaf]
     }
   }
+
+  claim if is_last_on(seam, marks, leaf) { result is some(amount) and amount.is_number() }
 
   if seam.before.find(leaf) is some(at) { return remainder(marks, seam.after, seam.before, at) }
   remainder(marks, seam.before, seam.after, try seam.after.find(leaf))
@@ -56,6 +84,8 @@ fn remainder(marks: [Mark], far: [Int], near: [Int], at: Size) -> Amount? {
     }
   }
 
+  claim if is_last_at(marks, far, near, at) { result is some(amount) and amount.is_number() }
+
   whole = try inked_total(marks, far)
   whole.minus(try inked_total(marks, near[..at])).minus(try inked_total(marks, near[at + 1..]))
 }
@@ -67,6 +97,8 @@ pub fn inked_total(marks: [Mark], leaves: [Int]) -> Amount? {
       worth(total, values) == leaves.sum(leaf => sides[leaf])
     }
   }
+
+  claim if are_settled(marks, leaves) { result is some(total) and total.is_number() }
 
   var total = Amount {}
   for leaf in leaves {
