@@ -40,6 +40,7 @@ It's written in Stet, whose pages are experimental, and it has been tried only i
 - A whole answer that's penciled in finishes the panel, since only one answer balances every seam. It can beat the grade, and the page says so.
 - Every letter that's named counts toward your score, even if it's rubbed out. Undo takes a letter back, but not a hint.
 - Amounts have whole-number parts only, so a letter can't be written as half of another.
+- An entry can have up to 999 of each letter, and a number up to 99,999. Writing one letter in terms of others is refused if it would take any leaf past that.
 - No panel has four leaves meeting at a point, where a sketch couldn't show which seam runs through.
 - A fresh panel is made from its grade and number, so its address can be shared. Some share a set of sides, since few panels have sides as small as these.
 

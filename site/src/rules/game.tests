@@ -69,6 +69,13 @@ test "one letter can be written in terms of another" {
   expect game.board.is_free(:y) and game.letters_named == 2
 }
 
+test "a true substitution is refused just if it would make an amount too large to write" {
+  given = Puzzle { panel: nine(), givens: [leaf_of(nine(), 7), leaf_of(nine(), 8)] }
+  var game = Game.after(given, [on(1, "x"), on(9, "y"), on(10, "x+y")])
+  expect game.play(on(9, "999x-990")) fails Refusal.no_simpler
+  expect game.play(on(9, "998x-989")) == :replaced(:y, parse("998x-989"))
+}
+
 test "the whole answer in pencil finishes the panel, and a near miss doesn't" {
   moves = [7, 8, 9, 10, 15, 4, 14].map(side => on(side, "{side}"))
   var game = Game.after(puzzle(), moves)

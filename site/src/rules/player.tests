@@ -1,0 +1,176 @@
+// A player who goes their own way: they name any leaves, carry along any seams, write one letter in
+// terms of others, and make mistakes. They keep their own notes and do their own algebra, and the
+// game has to agree with them after every move.
+import random { Rng }
+import ../play/hints { move_for }
+import ../puzzles/book { patterns }
+import ../puzzles/fresh { fresh_puzzle }
+import ../puzzles/grade { Grade }
+import ./amount { Amount, Letter }
+import ./game { Game, Move, Outcome, Puzzle, Refusal }
+import ./marks { Mark }
+import ./notation { written }
+import ./plan { Seam, indexes }
+import ./solver { next_step }
+
+type Player { game: Game, sides: List<Int>, notes: List<Amount?>, rng: Rng }
+
+fn Player.new(puzzle: Puzzle, seed: Int) -> Player {
+  sides = puzzle.panel.sides
+  var notes: List<Amount?> = List.filled(sides.size, none)
+  for leaf in puzzle.givens { notes[leaf] = Amount { number: sides[leaf] } }
+  Player { game: Game(puzzle), sides, notes, rng: random.new(seed) }
+}
+
+fn Player.enter(edit self, leaf: Int, amount: Amount) -> Outcome {
+  @game.play(Move { leaf, entry: written(amount) })
+}
+
+// One side's total less the other's, leaving out the blanks.
+fn Player.excess(self, seam: Seam) -> Amount {
+  var total = Amount {}
+  for leaf in seam.before { total = total.plus(@notes[leaf] else continue) }
+  for leaf in seam.after { total = total.minus(@notes[leaf] else continue) }
+  total
+}
+
+fn Player.blanks(self, seam: Seam) -> List<Int> {
+  (seam.before + seam.after).filter(leaf => @notes[leaf] is none)
+}
+
+fn Player.equations(self) -> List<Amount> {
+  @game.board.plan.seams.filter(seam => @blanks(seam).is_empty()).map(seam => @excess(seam))
+}
+
+const prime = 1_000_000_007
+
+// How many of the rows are independent, going by their letters alone. Working modulo a large prime
+// keeps the numbers small.
+fn rank(amounts: [Amount]) -> Int {
+  var rows = amounts.map(it => [it.x, it.y, it.z, it.w]), found = 0
+  for column in 0..4 {
+    pivot = copy rows[rows.find_where(row => row[column] != 0) else continue]
+    found += 1
+    for edit row in rows {
+      factor = row[column]
+      for at in 0..4 {
+        row[at] = (row[at] * pivot[column] - pivot[at] * factor) % prime
+      }
+    }
+  }
+
+  found
+}
+
+fn Player.is_fixed(self, letter: Letter) -> Bool {
+  rank(@equations() + [Amount.of(letter)]) == rank(@equations())
+}
+
+fn Player.home(self, letter: Letter) -> Int? { try @notes.find(Amount.of(letter)) }
+
+fn Player.name(edit self, letter: Letter) {
+  leaf = @rng.below(@notes.size)
+  if @notes[leaf] is not none or @home(letter) is not none { return }
+  expect @enter(leaf, Amount.of(letter)) == :named(letter)
+  @notes[leaf] = Amount.of(letter)
+}
+
+fn Player.carry(edit self) {
+  seam = copy @game.board.plan.seams[@rng.below(@game.board.plan.seams.size)]
+  [leaf] = @blanks(seam) else return
+  amount = @excess(seam).times(if seam.before.has(leaf) { -1 } else { 1 })
+  expect @enter(leaf, amount.plus(Amount { number: 1 })) is :clashed(_)
+  expect @enter(leaf, amount) is :inked(_)
+  @notes[leaf] = amount
+}
+
+fn Player.solve(edit self, letter: Letter) {
+  leaf = @home(letter) else return
+  (right, wrong) = (Amount { number: @sides[leaf] }, Amount { number: @sides[leaf] + 1 })
+  expect (@game.board.value_of(letter) is not none) == @is_fixed(letter)
+  if @is_fixed(letter) {
+    expect @enter(leaf, wrong) fails Refusal.contradicted
+    @replace(letter, right)
+  } else {
+    // The refusal mustn't tell a right guess from a wrong one.
+    expect @enter(leaf, wrong) fails Refusal.not_yet_shown
+    expect @enter(leaf, right) fails Refusal.not_yet_shown
+  }
+}
+
+// Uses an equation to write the letter in terms of the others, if that takes no fractions.
+fn Player.eliminate(edit self, letter: Letter) {
+  for equation in @equations() {
+    by = Amount.of(letter).minus(equation.divided(equation.count(letter)) else continue)
+    leaf = @home(letter) else panic("a letter that's in use names a leaf")
+    expect @enter(leaf, by.plus(Amount { number: 1 })) fails Refusal.contradicted
+    return @replace(letter, by)
+  }
+}
+
+fn Player.replace(edit self, letter: Letter, by: Amount) {
+  leaf = @home(letter) else panic("a letter that's in use names a leaf")
+  notes = @notes.map(note => note.map(it => it.replacing(letter, by)))
+  if not by.is_number() and notes.any(note => note is some(amount) and is_too_large(amount)) {
+    expect @enter(leaf, by) fails Refusal.no_simpler
+  } else {
+    expect @enter(leaf, by) == :replaced(letter, by)
+    @notes = notes
+  }
+}
+
+// The limit that README.md gives.
+fn is_too_large(amount: Amount) -> Bool {
+  amount.number.abs() > 99_999 or [amount.x, amount.y, amount.z, amount.w].any(it => it.abs() > 999)
+}
+
+fn Player.take_back(edit self, letter: Letter) {
+  leaf = @home(letter) else return
+  expect @game.play(Move { leaf, entry: "" }) == :took_back(letter)
+  for edit note in @notes {
+    if note is some(amount) and amount.count(letter) != 0 { note = none }
+  }
+}
+
+// Many turns pass with no move, since what's drawn isn't possible.
+fn Player.take_turn(edit self) {
+  letter = Letter.all[@rng.below(4)]
+  match @rng.below(100) {
+    0 => @take_back(letter)
+    1..=8 => @name(letter)
+    9..=12 => @solve(letter)
+    13..=24 => @eliminate(letter)
+    else => @carry()
+  }
+
+  expect @game.board.marks == @notes.map(note => note.map(it => Mark.ink(it)) else Mark.blank)
+}
+
+fn puzzles() -> List<Puzzle> {
+  patterns.map(it => it.puzzle) + indexes(20).map(seed => fresh_puzzle(Grade.all[seed % 4], seed))
+}
+
+test "each right move is accepted, whichever letters the player chooses" {
+  set_time_limit(120s)
+  for puzzle in puzzles() {
+    for seed in 0..100 {
+      var player = Player(puzzle, seed)
+      while not player.game.board.is_finished() { player.take_turn() }
+    }
+  }
+}
+
+test "the hints are accepted, and finish the panel, from wherever the player has got to" {
+  set_time_limit(120s)
+  for puzzle in puzzles() {
+    for seed in 0..100 {
+      var player = Player(puzzle, seed)
+      for _ in 0..player.rng.below(200) { player.take_turn() }
+      for _ in 0..100 {
+        _ = player.game.play(move_for(next_step(player.game.board) else break))
+      }
+
+      expect player.game.board.is_finished()
+    }
+  }
+}
