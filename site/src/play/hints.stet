@@ -3,7 +3,7 @@
 import ../rules/board { Board }
 import ../rules/game { Move }
 import ../rules/notation { written }
-import ../rules/solver { Step }
+import ../rules/solver { Step, amount_to_carry }
 import ./wording { seam_question }
 
 pub fn advice(board: Board, step: Step) -> Text {
@@ -13,6 +13,8 @@ pub fn advice(board: Board, step: Step) -> Text {
       "No seam has just one blank. Call this side {letter.name}, and see how far it carries."
     :solve(_, letter, _) =>
       "The seams have fixed {letter.name}. Work it out, and write its value on this leaf."
+    :take_back(_, letter) if amount_to_carry(board) is not none =>
+      "The amounts have grown too large to write. Rub out {letter.name}, and go on from there."
     :take_back(_, letter) => "There aren't enough letters left to reach every leaf. Rub out {letter.name}, and use it elsewhere."
   }
 }

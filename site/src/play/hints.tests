@@ -2,6 +2,7 @@ import ../puzzles/book { patterns }
 import ../puzzles/fresh { fresh_puzzle }
 import ../puzzles/grade { Grade }
 import ../rules/game { Game, Puzzle }
+import ../rules/samples { leaf_of }
 import ../rules/solver { next_step }
 
 fn played_by_hints(puzzle: Puzzle) -> Game {
@@ -24,4 +25,22 @@ test "the same goes for fresh panels" {
     game = played_by_hints(fresh_puzzle(grade, seed))
     expect game.board.is_finished() and game.letters_named == grade.letters
   }
+}
+
+test "the hints rub a letter out, where the next amount would be too large to write" {
+  puzzle = patterns[12].puzzle
+  entries: List<(Int, Text)> = [
+    (31, "x"), (19, "y"), (24, "w"), (14, "y-5"), (3, "z"), (11, "y-z-5"), (39, "x+y-2z-5"),
+    (20, "x+z+5-y"), (31, "527w-524y-2z-2655"),
+  ]
+  moves = entries.map(((side, entry)) => Move { leaf: leaf_of(puzzle.panel, side), entry })
+  var game = Game.after(puzzle, moves)
+  var said = List<Text>()
+  while next_step(game.board) is some(step) {
+    said.push(advice(game.board, step))
+    _ = game.play(move_for(step))
+  }
+
+  expect said.has("The amounts have grown too large to write. Rub out w, and go on from there.")
+  expect game.board.is_finished()
 }

@@ -24,8 +24,14 @@ pub fn next_step(board: Board) -> Step? {
   claim is_true(result, board)
 
   if letter_to_solve(board) is some(step) { return step }
-  if amount_to_carry(board) is some(step) { return step }
-  letter_to_name(board)
+  step = amount_to_carry(board) else return letter_to_name(board)
+  if step is :carry(_, _, amount) and not amount.is_modest() {
+    // The player's substitutions have made the amounts too large to be written.
+    letter = try Letter.all.max_by(letter => amount.count(letter).abs())
+    return :take_back(try board.home_of(letter), letter)
+  }
+
+  step
 }
 
 // The board as it stands when the solver has done.
