@@ -17,6 +17,8 @@ live saved = storage.slot("gold-leaf", Saved {})
 
 pub fn record_of(source: Source) -> Record { @saved.value.records.get(source.key()) else Record {} }
 
+pub fn game_of(job: Job) -> Game { Game.after(job.puzzle, record_of(job.source).moves) }
+
 // The first panel that's still to be finished, from this one on.
 pub fn first_unfinished(from: Source) -> Source {
   var source = from

@@ -10,8 +10,8 @@ import ./grade { Grade }
 // The sides in the order of the leaves' numbers, with a star after each that's given.
 fn sides_at(source: Source) -> Text {
   puzzle = Job.of(source).puzzle
-  indexes(puzzle.panel.sides.size)
-    .map(leaf => "{puzzle.panel.sides[leaf]}{if puzzle.givens.has(leaf) { "*" } else { "" }}")
+  indexes(puzzle.panel.answer().size)
+    .map(leaf => "{puzzle.panel.answer()[leaf]}{if puzzle.givens.has(leaf) { "*" } else { "" }}")
     .join(" ")
 }
 

@@ -50,7 +50,7 @@ fn pattern(title: Str, width: Int, code: Str, story: Str = "") -> Pattern {
   words = code.words().list()
   sides = words.map(word => word.replace("*", "").to_int() else panic("a side is a number"))
   panel = Panel.lay(width, sides) else panic("these squares don't make a panel")
-  givens = indexes(sides.size).filter(leaf => words.has("{panel.sides[leaf]}*"))
+  givens = indexes(sides.size).filter(leaf => words.has("{panel.answer()[leaf]}*"))
   letters = letters_needed(panel.plan, givens)
   grade = Grade.all.first_where(grade => grade.letters == letters) else panic("it's too hard")
   Pattern { title, grade, puzzle: Puzzle { panel, givens }, story }

@@ -20,7 +20,7 @@ pub fn fresh_puzzle(grade: Grade, seed: Int) -> Puzzle {
   loop {
     for panel in panels_of(Network.random(edit rng, leaves + 1), largest_side) {
       // A small given keeps the constants small, as they're all multiples of it.
-      smallest = indexes(leaves).sorted_by(leaf => panel.sides[leaf])[..leaves / 3 + 1]
+      smallest = indexes(leaves).sorted_by(leaf => panel.answer()[leaf])[..leaves / 3 + 1]
       for _ in 0..3 {
         givens = rng.sample(smallest, grade.givens)
         if letters_needed(panel.plan, givens) == grade.letters { return Puzzle { panel, givens } }

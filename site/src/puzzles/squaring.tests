@@ -3,7 +3,7 @@ import random
 test "networks of ten wires give just the two perfect rectangles of nine squares" {
   var rng = random.new(1), found = Set<List<Int>>()
   for _ in 0..50 {
-    for panel in panels_of(Network.random(edit rng, 10), 99) { found.add(panel.sides.sorted()) }
+    for panel in panels_of(Network.random(edit rng, 10), 99) { found.add(panel.answer().sorted()) }
   }
 
   expect found.size == 2

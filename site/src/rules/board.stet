@@ -20,14 +20,25 @@ pub type Board {
   claim every side in @sides { side >= 1 }
 
 pub fn Board.new(panel: Panel, givens: [Int]) -> Board {
-  claim result.sides == panel.sides
+  claim result.sides == panel.answer()
+
+  // All that a board takes from the panel, for code to read, is the plan and the given sides.
+  claim identical(result.plan, panel.plan)
+  claim every leaf, mark in result.marks {
+    if givens.has(leaf) { is_settled(mark) } else { mark == :blank }
+  }
 
   var marks = List<Mark>()
-  for leaf, side in panel.sides {
+  for leaf, side in panel.answer() {
     marks.push(if givens.has(leaf) { :ink(Amount { number: side }) } else { :blank })
   }
 
-  Board { plan: panel.plan, marks, sides: proof_only(panel.sides), values: proof_only(Values {}) }
+  Board {
+    plan: panel.plan,
+    marks,
+    sides: proof_only(panel.answer()),
+    values: proof_only(Values {}),
+  }
 }
 
 // What an amount comes to, given the sides that its letters name.

@@ -54,7 +54,7 @@ test "a letter is carried along the seams, and its value settles every leaf" {
   expect not board.is_finished() and board.free_letters() == [Letter.y, :z, :w]
   expect not board.substitute(:x, parse("6"))
   expect board.substitute(:x, parse("7"))
-  expect settled_sides(board) == nine().sides.map(side => some(side))
+  expect settled_sides(board) == nine().answer().map(side => some(side))
   expect board.is_finished() and board.is_free(:x)
 }
 

@@ -76,7 +76,7 @@ spec fn are_true(settled: [Settled], sides: [Int]) -> Bool {
 }
 
 pub fn Game.new(puzzle: Puzzle) -> Game {
-  claim result.board.sides == puzzle.panel.sides
+  claim result.board.sides == puzzle.panel.answer()
 
   start = Board(puzzle.panel, puzzle.givens)
   Game { board: start, settled: newly_settled(start, []), start }
@@ -85,8 +85,8 @@ pub fn Game.new(puzzle: Puzzle) -> Game {
 // Saved moves may have been edited by hand, so those that make no sense are passed over.
 pub fn Game.after(puzzle: Puzzle, moves: [Move]) -> Game {
   // Whatever was played, each side that's settled is the panel's own.
-  claim result.board.sides == puzzle.panel.sides
-  claim are_true(result.settled, puzzle.panel.sides)
+  claim result.board.sides == puzzle.panel.answer()
+  claim are_true(result.settled, puzzle.panel.answer())
 
   var game = Game(puzzle)
   for move in moves {

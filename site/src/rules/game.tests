@@ -99,5 +99,5 @@ test "whatever the player has done, the solver can finish from there" (picks: Li
   })
 
   game = Game.after(Puzzle { panel, givens: [leaf_of(panel, 2)] }, moves)
-  expect settled_sides(solved(game.board)) == panel.sides.map(side => some(side))
+  expect settled_sides(solved(game.board)) == panel.answer().map(side => some(side))
 }

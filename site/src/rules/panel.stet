@@ -5,7 +5,7 @@ import ./survey { has_true_seams, is_plan_of, meet_alike }
 
 pub type Panel {
   pub readonly plan: Plan,
-  pub readonly sides: List<Int>,
+  sides: List<Int>,
   squares: List<Box>,
   width: Int,
   height: Int,
@@ -26,6 +26,9 @@ pub type Panel {
     every earlier in 0..later { @sides[earlier] != @sides[later] }
   }
   claim every seam in @plan.seams { balances(seam, @sides) }
+
+// Every leaf's side. package.stet says who may ask, and no code that draws is among them.
+pub fn Panel.answer(self) -> [Int] { @sides }
 
 // The leaves on either side of a seam have equal totals.
 pub spec fn balances(seam: Seam, sides: [Int]) -> Bool { are_level(seam.before, seam.after, sides) }

@@ -2,7 +2,7 @@ import ../puzzles/book { patterns }
 import ./samples { leaf_of, nine, nine_sides, twenty_one }
 
 fn sides_along(panel: Panel, seam: Seam) -> (List<Int>, List<Int>) {
-  (seam.before.map(leaf => panel.sides[leaf]), seam.after.map(leaf => panel.sides[leaf]))
+  (seam.before.map(leaf => panel.answer()[leaf]), seam.after.map(leaf => panel.answer()[leaf]))
 }
 
 test "the seams of Moroń's rectangle are those in its picture" {
@@ -44,7 +44,7 @@ test "on each panel in the book, the seams round a leaf are those along its four
 }
 
 test "the leaves of Duijvestijn's square cover its area" {
-  expect twenty_one().sides.sum(side => side * side) == 112 * 112
+  expect twenty_one().answer().sum(side => side * side) == 112 * 112
 }
 
 test "squares that don't make a panel are refused" {

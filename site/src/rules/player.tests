@@ -16,7 +16,7 @@ import ./solver { next_step }
 type Player { game: Game, sides: List<Int>, notes: List<Amount?>, rng: Rng }
 
 fn Player.new(puzzle: Puzzle, seed: Int) -> Player {
-  sides = puzzle.panel.sides
+  sides = puzzle.panel.answer()
   var notes: List<Amount?> = List.filled(sides.size, none)
   for leaf in puzzle.givens { notes[leaf] = Amount { number: sides[leaf] } }
   Player { game: Game(puzzle), sides, notes, rng: random.new(seed) }

@@ -30,7 +30,7 @@ pub fn twenty_one() -> Panel {
 
 // Tests name a leaf by its side, since no two are alike.
 pub fn leaf_of(panel: Panel, side: Int) -> Int {
-  panel.sides.find(side) else panic("no leaf has that side")
+  panel.answer().find(side) else panic("no leaf has that side")
 }
 
 pub fn settled_sides(board: Board) -> List<Int?> {

@@ -33,7 +33,7 @@ fn can_fill(take board: Board, letters: Int) -> Bool {
 test "the grade is the fewest letters with which the board can be filled" {
   leaf = each(0..21)
   for panel in [nine(), twenty_one()] {
-    givens = [leaf % panel.sides.size]
+    givens = [leaf % panel.answer().size]
     needed = letters_needed(panel.plan, givens)
     expect can_fill(Board(panel, givens), needed)
     expect not can_fill(Board(panel, givens), needed - 1)
@@ -43,7 +43,7 @@ test "the grade is the fewest letters with which the board can be filled" {
 test "the solver finds every side from any one" {
   leaf = each(0..21)
   panel = twenty_one()
-  expect settled_sides(solved(Board(panel, [leaf]))) == panel.sides.map(side => some(side))
+  expect settled_sides(solved(Board(panel, [leaf]))) == panel.answer().map(side => some(side))
 }
 
 test "the solver gets out of a start that wasted every letter" {

@@ -19,6 +19,8 @@ data Tie { first: Int, second: Int, length: F64, is_rigid: Bool }
 // `settled` is in the order in which the sides were found, and the first `given` were there from
 // the start.
 pub fn straightened(plan: Plan, rough: Layout, settled: [Settled], given: Size) -> Layout {
+  claim if settled.size <= given { result == rough }
+
   var layout = rough
   for count in given + 1..=settled.size {
     share = if count == plan.leaves.size { 1.0 } else { pull }
@@ -38,6 +40,19 @@ fn nearest_fit(plan: Plan, layout: Layout, settled: [Settled]) -> Layout {
 
 // The true panel meets every one of these, since no two of its lines that meet are under 1 apart.
 fn ties(leaves: [Box], settled: [Settled], offset: Int) -> List<Tie> {
+  // The only sizes that pull on the drawing are the settled ones, each on its own leaf.
+  claim every tie in result {
+    if tie.is_rigid {
+      any it in settled {
+        identical(tie.length, F64(it.side))
+          and tie.first == offset + leaves[it.leaf].left
+          and tie.second == offset + leaves[it.leaf].right
+      }
+    } else {
+      tie.length == 1.0
+    }
+  }
+
   loose = orders_of(leaves).map(order => {
     Tie { first: offset + order.first, second: offset + order.second, length: 1.0, is_rigid: false }
   })

@@ -22,8 +22,8 @@ fn true_places(leaves: [Box], sides: [Int]) -> List<Int> {
 fn true_layout(panel: Panel) -> Layout {
   leaves = panel.plan.leaves
   Layout {
-    across: true_places(leaves, panel.sides),
-    down: true_places(flip_all(leaves), panel.sides),
+    across: true_places(leaves, panel.answer()),
+    down: true_places(flip_all(leaves), panel.answer()),
   }
 }
 
@@ -61,7 +61,8 @@ fn check_each_step(panel: Panel, settled: [Settled], given: Size) {
 
 fn shuffled_sides(panel: Panel, seed: Int) -> List<Settled> {
   var rng = random.new(seed)
-  var settled = indexes(panel.sides.size).map(leaf => Settled { leaf, side: panel.sides[leaf] })
+  var settled =
+    indexes(panel.answer().size).map(leaf => Settled { leaf, side: panel.answer()[leaf] })
   rng.shuffle(edit settled)
   settled
 }

@@ -41,6 +41,28 @@ test "only a settled side moves the sketch, and not a letter or a guess that hap
   expect player.seam_path() != rough
 }
 
+// The outlines that the pattern book draws for its first panel.
+fn Player.pictured(self) -> Text? {
+  @tab.click("Pattern book")
+  path = @tab.attribute(css(`.pattern[href="/panel/1"] .seams:not(.faint)`), "d")
+  @tab.back()
+  path
+}
+
+test "the pattern book pictures a panel just as its sketch stands, and no truer" {
+  player = open_panel(1)
+  rough = player.seam_path()
+  expect rough is not none and player.pictured() == rough
+  player.write(18, "18")
+  player.write(9, "x")
+  player.write(1, "x-8")
+  expect player.pictured() == rough
+  player.write(15, "15")
+  wait(2s)
+  straighter = player.seam_path()
+  expect straighter != rough and player.pictured() == straighter
+}
+
 test "the sketch glides, unless the player has asked for less motion" {
   is_still = each(false, true)
   player = open_panel(1)

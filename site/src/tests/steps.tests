@@ -5,7 +5,7 @@ import ../puzzles/book { patterns }
 pub data Player { tab: BrowserTab, sides: List<Int> }
 
 pub fn open_panel(number: Int) -> Player {
-  Player { tab: open_tab("/panel/{number}"), sides: patterns[number - 1].puzzle.panel.sides }
+  Player { tab: open_tab("/panel/{number}"), sides: patterns[number - 1].puzzle.panel.answer() }
 }
 
 pub fn Player.leaf(self, side: Int) -> Text {

@@ -5,7 +5,6 @@ import ../play/progress
 import ../play/verdict { Score }
 import ../puzzles/book { patterns }
 import ../puzzles/grade { Grade, letters_in_words }
-import ../rules/game { Game }
 import ../sketch/canvas { sheet_height, sheet_width }
 import ../sketch/rough { rough_layout }
 import ./drawing { Drawing }
@@ -34,8 +33,8 @@ pub view Gallery() {
 
 view Card(job: Job) {
   live record = progress.record_of(job.source)
-  live game = Game.after(job.puzzle, @record.moves)
-  live plan = job.puzzle.panel.plan
+  live game = progress.game_of(job)
+  live plan = @game.board.plan
   live shape = shape_of(@plan, rough_layout(@plan), @game.settled, job.puzzle.givens.size)
 
   <a class="pattern" class.finished={@game.board.is_finished()} href={job.source.address()}>

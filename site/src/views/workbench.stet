@@ -21,7 +21,7 @@ pub view Workbench(job: Job) {
       <p>
         <span>"{job.grade.title} · takes {letters_in_words(job.grade.letters)}"</span>
         <span class="tally">
-          "{@sitting.game.settled.size} of {job.puzzle.panel.sides.size} gilded"
+          "{@sitting.game.settled.size} of {@sitting.game.board.plan.leaves.size} gilded"
         </span>
       </p>
     </hgroup>
