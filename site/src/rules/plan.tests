@@ -1,3 +1,7 @@
+import random { Rng }
+import ../puzzles/book { patterns }
+import ../puzzles/fresh { fresh_puzzle }
+import ../puzzles/grade { Grade }
 import ./box { has_crossing }
 import ./panel { lay_squares }
 import ./samples { twenty_one, twenty_one_sides }
@@ -12,6 +16,50 @@ test "stretching a drawing and shuffling its boxes leaves its plan as it was" {
   })
 
   expect Plan.of(stretched) == twenty_one().plan
+}
+
+// For each pair of boxes, whether they meet one over the other, and whether side by side.
+fn contacts(boxes: [Box]) -> List<(Bool, Bool)> {
+  boxes.flat_map(a => boxes.map(b => (a.rests_on(b), a.is_left_of(b))))
+}
+
+// Slides a seam, if the same leaves still meet. It may pass a seam that it doesn't meet, or come
+// into line with one.
+fn slide(edit boxes: List<Box>, seam: Seam, edit rng: Rng) {
+  distance = rng.between(-6, 6)
+  var moved = copy boxes
+  for leaf in seam.before {
+    if seam.is_upright { moved[leaf].right += distance } else { moved[leaf].bottom += distance }
+  }
+
+  for leaf in seam.after {
+    if seam.is_upright { moved[leaf].left += distance } else { moved[leaf].top += distance }
+  }
+
+  if moved.all(box => box.width() > 0 and box.height() > 0) and contacts(moved) == contacts(boxes) {
+    boxes = moved
+  }
+}
+
+test "however a panel's seams are slid about, its plan and its numbering stay the same" {
+  set_time_limit(120s)
+  var rng = random.new(1)
+  fresh = indexes(40).map(seed => fresh_puzzle(Grade.all[seed % 4], seed).panel.plan)
+  for plan in patterns.map(it => it.puzzle.panel.plan) + fresh {
+    var boxes = plan.leaves.map(it => Box {
+      left: 4 * it.left,
+      top: 4 * it.top,
+      right: 4 * it.right,
+      bottom: 4 * it.bottom,
+    })
+
+    for _ in 0..50 {
+      for seam in plan.seams { slide(edit boxes, seam, edit rng) }
+      var shuffled = copy boxes
+      rng.shuffle(edit shuffled)
+      expect Plan.of(shuffled) == plan and in_plan_order(shuffled) == boxes
+    }
+  }
 }
 
 test "a plan doesn't tell which of two lines that never meet is the higher" {
