@@ -20,20 +20,35 @@ It's written in Stet, whose pages are experimental, and it has been tried only i
 
 **Proved**
 
-- In every panel, the sides are whole numbers from 1 up, no two are alike, and the two sides of each seam have equal totals. This is checked whenever a panel is made, and the proof is that there's no other way to make one. That the squares leave no gaps, and that the seams are read from them rightly, is only tested.
-- Whatever is played, and whatever a saved game holds, a side that's settled is the true one. An amount in ink, such as `2x + 1`, is true as well, for the values that its letters stand for. That a right entry is accepted is only tested.
-- A move that's refused changes no mark, and costs no letter.
+The proofs are about calls that return, and don't rule out a panic or an endless loop. Those about an entry start from the amount that was read from it.
 
-**Kept by the way it's built, and tested**
+- In every panel, the leaves are squares with whole sides, and cover it with no gap or overlap.
+- Whatever is played, and whatever a saved game holds, a side that's settled is the true one. An amount in ink, such as `2x + 1`, is true as well, for the values that its letters stand for.
+- On a leaf that's blank or in pencil, the right number is settled if the rest of one of its seams is, and a free letter is accepted and counted. No right entry is refused as disagreeing with the seams.
+- A move that's refused changes nothing in the game, and no move unsettles a side. Undo works by playing fewer moves.
+- The list that the sketch is drawn from has each settled leaf just once, and no other. It's as long as there are leaves just when the panel is finished.
+- Any amount that a hint carries is true, and so is any value that's found for a letter. That there is a hint, and that it's turned into the right entry, is only tested.
+- A new board takes nothing from its panel but the plan and the given sides, except in a field that only proofs can read. The only sizes that the drawing is asked to fit are settled ones, each on its own leaf, and the givens alone don't move it. The fitting itself is only tested.
 
-- The sketch never uses an unsolved size. The code that draws it is given only the plan of which leaves meet, and the sides that are settled. Tests check that the plan is the same however the panel is stretched, and that neither a letter nor a correct guess moves the sketch. The board that judges your entries doesn't hold the answer either, except in a field that only proofs can read.
+**Checked each time, with a proof that there's no way round the check**
+
+- When a panel is made: no two sides are alike, no four leaves meet at a point, and the two sides of each seam have equal totals. Each seam in its plan is really there, each edge of each leaf is on just one, and the same leaves meet in the plan as in the panel.
+- When a whole answer in pencil is accepted: the numbers that are settled are those that were penciled. That a right one is accepted is only tested.
+
+**Kept by the compiler**
+
+- The sketch never uses an unsolved size. By the limits in package.stet, nothing in sketch/ or views/ can itself ask a panel for its sides, run the solver or play a game, and that includes the pattern book's pictures. The limits are on direct calls: puzzles/ reads the sides and play/ runs the solver for hints, and it's only tested that they hand the sketch nothing more.
 
 **Only tested**
 
+- A plan and its numbering give no size away. They stay the same as the seams of sixty panels are slid about.
+- Neither a letter nor a correct guess moves the sketch, and the pattern book pictures it just as it stands.
 - The first sketch draws no leaf as a square, and at every stage the same leaves meet as in the panel.
-- Each settled side brings the seams closer to their true places, taken all together and allowing for scale. One leaf may get worse while the whole gets better. The last side makes the drawing true.
-- A panel's grade is the fewest letters with which it can be solved one seam at a time. That's compared with a search of every choice of leaves to name on two of the panels, and the hints finish each panel in the book with just that many letters. A fresh panel's grade is checked each time one is made.
-- What the page shows: the sums, equations, measurements and scores, and where the gold and the seams are drawn.
+- From one given or two, each settled side brings the seams closer to their true places, taken all together and allowing for scale. One leaf may get worse while the whole gets better. The last side makes the drawing true.
+- A right amount in letters is accepted, and a letter can be solved just when the equations fix it. That's compared over 4,000 games with a player who chooses letters at random, and writes one in terms of others. The hints finish from partway through such games.
+- A panel's grade is the fewest letters with which it can be solved one seam at a time. That's compared with a full search on 200 fresh panels, and on the book's with every choice of one or two givens, and the hints finish each panel in the book with just that many. The claim on a fresh panel's grade says only that the generator goes by this grading.
+- An address goes on meaning the same panel, with the same givens and numbering. That's pinned for the book, and for the first hundred fresh panels of each grade.
+- How an entry is read, and what the page shows: the sums, equations, measurements and scores, and where the gold and the seams are drawn.
 
 ## Choices where the brief is silent
 
