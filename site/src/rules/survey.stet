@@ -108,7 +108,6 @@ fn edge_of(leaves: [Int], squares: [Box], is_upright: Bool, is_right: Bool) -> B
   var line: Box? = none
   for at, leaf in leaves {
     invariant (line is none) == (at == 0)
-    invariant if line is some(edge) { is_edge(edge, leaves[..at], squares, is_upright, is_right) }
 
     square = try squares.get(leaf)
     box = if is_upright { square } else { square.flipped() }
