@@ -2,7 +2,7 @@
 import ./algebra { follows }
 import ./amount { Amount, Letter }
 import ./board { Board }
-import ./marks { Mark, inked_total, is_settled, keeps_settled, stays_in_reach }
+import ./marks { Mark, inked_total, is_settled, keeps_numbers, keeps_settled, stays_in_reach }
 import ./notation { Slip, parse }
 import ./panel { Panel }
 import ./plan { indexes }
@@ -106,6 +106,19 @@ pub fn Game.play(edit self, move: Move) -> Outcome {
   claim @settled.size >= old @settled.size
   claim every at, it in old @settled { @settled[at] == it }
 
+  // An answer that's all penciled in is the one that gets settled.
+  claim if succeeds and result == :balanced_throughout {
+    (every mark in @board.marks { is_settled(mark) })
+      and keeps_numbers(old @board.marks, @board.marks, move.leaf)
+  }
+
+  claim if not move.entry.is_blank()
+      and parse(move.entry) returns entered
+      and succeeds
+      and old @board.marks[move.leaf] is not :ink(_) {
+    @board.marks[move.leaf].amount() == entered
+  }
+
   // Where a seam has one leaf left, the right number settles it, whatever was penciled there.
   claim if not move.entry.is_blank()
       and parse(move.entry) returns entered
@@ -199,6 +212,12 @@ fn erase(edit board: Board, leaf: Int) -> Outcome {
 fn write(edit board: Board, leaf: Int, amount: Amount) -> Outcome {
   claim board.sides == old board.sides and board.plan == old board.plan
   claim keeps_settled(old board.marks, board.marks)
+  claim keeps_numbers(old board.marks, board.marks, leaf)
+  claim if succeeds { result != :balanced_throughout }
+  claim if succeeds and old board.marks[leaf] is not :ink(_) {
+    board.marks[leaf].amount() == amount
+  }
+
   claim if fails { identical(board, old board) }
   claim if fails Refusal.contradicted { board.worth_of(amount) != board.sides[leaf] }
   claim if (old board).is_due(leaf, amount) and old board.marks[leaf] is not :ink(_) {

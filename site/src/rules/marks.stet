@@ -19,6 +19,15 @@ pub fn Mark.mentions(self, letter: Letter) -> Bool {
 
 pub spec fn is_settled(mark: Mark) -> Bool { mark is :ink(amount) and amount.is_number() }
 
+// Each plain number but the one on this leaf is still there, in pencil or in ink.
+pub spec fn keeps_numbers(earlier: [Mark], later: [Mark], changed: Int) -> Bool {
+  earlier.size == later.size and every leaf, mark in earlier {
+    if leaf != changed and mark.amount() is some(amount) and amount.is_number() {
+      later[leaf].amount() == amount
+    }
+  }
+}
+
 // Each side that was settled still is.
 pub spec fn keeps_settled(earlier: [Mark], later: [Mark]) -> Bool {
   earlier.size == later.size and every leaf, mark in earlier {
