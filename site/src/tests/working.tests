@@ -80,3 +80,19 @@ test "going back to a wrong mark asks the question again" {
   player.tab.click(player.leaf(15))
   expect player.notice().ends_with("you need ? = 7 + 8.") and player.seams()[2] == "16 ≠ 7 + 8"
 }
+
+test "right guesses beside a letter aren't marked as wrong" {
+  player = open_panel(1)
+  for (side, entry) in [(18, "x"), (14, "14"), (4, "4")] { player.write(side, entry) }
+  expect player.tab.texts(css(".clashing")) == []
+  expect player.reading(14) == "14, in doubt" and player.reading(4) == "4, in doubt"
+  player.write(15, "16")
+  expect player.tab.texts(css(".clashing")) == ["16"]
+}
+
+test "a mark that the equations rule out is said not to balance, though its seam has a letter" {
+  player = open_panel(1)
+  for (side, entry) in [(9, "x"), (1, "x-8"), (10, "11")] { player.write(side, entry) }
+  expect player.notice() == "That doesn't balance: 11 ≠ (x − 8) + x."
+  expect player.reading(10) == "11, which doesn't balance"
+}
