@@ -2,7 +2,9 @@
 // ink only when the seams force it.
 import ./algebra { all_hold, follows, rules_out, solve_for }
 import ./amount { Amount, Letter, Values, worth }
-import ./marks { Mark, forced_by, inked_total, is_in_reach, is_settled, is_truthful, written_total }
+import ./marks {
+  Mark, are_right, forced_by, inked_total, is_in_reach, is_settled, is_truthful, written_total,
+}
 import ./panel { Panel, balances }
 import ./plan { Plan, indexes }
 
@@ -224,4 +226,16 @@ pub fn Board.written_difference(self, seam_number: Int) -> Amount? {
 // for.
 pub fn Board.is_clashing(self, seam_number: Int) -> Bool {
   @written_difference(seam_number) is some(difference) and not @is_known(difference)
+}
+
+// Whether the seam's two sides are known to differ, as they're written.
+pub fn Board.is_unbalanced(self, seam_number: Int) -> Bool {
+  // Right work is never marked as wrong.
+  claim if result {
+    seam = @plan.seams[seam_number]
+    not (are_right(@marks, seam.before, @sides, @values)
+      and are_right(@marks, seam.after, @sides, @values))
+  }
+
+  @is_clashing(seam_number)
 }

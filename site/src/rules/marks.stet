@@ -118,8 +118,23 @@ pub fn inked_total(marks: [Mark], leaves: [Int]) -> Amount? {
   total
 }
 
+// Whatever is written on these leaves, in ink or in pencil, is their true sides.
+pub spec fn are_right(marks: [Mark], leaves: [Int], sides: [Int], values: Values) -> Bool {
+  every leaf in leaves {
+    if marks.get(leaf) is some(:pencil(amount) | :ink(amount)) {
+      0 <= leaf < sides.size and worth(amount, values) == sides[leaf]
+    }
+  }
+}
+
 // The total of these leaves, in ink or in pencil, if none is blank.
 pub fn written_total(marks: [Mark], leaves: [Int]) -> Amount? {
+  claim every sides: List<Int>, values: Values {
+    if result is some(total) and are_right(marks, leaves, sides, values) {
+      worth(total, values) == leaves.sum(leaf => sides[leaf])
+    }
+  }
+
   var total = Amount {}
   for leaf in leaves { total = total.plus(try marks[leaf].amount()) }
   total

@@ -89,7 +89,7 @@ fn look_of(board: Board, leaf: Int) -> Look {
   match board.marks[leaf] {
     :blank => :blank
     :ink(amount) => if amount.is_number() { :settled } else { :lettered }
-    :pencil(_) if board.plan.seams_around(leaf).any(seam => board.is_clashing(seam)) => :clashing
+    :pencil(_) if board.plan.seams_around(leaf).any(seam => board.is_unbalanced(seam)) => :clashing
     :pencil(_) => :pencil
   }
 }
