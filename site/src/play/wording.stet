@@ -20,8 +20,8 @@ pub table Relation | sign: Str {
 }
 
 pub fn relation(board: Board, seam_number: Int) -> Relation {
-  if not board.is_clashing(seam_number) { return :equal }
-  if board.written_difference(seam_number)?.is_number() == true { :unequal } else { :in_doubt }
+  if board.is_unbalanced(seam_number) { return :unequal }
+  if board.is_clashing(seam_number) { :in_doubt } else { :equal }
 }
 
 // A seam as a sum, such as "15 = 7 + 8".

@@ -223,7 +223,7 @@ pub fn Board.written_difference(self, seam_number: Int) -> Amount? {
 }
 
 // Whether a seam has no blanks, and yet its totals differ in a way that the ink doesn't account
-// for.
+// for. They may still be equal, as x and 14 + 4 may.
 pub fn Board.is_clashing(self, seam_number: Int) -> Bool {
   @written_difference(seam_number) is some(difference) and not @is_known(difference)
 }
@@ -237,5 +237,5 @@ pub fn Board.is_unbalanced(self, seam_number: Int) -> Bool {
       and are_right(@marks, seam.after, @sides, @values))
   }
 
-  @is_clashing(seam_number)
+  @written_difference(seam_number) is some(difference) and @is_ruled_out(difference)
 }

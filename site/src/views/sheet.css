@@ -43,8 +43,9 @@ svg { position: relative; display: block; width: 100%; height: 100% }
 
 .leaf:hover { background: #23469c12 }
 .leaf.lettered { background: #5b8cff2e; color: var(--lapis) }
-.leaf.lettered .label, .leaf.pencil .label, .leaf.clashing .label { font-style: italic }
-.leaf.pencil .label { color: #6c655a; font-weight: 400 }
+.leaf:is(.lettered, .pencil, .doubtful, .clashing) .label { font-style: italic }
+.leaf:is(.pencil, .doubtful) .label { color: #6c655a; font-weight: 400 }
+.leaf.doubtful .label { text-decoration: underline dotted 0.08em; text-underline-offset: 0.15em }
 .leaf.clashing .label { color: var(--vermilion); text-decoration: underline wavy 0.05em; text-underline-offset: 0.15em }
 .leaf.drafting .label { color: var(--graphite); font-weight: 400; text-decoration: none }
 

@@ -11,7 +11,7 @@ import ./drawing { Block, Drawing }
 import ./easing { easing }
 import ./framing { Framing }
 
-type Look = blank | pencil | clashing | lettered | settled
+type Look = blank | pencil | doubtful | clashing | lettered | settled
 
 pub view Sheet(sitting: session, given: Size) {
   live plan = sitting.game.board.plan
@@ -86,16 +86,19 @@ view Leaf(sitting: session, leaf: Int, rect: Rect) {
 }
 
 fn look_of(board: Board, leaf: Int) -> Look {
+  around = board.plan.seams_around(leaf)
   match board.marks[leaf] {
     :blank => :blank
     :ink(amount) => if amount.is_number() { :settled } else { :lettered }
-    :pencil(_) if board.plan.seams_around(leaf).any(seam => board.is_unbalanced(seam)) => :clashing
+    :pencil(_) if around.any(seam => board.is_unbalanced(seam)) => :clashing
+    :pencil(_) if around.any(seam => board.is_clashing(seam)) => :doubtful
     :pencil(_) => :pencil
   }
 }
 
 table remark(look: Look) -> Str {
   :pencil   => ", in pencil"
+  :doubtful => ", in doubt"
   :clashing => ", which doesn't balance"
   else      => ""
 }
