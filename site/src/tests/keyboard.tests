@@ -53,3 +53,10 @@ test "holding the hint key gives just one hint" {
   for _ in 0..5 { player.tab.key_repeat("h") }
   expect player.tab.is_visible("Show me") and player.tally() == "2 of 9 gilded"
 }
+
+test "1.5 typed onto a leaf isn't taken for 15" {
+  player = open_panel(1)
+  player.tab.click(player.leaf(15))
+  player.press_all(["1", ".", "5", "enter"])
+  expect player.reading(15) == "blank" and player.notice().starts_with("That can't be read.")
+}

@@ -43,6 +43,16 @@ test "an entry that can't be read stays in the field" {
   expect player.tab.value("Side of the leaf") == "7+" and player.reading(15) == "blank"
 }
 
+test "a sum as long as the last panel's top edge is read to its end" {
+  player = open_panel(20)
+  for (side, entry) in [(6, "x"), (18, "y"), (16, "z")] { player.write(side, entry) }
+  player.write(
+    27,
+    "(2x + 6y + 9 − 6z) + (x + 3y + 9 − 2z) + (x + 2y) − (2z + 90 − 4y) − (x + 135 − 5y − z)",
+  )
+  expect player.reading(27) == "3x + 20y − 9z − 207, in pencil"
+}
+
 test "the keypad writes on the leaf that's picked, and moving on hands the entry in" {
   player = open_panel(1)
   player.tab.click("1")
