@@ -60,3 +60,15 @@ test "1.5 typed onto a leaf isn't taken for 15" {
   player.press_all(["1", ".", "5", "enter"])
   expect player.reading(15) == "blank" and player.notice().starts_with("That can't be read.")
 }
+
+test "every character but the hint's key goes into the entry, however long that gets" {
+  set_time_limit(120s)
+  player = open_panel(1)
+  player.tab.click(player.leaf(15))
+  var typed = ""
+  for character in `0123456789+-()xyzw.,*/=^%!?:;<>[]{}_|~@#$&'"\abcdefgijklmnopqrstuv−×÷½é`.chars {
+    player.tab.press("{character}")
+    typed.push_char(character)
+    expect player.tab.value("Side of the leaf") == typed
+  }
+}

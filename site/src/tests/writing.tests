@@ -53,6 +53,19 @@ test "a sum as long as the last panel's top edge is read to its end" {
   expect player.reading(27) == "3x + 20y − 9z − 207, in pencil"
 }
 
+test "an entry of any length is either read whole, or refused and left whole in the field" {
+  ones = each(30, 31, 150, 151, 2000)
+  entry = "1" + "+1".repeat(ones - 1)
+  player = open_panel(1)
+  player.write(18, entry)
+  if entry.size <= 300 {
+    expect player.reading(18) == "{ones}, in pencil"
+  } else {
+    expect player.notice() == "That's too long. An entry can have up to 300 characters."
+    expect player.reading(18) == "blank" and player.tab.value("Side of the leaf") == entry
+  }
+}
+
 test "the keypad writes on the leaf that's picked, and moving on hands the entry in" {
   player = open_panel(1)
   player.tab.click("1")
