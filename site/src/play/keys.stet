@@ -1,10 +1,12 @@
-// The keyboard. Whatever could be part of an entry goes on the leaf that's picked, wherever the
-// focus is, and the other keys are shortcuts.
+// The keyboard. Whatever is typed goes on the leaf that's picked, wherever the focus is, and the
+// other keys are shortcuts.
 import widgets/shortcuts { Command }
 import ./neighbors { Direction, neighbor }
 import ./session { session }
 
 pub type Shortcut = go(Direction) | hint | undo | backspace | rub_out | cancel
+
+const hint_key = "h"
 
 pub const commands: List<Command<Shortcut>> = [
   Command { id: :go(:up), label: "Move up", keys: "up" },
@@ -14,7 +16,7 @@ pub const commands: List<Command<Shortcut>> = [
   Command { id: :backspace, label: "Correct an entry", keys: "backspace" },
   Command { id: :cancel, label: "Drop an entry", keys: "escape" },
   Command { id: :rub_out, label: "Rub out", keys: "delete" },
-  Command { id: :hint, label: "Hint", keys: "h" },
+  Command { id: :hint, label: "Hint", keys: hint_key },
   Command { id: :undo, label: "Undo", keys: "mod+z" },
 ]
 
@@ -54,9 +56,10 @@ pub helper keyboard(sitting: session) {
   }
 }
 
-// A space is left to press a button with, unless an entry is under way.
+// Even a character that no entry can have is typed, since without it 1.5 would be read as 15. A
+// space is left to press a button with, unless an entry is under way.
 fn is_typing(event: KeyEvent, draft: Str) -> Bool {
   if event.in_text_field or event.ctrl or event.meta or event.alt { return false }
   if event.key == " " { return not draft.is_empty() }
-  event.key.size == 1 and "0123456789+-()xyzw".contains(event.key.lower_ascii())
+  event.key.char_count() == 1 and event.key.lower_ascii() != hint_key
 }

@@ -2,7 +2,6 @@
 import ../rules/amount { Letter }
 import ../rules/game { Game, Move, Outcome }
 import ../rules/marks { Mark }
-import ../rules/notation { longest_entry }
 import ../rules/solver { Step, next_step }
 import ./guidance { guidance, telling_seam }
 import ./hints { advice, move_for }
@@ -51,7 +50,7 @@ pub helper session(job: Job) {
 
   pub fn set_draft(text: Str) {
     if @can_write {
-      @draft = text.first_bytes(longest_entry)
+      @draft = text
     } else if @selected is none {
       @notice = Notice { text: "Pick a leaf to write on first." }
     } else {

@@ -1,7 +1,7 @@
 // What the page says about a move.
 import ../rules/board { Board }
 import ../rules/game { Equation, Game, Outcome, Refusal, equations }
-import ../rules/notation { terms, written }
+import ../rules/notation { longest_entry, terms, written }
 
 pub type Tone = plain | good | bad
 pub data Notice { text: Text, tone: Tone = :plain }
@@ -83,6 +83,7 @@ pub fn explain(refusal: Refusal) -> Notice {
     :slip(:unreadable) =>
       "That can't be read. Write a number or a sum, such as 12, 18 − 4 or 2x + 3."
     :slip(:too_large) => "That's far too large for a leaf."
+    :slip(:too_long) => "That's too long. An entry can have up to {longest_entry} characters."
     :already_settled => "This leaf is already settled. Pick another."
     :not_positive => "A side is a whole number, and at least 1."
     :unknown_letter(letter) =>

@@ -1,9 +1,10 @@
 // How amounts are written and read.
 import ./amount { Amount, Letter }
 
-pub const longest_entry = 60
+// This leaves room to write out a whole seam, and bounds how deep the brackets can go.
+pub const longest_entry = 300
 
-pub type Slip = unreadable | too_large
+pub type Slip = unreadable | too_large | too_long
 
 // Writes an amount as a person would, as in "2x + y − 7" or "13 − x".
 pub fn written(amount: Amount) -> Text { terms(amount).join(" ") }
@@ -33,7 +34,7 @@ table sign(is_negative: Bool, is_first: Bool) -> Str {
 // Reads what the player typed, and does any arithmetic in it, as in "18 - 4" or "2(x+3) - (y-1)".
 pub fn parse(entry: Str) -> Amount {
   tidy = entry.replace("−", "-").trim().lower_ascii()
-  if tidy.size > longest_entry { fail Slip.too_large }
+  if tidy.char_count() > longest_entry { fail Slip.too_long }
   var reader = Reader { bytes: tidy.into_bytes() }
   amount = reader.sum()
   if reader.next() is not none { fail Slip.unreadable }

@@ -26,8 +26,12 @@ test "entries that are far too large are refused" {
   ] {
     expect parse(entry) fails Slip.too_large
   }
+}
 
-  expect parse("(".repeat(5000)) fails Slip.too_large
+test "an entry can have 300 characters, however deep its brackets go" {
+  expect parse("(".repeat(149) + "12" + ")".repeat(149)) == Amount { number: 12 }
+  expect parse("(".repeat(300)) fails Slip.unreadable
+  expect parse("(".repeat(each(301, 5000))) fails Slip.too_long
 }
 
 type Count = Int where -99 <= it <= 99
