@@ -96,3 +96,15 @@ test "a mark that the equations rule out is said not to balance, though its seam
   expect player.notice() == "That doesn't balance: 11 ≠ (x − 8) + x."
   expect player.reading(10) == "11, which doesn't balance"
 }
+
+test "a true entry that gets rid of a letter, but can't be taken, is told the real reason" {
+  player = open_panel(1)
+  for (side, entry) in [(9, "x"), (1, "x-8"), (10, "2x-8"), (15, "y")] { player.write(side, entry) }
+  player.write(9, "500y - 7491")
+  expect player.notice().starts_with("That's true, but it would make an amount too large to write.")
+  player.write(9, "1000y - 14991")
+  expect player.notice()
+    == "That's too large to write. An amount can have up to 999 of a letter, and a number up to 99,999."
+  player.write(10, "y - 5")
+  expect player.notice().starts_with("That's true, but it would take fractions")
+}
