@@ -252,6 +252,11 @@ fn write(edit board: Board, leaf: Int, amount: Amount) -> Outcome {
 // Writing over ink says that the two amounts are equal, which is how a letter is solved. Writing 8
 // over x + 3 makes x 5, and writing 13 − 2x over y gets rid of y.
 fn rewrite(edit board: Board, inked: Amount, amount: Amount) -> Outcome {
+  // An entry that gets rid of a letter is never called no simpler.
+  claim if fails Refusal.no_simpler {
+    every letter: Letter { inked.count(letter) == 0 or amount.count(letter) != 0 }
+  }
+
   statement = inked.minus(amount)
   if not board.is_known(statement) {
     fail if board.is_ruled_out(statement) { Refusal.contradicted } else { Refusal.not_yet_shown }
