@@ -1,4 +1,5 @@
 // What the page says about a move.
+import ../rules/amount { largest_count, largest_number }
 import ../rules/board { Board }
 import ../rules/game { Equation, Game, Outcome, Refusal, equations }
 import ../rules/notation { longest_entry, terms, written }
@@ -82,7 +83,7 @@ pub fn explain(refusal: Refusal) -> Notice {
   bad(match refusal {
     :slip(:unreadable) =>
       "That can't be read. Write a number or a sum, such as 12, 18 − 4 or 2x + 3."
-    :slip(:too_large) => "That's far too large for a leaf."
+    :slip(:too_large) => "That's too large to write. An amount can have up to {largest_count} of a letter, and a number up to {largest_number.with_commas()}."
     :slip(:too_long) => "That's too long. An entry can have up to {longest_entry} characters."
     :already_settled => "This leaf is already settled. Pick another."
     :not_positive => "A side is a whole number, and at least 1."
@@ -92,6 +93,8 @@ pub fn explain(refusal: Refusal) -> Notice {
     :contradicted => "That doesn't agree with the seams. Check your working."
     :not_yet_shown => "The seams don't show that yet. Carry on until they give enough equations."
     :no_simpler => "That's true, but no simpler. Write a letter's value on the leaf that it names."
+    :needs_fractions => "That's true, but it would take fractions of a letter. Carry on until you can write a letter's value on its own leaf."
+    :grows_too_large => "That's true, but it would make an amount too large to write. Carry on with both letters, or rub one out."
   })
 }
 

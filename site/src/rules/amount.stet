@@ -1,5 +1,9 @@
 // An amount is a length that may depend on unknowns, such as 2x + y − 7.
 
+// The most that an amount can have, if it's to be written on a leaf.
+pub const largest_number = 99_999
+pub const largest_count = 999
+
 pub type Letter = x | y | z | w
 
 // The fields after `number` say how many there are of each letter.
@@ -47,7 +51,8 @@ pub fn Amount.as_letter(self) -> Letter? {
 
 // Whether it's small enough to write on a leaf, and to work with and never overflow.
 pub fn Amount.is_modest(self) -> Bool {
-  @number.abs() <= 99_999 and Letter.all.all(letter => @count(letter).abs() <= 999)
+  @number.abs() <= largest_number
+    and Letter.all.all(letter => @count(letter).abs() <= largest_count)
 }
 
 // A rough measure of how much work it is to write, in which a letter weighs as much as 20.

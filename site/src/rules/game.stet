@@ -33,6 +33,8 @@ pub type Refusal =
   | contradicted
   | not_yet_shown
   | no_simpler
+  | needs_fractions
+  | grows_too_large
 
 // A seam that's all in ink, and whose totals say something about the letters.
 pub data Equation { seam: Int, before: Amount, after: Amount }
@@ -262,15 +264,20 @@ fn rewrite(edit board: Board, inked: Amount, amount: Amount) -> Outcome {
     fail if board.is_ruled_out(statement) { Refusal.contradicted } else { Refusal.not_yet_shown }
   }
 
-  for letter in inked.letters() {
-    if amount.count(letter) != 0 { continue }
+  dropped = inked.letters().filter(letter => amount.count(letter) == 0)
+  if dropped.is_empty() { fail Refusal.no_simpler }
+  var refusal = Refusal.needs_fractions
+  for letter in dropped {
     by = Amount.of(letter).minus(statement.divided(inked.count(letter)) else continue)
-    if stays_modest(board, letter, by) and board.substitute(letter, by) {
+    if stays_modest(board, letter, by) {
+      if not board.substitute(letter, by) { panic("a share of what's known is known too") }
       return :replaced(letter, by)
     }
+
+    refusal = :grows_too_large
   }
 
-  fail Refusal.no_simpler
+  fail refusal
 }
 
 // A true but outlandish substitution could make the amounts too large to read or to work with.

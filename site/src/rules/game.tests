@@ -72,7 +72,7 @@ test "one letter can be written in terms of another" {
 test "a true substitution is refused just if it would make an amount too large to write" {
   given = Puzzle { panel: nine(), givens: [leaf_of(nine(), 7), leaf_of(nine(), 8)] }
   var game = Game.after(given, [on(1, "x"), on(9, "y"), on(10, "x+y")])
-  expect game.play(on(9, "999x-990")) fails Refusal.no_simpler
+  expect game.play(on(9, "999x-990")) fails Refusal.grows_too_large
   expect game.play(on(9, "998x-989")) == :replaced(:y, parse("998x-989"))
 }
 

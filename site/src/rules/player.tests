@@ -112,7 +112,7 @@ fn Player.replace(edit self, letter: Letter, by: Amount) {
   leaf = @home(letter) else panic("a letter that's in use names a leaf")
   notes = @notes.map(note => note.map(it => it.replacing(letter, by)))
   if not by.is_number() and notes.any(note => note is some(amount) and is_too_large(amount)) {
-    expect @enter(leaf, by) fails Refusal.no_simpler
+    expect @enter(leaf, by) fails Refusal.grows_too_large
   } else {
     expect @enter(leaf, by) == :replaced(letter, by)
     @notes = notes
