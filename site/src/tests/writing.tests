@@ -95,6 +95,14 @@ test "two tabs can work on the same panel at once" {
   expect other.reading(15) == "15"
 }
 
+test "a leaf that another tab gilds shows its side, and not what was half typed on it" {
+  (one, other) = (open_panel(1), open_panel(1))
+  other.tab.click(other.leaf(15))
+  other.tab.type("Side of the leaf", "16")
+  one.write(15, "15")
+  expect other.tab.texts(other.leaf(15)) == ["15"]
+}
+
 test "a saved game that's been damaged doesn't stop the page" {
   player = open_panel(1)
   player.tab.store(
