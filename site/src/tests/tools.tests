@@ -65,3 +65,26 @@ test "starting over asks first" {
   player.tab.click("Wipe it")
   expect player.reading(15) == "blank" and player.tab.is_disabled("Start over")
 }
+
+test "whatever a tab was in the middle of, once another has played it reads like a new one" {
+  set_time_limit(120s)
+  (player, other) = (open_panel(1), open_panel(1))
+  player.write(15, "15")
+  if each(none, some("2"), some("x"), some("2+")) is some(entry) {
+    player.write(1, entry)
+  } else {
+    player.tab.click("Hint")
+  }
+
+  other.write(1, "1")
+  if each(false, true) {
+    player.tab.click("5")
+    other.tab.click("Start over")
+    other.tab.click("Wipe it")
+  }
+
+  new = open_panel(1)
+  new.tab.click(new.leaf(1))
+  expect player.notice() == new.notice()
+  expect player.tab.texts(css(".leaf.settled")) == new.tab.texts(css(".leaf.settled"))
+}
