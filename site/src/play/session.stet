@@ -14,17 +14,25 @@ pub helper session(job: Job) {
   pub live game = Game.after(job.puzzle, @record.moves)
   pub live is_finished = @game.board.is_finished()
   pub var selected: Int? = none
-  pub var draft = ""
-  var notice: Notice? = none
+  var typed = ""
   var picked_seam: Int? = none
 
-  // A hint stands only for as long as nothing else is played, here or in another tab.
+  // A notice or a hint stands only for as long as nothing else is played, here or in another tab.
+  var notice: (Notice, List<Move>)? = none
   var hinted: (Step, List<Move>)? = none
   pub live is_hinting = @hinted is some((_, moves)) and moves == @record.moves
 
   pub live can_write = @selected is some(leaf) and @game.board.settled(leaf) is none
   pub live can_rub_out = @selected is some(leaf) and is_erasable(@game.board.marks[leaf])
-  pub live message = @notice else Notice { text: guidance(@game.board, @selected) }
+
+  // Another tab may settle the leaf that's being typed on.
+  pub live draft: Text = if @can_write { @typed } else { "" }
+
+  pub live message: Notice = if @notice is some((said, moves)) and moves == @record.moves {
+    said
+  } else {
+    Notice { text: guidance(@game.board, @selected) }
+  }
 
   pub live shown_seam: Int? = if @picked_seam is some(seam) {
     seam
@@ -50,17 +58,17 @@ pub helper session(job: Job) {
 
   pub fn set_draft(text: Str) {
     if @can_write {
-      @draft = text
+      @typed = text
     } else if @selected is none {
-      @notice = Notice { text: "Pick a leaf to write on first." }
+      say(Notice { text: "Pick a leaf to write on first." })
     } else {
-      @notice = explain(:already_settled)
+      say(explain(:already_settled))
     }
   }
 
   pub fn backspace() {
     if not @draft.is_empty() {
-      @draft = @draft.first_bytes(@draft.size - 1)
+      @typed = @draft.first_bytes(@draft.size - 1)
     } else if @selected is some(leaf) and @game.board.marks[leaf] is :pencil(_) {
       rub_out()
     }
@@ -71,7 +79,7 @@ pub helper session(job: Job) {
   }
 
   pub fn rub_out() {
-    @draft = ""
+    @typed = ""
     if @can_rub_out { play("") }
   }
 
@@ -80,7 +88,7 @@ pub helper session(job: Job) {
     step = next_step(@game.board) else return
     turn_to(move_for(step).leaf)
     if step is :carry(_, seam, _) { @picked_seam = seam }
-    @notice = Notice { text: advice(@game.board, step) }
+    say(Notice { text: advice(@game.board, step) })
     @hinted = (step, @record.moves)
     progress.count_hint(job.source)
   }
@@ -88,8 +96,8 @@ pub helper session(job: Job) {
   pub fn undo() {
     last = @record.moves.last() else return
     turn_to(if 0 <= last.leaf < @game.board.marks.size { last.leaf } else { none })
-    @notice = Notice { text: "Took back your last move." }
     progress.undo_move(job)
+    say(Notice { text: "Took back your last move." })
   }
 
   pub fn start_over() {
@@ -98,8 +106,10 @@ pub helper session(job: Job) {
     progress.wipe(job.source)
   }
 
+  fn say(take said: Notice) { @notice = (said, @record.moves) }
+
   fn turn_to(leaf: Int?) {
-    (@selected, @draft, @picked_seam, @hinted) = (leaf, "", none, none)
+    (@selected, @typed, @picked_seam, @hinted) = (leaf, "", none, none)
   }
 
   // An entry that's refused stays in the field, to be corrected.
@@ -107,13 +117,14 @@ pub helper session(job: Job) {
     move = Move { leaf: @selected else return, entry }
     var after = copy @game
     outcome = after.play(move) catch refusal {
-      @notice = explain(refusal)
+      say(explain(refusal))
       return
     }
 
-    (@notice, @draft) = (tell(outcome, @game, after), "")
-    @picked_seam = seam_behind(outcome, @game, after)
+    report = tell(outcome, @game, after)
+    (@typed, @picked_seam) = ("", seam_behind(outcome, @game, after))
     progress.add_move(job, move)
+    say(report)
   }
 }
 

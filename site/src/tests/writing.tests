@@ -120,7 +120,7 @@ test "play goes on when the browser has no room to save it" {
   player.tab.set_storage_full(true)
   player.write(15, "15")
   player.write(1, "1")
-  expect player.tally() == "4 of 9 gilded"
+  expect player.tally() == "4 of 9 gilded" and player.notice() == "The seam balances: 7 + 1 = 8."
 }
 
 test "no run of clicks, keys and reloads makes the page panic" {
