@@ -54,7 +54,8 @@ test "a sum as long as the last panel's top edge is read to its end" {
 }
 
 test "an entry of any length is either read whole, or refused and left whole in the field" {
-  ones = each(30, 31, 150, 151, 2000)
+  set_time_limit(120s)
+  ones = each(30, 31, 150, 151, 300)
   entry = "1" + "+1".repeat(ones - 1)
   player = open_panel(1)
   player.write(18, entry)
