@@ -108,3 +108,12 @@ test "a true entry that gets rid of a letter, but can't be taken, is told the re
   player.write(10, "y - 5")
   expect player.notice().starts_with("That's true, but it would take fractions")
 }
+
+test "Solve for x says why it couldn't hand in what was typed" {
+  player = open_panel(1)
+  for (side, entry) in [(9, "x"), (1, "x-8")] { player.write(side, entry) }
+  player.tab.click(player.leaf(10))
+  player.tab.type("Side of the leaf", "2y-8")
+  player.tab.click("Solve for x")
+  expect player.notice().starts_with("No leaf is called y.")
+}
