@@ -1,4 +1,4 @@
-import test_tabs { css }
+import test_tabs { css, open_tab }
 import ./steps { Player, open_panel }
 
 with test_tabs
@@ -116,4 +116,26 @@ test "Solve for x says why it couldn't hand in what was typed" {
   player.tab.type("Side of the leaf", "2y-8")
   player.tab.click("Solve for x")
   expect player.notice().starts_with("No leaf is called y.")
+}
+
+test "however the player moves on, they're told of their entry just as Write would tell them" {
+  set_time_limit(120s)
+  entry = each("2x-", "0", "11", "2x-8")
+  player = open_panel(1)
+  writer = Player { tab: open_tab("/panel/1", browser: "another"), sides: player.sides }
+  for (side, earlier) in [(9, "x"), (1, "x-8")] {
+    player.write(side, earlier)
+    writer.write(side, earlier)
+  }
+
+  writer.write(10, entry)
+  player.tab.click(player.leaf(10))
+  for key in entry.chars { player.tab.press("{key}") }
+  if each(none, some(player.leaf(18)), some("Solve for x")) is some(target) {
+    player.tab.click(target)
+  } else {
+    player.tab.press("left")
+  }
+
+  expect player.notice() == writer.notice() and player.reading(10) == writer.reading(10)
 }
