@@ -45,8 +45,8 @@ pub helper session(job: Job) {
   pub fn show_seam(seam: Int) { @picked_seam = seam }
 
   pub fn go_to_letter(letter: Letter) {
-    select(@game.board.home_of(letter) else return)
     @notice = none
+    select(@game.board.home_of(letter) else return)
   }
 
   // Moving on hands in whatever was typed, as it would in a spreadsheet.
