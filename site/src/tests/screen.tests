@@ -47,3 +47,12 @@ test "nothing runs off the side of a small phone, even a very long entry" {
   player.tab.click("Pattern book")
   expect not player.tab.overflows_horizontally(css("html"))
 }
+
+test "three letters that are ready to solve fit a phone" {
+  set_time_limit(120s)
+  tab = open_panel(16).tab
+  tab.resize(360, 740)
+  while not tab.is_visible("Solve for z") { tab.press("h") }
+  expect tab.count(css(".equations header button")) == 3
+  expect not tab.overflows_horizontally(css("html"))
+}
