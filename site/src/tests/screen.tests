@@ -56,3 +56,14 @@ test "three letters that are ready to solve fit a phone" {
   expect tab.count(css(".equations header button")) == 3
   expect not tab.overflows_horizontally(css("html"))
 }
+
+test "every stage of a game fits the narrowest phone, from the first hint to the result" {
+  set_time_limit(240s)
+  tab = open_panel(20).tab
+  tab.set_reduced_motion(true)
+  tab.resize(320, 640)
+  while tab.count(css(".result")) == 0 {
+    tab.press("h")
+    expect not tab.overflows_horizontally(css("html"))
+  }
+}
