@@ -1,5 +1,5 @@
 section { display: grid; gap: 0.125rem }
-header { display: flex; align-items: center; gap: 0.375rem }
+header { display: flex; flex-wrap: wrap; align-items: center; gap: 0.375rem }
 
 h2 {
   margin-right: auto;
