@@ -11,4 +11,8 @@ limits site
   only site/src/rules/game, site/src/play/ may use site/src/rules/solver.stet
   only site/src/play/ may use site/src/rules/game.stet except site/src/rules/game.equations
 
+  // Nor can it work out what a seam gives, or what a letter stands for, ahead of the player.
+  only site/src/rules/, site/src/play/ may use site/src/rules/marks.forced_by, site/src/rules/board.Board.value_of
+  only site/src/rules/ may use site/src/rules/algebra.solve_for
+
 ui site/
