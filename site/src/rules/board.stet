@@ -199,7 +199,7 @@ pub fn Board.substitute(edit self, letter: Letter, amount: Amount) -> Bool {
   claim @sides == old @sides and @plan == old @plan
   claim if not result { identical(self, old self) }
   claim every leaf, mark in old @marks {
-    if not mark.mentions(letter) { @marks[leaf] == mark }
+    if mark.mentions(letter) { @marks[leaf] != :blank } else { @marks[leaf] == mark }
   }
 
   if not @is_known(amount.minus(Amount.of(letter))) { return false }

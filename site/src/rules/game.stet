@@ -2,7 +2,9 @@
 import ./algebra { follows }
 import ./amount { Amount, Letter }
 import ./board { Board }
-import ./marks { Mark, inked_total, is_settled, keeps_numbers, keeps_settled, stays_in_reach }
+import ./marks {
+  Mark, has_same_blanks, inked_total, is_settled, keeps_numbers, keeps_settled, stays_in_reach,
+}
 import ./notation { Slip, parse }
 import ./panel { Panel }
 import ./plan { indexes }
@@ -79,6 +81,9 @@ spec fn are_true(settled: [Settled], sides: [Int]) -> Bool {
 
 pub fn Game.new(puzzle: Puzzle) -> Game {
   claim result.board.sides == puzzle.panel.answer()
+  claim every leaf, mark in result.board.marks {
+    if puzzle.givens.has(leaf) { is_settled(mark) } else { mark == :blank }
+  }
 
   start = Board(puzzle.panel, puzzle.givens)
   Game { board: start, settled: newly_settled(start, []), start }
@@ -107,6 +112,11 @@ pub fn Game.play(edit self, move: Move) -> Outcome {
   // No move takes gold off a leaf, or changes the order in which it was laid.
   claim @settled.size >= old @settled.size
   claim every at, it in old @settled { @settled[at] == it }
+
+  // No move solves a leaf for the player, and only rubbing out a letter takes away other work.
+  claim if succeeds {
+    touches_no_other(old @board.marks, @board.marks, move.leaf, result)
+  }
 
   // An answer that's all penciled in is the one that gets settled.
   claim if succeeds and result == :balanced_throughout {
@@ -158,6 +168,13 @@ pub fn Game.play(edit self, move: Move) -> Outcome {
   outcome
 }
 
+spec fn touches_no_other(earlier: [Mark], later: [Mark], changed: Int, outcome: Outcome) -> Bool {
+  :took_back(letter) = outcome else return has_same_blanks(earlier, later, changed)
+  earlier.size == later.size and every leaf, mark in earlier {
+    later[leaf] == if mark.mentions(letter) { Mark.blank } else { mark }
+  }
+}
+
 spec fn names_a_side(board: Board, leaf: Int, amount: Amount) -> Bool {
   board.marks.get(leaf) is some(:blank | :pencil(_))
     and any letter: Letter { amount == Amount.of(letter) and board.is_free(letter) }
@@ -199,6 +216,7 @@ pub fn equations(board: Board) -> List<Equation> {
 fn erase(edit board: Board, leaf: Int) -> Outcome {
   claim board.sides == old board.sides and keeps_settled(old board.marks, board.marks)
   claim keeps_settled(board.marks, old board.marks)
+  claim if succeeds { touches_no_other(old board.marks, board.marks, leaf, result) }
   claim if fails { identical(board, old board) }
 
   if board.marks[leaf] is :ink(amount) {
@@ -215,7 +233,11 @@ fn write(edit board: Board, leaf: Int, amount: Amount) -> Outcome {
   claim board.sides == old board.sides and board.plan == old board.plan
   claim keeps_settled(old board.marks, board.marks)
   claim keeps_numbers(old board.marks, board.marks, leaf)
-  claim if succeeds { result != :balanced_throughout }
+  claim has_same_blanks(old board.marks, board.marks, leaf)
+  claim if succeeds {
+    result != :balanced_throughout and result is not :took_back(_)
+  }
+
   claim if succeeds and old board.marks[leaf] is not :ink(_) {
     board.marks[leaf].amount() == amount
   }

@@ -28,6 +28,13 @@ pub spec fn keeps_numbers(earlier: [Mark], later: [Mark], changed: Int) -> Bool 
   }
 }
 
+// Apart from this one, no leaf has been filled in or rubbed out.
+pub spec fn has_same_blanks(earlier: [Mark], later: [Mark], changed: Int) -> Bool {
+  earlier.size == later.size and every leaf, mark in earlier {
+    leaf == changed or (later[leaf] == :blank) == (mark == :blank)
+  }
+}
+
 // Each side that was settled still is.
 pub spec fn keeps_settled(earlier: [Mark], later: [Mark]) -> Bool {
   earlier.size == later.size and every leaf, mark in earlier {
