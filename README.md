@@ -9,10 +9,19 @@ A gilder has covered a panel with square leaves, no two alike. Her sketch shows 
 
 It's written in Stet, whose pages are experimental, and it has been tried only in Chromium. Running it needs Node 22.15 or later, and some tests need Chromium. A host has to serve index.html for addresses such as /panel/6.
 
+## Questions for the owner
+
+- **Should fresh panels repeat less?** Sides are kept to 150, so 5,000 panels of each grade have only 38, 45, 123 and 42 sets of sides, turned about and with other givens. The first twenty Master panels have 11, and /fresh/master/20 has the same as /fresh/master/19. Larger sides would give more, but would need new addresses, to keep saved games.
+- **Should an unsolved leaf always keep some room?** Settled leaves can squeeze one to a sliver, as the hints do on /fresh/gilder/5 at 8 gilded. It can still be picked. Keeping it wider would hold back the rest of the straightening.
+- **Must every settled side visibly pull the sketch?** A side moves nothing if the drawing fits it already, as with 71 on /fresh/master/981 in the hints' order. To pull further, the sketch would have to work out unsolved sizes, so it doesn't.
+- **Should amounts allow fractions, or more than 999 of a letter?** A right entry that needs either is refused, with the reason. A player who chooses letters at random seldom meets the limit, and can go on by rubbing a letter out.
+- **Should a refused entry be kept when the player moves on?** Now the page says why it was refused, and drops it. A hint, Undo or a reload drops a half-typed one too. Each leaf could keep its own instead.
+- **Should each panel be saved by itself?** They share one slot, so if its text is damaged, all progress is set aside without a word. The page itself doesn't write such text.
+
 ## How to play
 
 - Pick a leaf and write its side, by the keyboard or the keypad. A sum such as `18 - 4` will do.
-- The leaves on either side of a seam have equal totals, and so do those along opposite edges of the panel. What a seam bears out is settled, and gilded. Anything else stays in pencil until a seam reaches it, even a guess that happens to be right.
+- The leaves on either side of a seam have equal totals, and so do those along opposite edges of the panel. What a seam bears out is settled, and gilded. Anything else stays in pencil until a seam reaches it, even a guess that happens to be right. Pencil turns red if its seam can't balance, and has a dotted line if that depends on a letter.
 - When no seam has just one blank, write `x` on a leaf, and go on with `x + 3` or `2x - 1`. In time a seam closes and gives an equation. Write the value over `x`, and every leaf that depended on it alone settles. Up to four letters can be in use at once, and one can be written in terms of the others.
 - Hint points the way, and makes the move if you ask again. Games are saved in the browser.
 
@@ -25,7 +34,9 @@ The proofs are about calls that return, and don't rule out a panic or an endless
 - In every panel, the leaves are squares with whole sides, and cover it with no gap or overlap.
 - Whatever is played, and whatever a saved game holds, a side that's settled is the true one. An amount in ink, such as `2x + 1`, is true as well, for the values that its letters stand for.
 - On a leaf that's blank or in pencil, the right number is settled if the rest of one of its seams is, and a free letter is accepted and counted. No right entry is refused as disagreeing with the seams.
-- A move that's refused changes nothing in the game, and no move unsettles a side. Undo works by playing fewer moves.
+- A seam is found not to balance only if something that's written on it is wrong. That a wrong mark is found, and shown in red, is only tested.
+- A game starts with just its givens, and a move fills in no leaf but its own. It blanks no other either, unless it rubs out a letter, which takes just the marks that have that letter.
+- A move that's refused changes nothing in the game, and no move unsettles a side. Undo works by playing fewer moves. That the saved moves are all played again is only tested.
 - The list that the sketch is drawn from has each settled leaf just once, and no other. It's as long as there are leaves just when the panel is finished.
 - Any amount that a hint carries is true, and so is any value that's found for a letter. That there is a hint, and that it's turned into the right entry, is only tested.
 - A new board takes nothing from its panel but the plan and the given sides, except in a field that only proofs can read. The only sizes that the drawing is asked to fit are settled ones, each on its own leaf, and the givens alone don't move it. The fitting itself is only tested.
@@ -37,14 +48,14 @@ The proofs are about calls that return, and don't rule out a panic or an endless
 
 **Kept by the compiler**
 
-- The sketch never uses an unsolved size. By the limits in package.stet, nothing in sketch/ or views/ can itself ask a panel for its sides, run the solver or play a game, and that includes the pattern book's pictures. The limits are on direct calls: puzzles/ reads the sides and play/ runs the solver for hints, and it's only tested that they hand the sketch nothing more.
+- The limits in package.stet help to keep unsolved sizes out of the sketch. Nothing in sketch/ or views/ can itself ask a panel for its sides, ask what a seam gives or a letter stands for, run the solver or play a game, and that includes the pattern book's pictures. The limits are on direct calls: puzzles/ reads the sides and play/ runs the solver for hints, and it's only tested that they hand the sketch nothing more.
 
 **Only tested**
 
 - A plan and its numbering give no size away. They stay the same as the seams of sixty panels are slid about.
 - Neither a letter nor a correct guess moves the sketch, and the pattern book pictures it just as it stands.
 - The first sketch draws no leaf as a square, and at every stage the same leaves meet as in the panel.
-- From one given or two, each settled side brings the seams closer to their true places, taken all together and allowing for scale. One leaf may get worse while the whole gets better. The last side makes the drawing true.
+- On the book and over a hundred fresh panels, from one given or two, each settled side brings the seams closer to their true places, taken all together and allowing for scale. One leaf may get worse while the whole gets better, and a side that the drawing fits already makes no difference. The last side makes the drawing true.
 - A right amount in letters is accepted, and a letter can be solved just when the equations fix it. That's compared over 4,000 games with a player who chooses letters at random, and writes one in terms of others. The hints finish from partway through such games.
 - A panel's grade is the fewest letters with which it can be solved one seam at a time. That's compared with a full search on 200 fresh panels, and on the book's with every choice of one or two givens, and the hints finish each panel in the book with just that many. The claim on a fresh panel's grade says only that the generator goes by this grading.
 - An address goes on meaning the same panel, with the same givens and numbering. That's pinned for the book, and for the first hundred fresh panels of each grade.
@@ -53,11 +64,11 @@ The proofs are about calls that return, and don't rule out a panic or an endless
 ## Choices where the brief is silent
 
 - A whole answer that's penciled in finishes the panel, since only one answer balances every seam. It can beat the grade, and the page says so.
-- Every letter that's named counts toward your score, even if it's rubbed out. Undo takes a letter back, but not a hint.
+- Every letter that's named counts toward your score, even if it's rubbed out. Undo takes a letter back, but not a hint. Start over forgets both.
 - Amounts have whole-number parts only, so a letter can't be written as half of another.
-- An entry can have up to 999 of each letter, and a number up to 99,999. Writing one letter in terms of others is refused if it would take any leaf past that.
+- An entry can have up to 300 characters, 999 of each letter, and a number up to 99,999. Writing one letter in terms of others is refused if it would take any leaf past that.
 - No panel has four leaves meeting at a point, where a sketch couldn't show which seam runs through.
-- A fresh panel is made from its grade and number, so its address can be shared. Some share a set of sides, since few panels have sides as small as these.
+- A fresh panel is made from its grade and number, so its address can be shared.
 
 ## The code
 
