@@ -1,5 +1,6 @@
-import test_tabs { css, wait }
-import ./steps { Player, open_panel }
+import test_tabs { BrowserTab, css, open_tab, wait }
+import ../rules/plan { indexes }
+import ./steps { Player, finish_by_hints, open_panel }
 
 with test_tabs
 
@@ -104,4 +105,41 @@ test "the seams start out freehand, and end up ruled along the true seams" {
     == ["0 0 0 32", "14 18 14 32", "18 0 18 22", "24 22 24 32", "25 15 25 23", "33 0 33 32"]
   expect ends[6..]
     == ["0 0 33 0", "18 15 33 15", "0 18 18 18", "14 22 25 22", "24 23 33 23", "0 32 33 32"]
+}
+
+// How wide and how high a leaf is drawn, where the sheet is 1000 by 840. Its button may be larger.
+fn drawn_size(tab: BrowserTab, leaf: Int) -> (F64, F64) {
+  style = tab.attribute(css("#leaf-{leaf}"), "style") else ""
+  (percent(style, "width") * 10.0, percent(style, "height") * 8.4)
+}
+
+fn percent(style: Str, property: Str) -> F64 {
+  rest = style.cut_text("{property}:").1 else panic("the style has no such property")
+  rest.cut('%').0.trim().to_float() else panic("not a number")
+}
+
+test "settled leaves don't squeeze an unsolved one to a sliver, and the end is still true" {
+  set_time_limit(120s)
+  tab = open_tab("/fresh/gilder/5")
+  for _ in 0..15 {
+    tab.click("Hint")
+    tab.click("Show me")
+  }
+
+  wait(3s)
+  expect tab.texts(css(".tally")) == ["8 of 16 gilded"]
+  expect tab.name_of(css("#leaf-9")) == "Leaf 10: 3y + 10"
+  unsolved = indexes(16).filter(leaf => tab.count(css("#leaf-{leaf}.settled")) == 0)
+  expect unsolved.size == 8
+  for leaf in unsolved {
+    (width, height) = drawn_size(tab, leaf)
+    expect min(width, height) >= 25.0
+  }
+
+  finish_by_hints(tab)
+  wait(3s)
+  for leaf in 0..16 {
+    (width, height) = drawn_size(tab, leaf)
+    expect (width - height).abs() < 0.1
+  }
 }
