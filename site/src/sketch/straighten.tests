@@ -7,6 +7,7 @@ import ../rules/game { Game, Puzzle }
 import ../rules/panel { Panel }
 import ../rules/plan { indexes, last_line }
 import ../rules/solver { next_step }
+import ./canvas { rect_of, sheet_width }
 import ./rough { rough_layout }
 
 // Where the lines truly are, worked out from all of the sides.
@@ -45,13 +46,27 @@ fn error(drawn: Layout, truth: Layout) -> F64 {
   max(0.0, 1.0 - dot(one, other) * dot(one, other) / dot(one, one) / dot(other, other)).sqrt()
 }
 
+// The least that any unsolved leaf measures, across or down, as a share of the sheet's width.
+fn thinnest(plan: Plan, layout: Layout, settled: [Settled]) -> F64 {
+  var least = sheet_width
+  for leaf, lines in plan.leaves {
+    if settled.any(it => it.leaf == leaf) { continue }
+    rect = rect_of(layout, lines)
+    least = min(least, min(rect.width, rect.height))
+  }
+
+  least / sheet_width
+}
+
 // Checks the drawing after each side but the first `given`, which were there from the start.
 fn check_each_step(panel: Panel, settled: [Settled], given: Size) {
   (plan, truth, rough) = (panel.plan, true_layout(panel), rough_layout(panel.plan))
   var last_error = error(rough, truth)
+  expect thinnest(plan, rough, settled[..given]) >= 0.025
   for count in given + 1..=settled.size {
     layout = straightened(plan, rough, settled[..count], given)
     expect Plan.of(plan.leaves.map(leaf => layout.place(leaf))) == plan
+    expect thinnest(plan, layout, settled[..count]) >= 0.025
     expect error(layout, truth) < last_error
     last_error = error(layout, truth)
   }
@@ -72,11 +87,13 @@ fn check_straightening(panel: Panel, seed: Int) {
   for given in 1..=2 { check_each_step(panel, shuffled_sides(panel, seed), given) }
 }
 
-// Starts from the puzzle's own givens, and goes on in the hints' order and in a random one.
+// Starts from the puzzle's own givens, and goes on in the hints' order, in a random one, and with
+// the largest first, which leaves the least room for the rest.
 fn check_as_played(puzzle: Puzzle) {
   var game = Game(puzzle)
   rest = shuffled_sides(puzzle.panel, 1).filter(it => not puzzle.givens.has(it.leaf))
   check_each_step(puzzle.panel, game.settled + rest, puzzle.givens.size)
+  check_each_step(puzzle.panel, game.settled + rest.sorted_by(it => -it.side), puzzle.givens.size)
   while next_step(game.board) is some(step) { _ = game.play(move_for(step)) }
   check_each_step(puzzle.panel, game.settled, puzzle.givens.size)
 }
