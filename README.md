@@ -12,7 +12,6 @@ It's written in Stet, whose pages are experimental, and it has been tried only i
 ## Questions for the owner
 
 - **Should fresh panels repeat less?** Sides are kept to 150, so 5,000 panels of each grade have only 38, 45, 123 and 42 sets of sides, turned about and with other givens. The first twenty Master panels have 11, and /fresh/master/20 has the same as /fresh/master/19. Larger sides would give more, but would need new addresses, to keep saved games.
-- **Should an unsolved leaf always keep some room?** Settled leaves can squeeze one to a sliver, as the hints do on /fresh/gilder/5 at 8 gilded. It can still be picked. Keeping it wider would hold back the rest of the straightening.
 - **Must every settled side visibly pull the sketch?** A side moves nothing if the drawing fits it already, as with 71 on /fresh/master/981 in the hints' order. To pull further, the sketch would have to work out unsolved sizes, so it doesn't.
 - **Should amounts allow fractions, or more than 999 of a letter?** A right entry that needs either is refused, with the reason. A player who chooses letters at random seldom meets the limit, and can go on by rubbing a letter out.
 - **Should a refused entry be kept when the player moves on?** Now the page says why it was refused, and drops it. A hint, Undo or a reload drops a half-typed one too. Each leaf could keep its own instead.
@@ -44,6 +43,7 @@ The proofs are about calls that return, and don't rule out a panic or an endless
 **Checked each time, with a proof that there's no way round the check**
 
 - When a panel is made: no two sides are alike, no four leaves meet at a point, and the two sides of each seam have equal totals. Each seam in its plan is really there, each edge of each leaf is on just one, and the same leaves meet in the plan as in the panel.
+- When a side is settled: if the first sketch has room for every leaf, then each one that's still unsolved is drawn at least a fortieth of the sheet's width, across and down. A pull that leaves that much room isn't held back. That the first sketch has room is only tested.
 - When a whole answer in pencil is accepted: the numbers that are settled are those that were penciled. That a right one is accepted is only tested.
 
 **Kept by the compiler**
@@ -55,7 +55,7 @@ The proofs are about calls that return, and don't rule out a panic or an endless
 - A plan and its numbering give no size away. They stay the same as the seams of sixty panels are slid about.
 - Neither a letter nor a correct guess moves the sketch, and the pattern book pictures it just as it stands.
 - The first sketch draws no leaf as a square, and at every stage the same leaves meet as in the panel.
-- On the book and over a hundred fresh panels, from one given or two, each settled side brings the seams closer to their true places, taken all together and allowing for scale. One leaf may get worse while the whole gets better, and a side that the drawing fits already makes no difference. The last side makes the drawing true.
+- On the book and over a hundred fresh panels, from one given or two, each settled side brings the seams closer to their true places, taken all together and allowing for scale. One leaf may get worse while the whole gets better, and a side that the drawing fits already makes no difference. Otherwise the drawing stands still only while some leaf has no room to spare, and it never gets further from true. The last side makes the drawing true.
 - A right amount in letters is accepted, and a letter can be solved just when the equations fix it. That's compared over 4,000 games with a player who chooses letters at random, and writes one in terms of others. The hints finish from partway through such games.
 - A panel's grade is the fewest letters with which it can be solved one seam at a time. That's compared with a full search on 200 fresh panels, and on the book's with every choice of one or two givens, and the hints finish each panel in the book with just that many. The claim on a fresh panel's grade says only that the generator goes by this grading.
 - An address goes on meaning the same panel, with the same givens and numbering. That's pinned for the book, and for the first hundred fresh panels of each grade.
@@ -68,6 +68,7 @@ The proofs are about calls that return, and don't rule out a panic or an endless
 - Amounts have whole-number parts only, so a letter can't be written as half of another.
 - An entry can have up to 300 characters, 999 of each letter, and a number up to 99,999. Writing one letter in terms of others is refused if it would take any leaf past that.
 - No panel has four leaves meeting at a point, where a sketch couldn't show which seam runs through.
+- An unsolved leaf that would be drawn under a fortieth of the sheet's width is widened to that, and the rest straightens round it. The pull is cut short only where widening might take the drawing further from true, for all that the settled sides can tell. Settled leaves get no such room.
 - A fresh panel is made from its grade and number, so its address can be shared.
 
 ## The code
@@ -76,7 +77,7 @@ The proofs are about calls that return, and don't rule out a panic or an endless
 |-|-|
 | rules/ | Panels, amounts, the board, the solver and the grading, with their claims |
 | puzzles/ | The pattern book, and fresh panels made from random electrical networks |
-| sketch/ | The rough layout, its straightening, and the shapes to draw |
+| sketch/ | The rough layout, its straightening, the room for unsolved leaves, and the shapes to draw |
 | play/ | A sitting at one panel, its words and keys, and what's saved |
 | views/ | The screens, each with its style sheet |
 | tests/ | The page tests |

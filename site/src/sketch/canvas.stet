@@ -9,10 +9,15 @@ const margin = 46.0
 
 pub data Rect { x: F64, y: F64, width: F64, height: F64 }
 
-// Where a box of lines is on the sheet. The panel is centered, and as large as the margins allow.
+// A panel is drawn as large as the margins allow.
+pub fn sheet_scale(width: F64, height: F64) -> F64 {
+  min((sheet_width - 2.0 * margin) / width, (sheet_height - 2.0 * margin) / height)
+}
+
+// Where a box of lines is on the sheet. The panel is centered.
 pub fn rect_of(layout: Layout, lines: Box) -> Rect {
   (width, height) = (F64(layout.width()), F64(layout.height()))
-  scale = min((sheet_width - 2.0 * margin) / width, (sheet_height - 2.0 * margin) / height)
+  scale = sheet_scale(width, height)
   box = layout.place(lines)
   Rect {
     x: (sheet_width - width * scale) / 2.0 + F64(box.left) * scale,

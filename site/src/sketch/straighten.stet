@@ -8,23 +8,27 @@ import ../rules/box { Box, flip_all }
 import ../rules/game { Settled }
 import ../rules/plan { Plan, orders_of }
 import ./layout { Layout, as_floats }
+import ./room { has_room, toward_with_room }
+import ./ties { Tie, tied }
 
-// Going only partway leaves a tiny leaf some room to be written on, until the last one is settled.
+// Each side takes the drawing this share of the way, except that the last takes it all the way.
 const pull = 0.45
-const sweeps = 200
-
-// Two lines have to be at least `length` apart, or exactly that if the tie is rigid.
-data Tie { first: Int, second: Int, length: F64, is_rigid: Bool }
 
 // `settled` is in the order in which the sides were found, and the first `given` were there from
 // the start.
 pub fn straightened(plan: Plan, rough: Layout, settled: [Settled], given: Size) -> Layout {
   claim if settled.size <= given { result == rough }
+  claim if has_room(plan, rough, []) { has_room(plan, result, settled) }
 
   var layout = rough
   for count in given + 1..=settled.size {
+    invariant if has_room(plan, rough, []) {
+      has_room(plan, layout, settled[..min(count - 1, settled.size)])
+    }
+
     share = if count == plan.leaves.size { 1.0 } else { pull }
-    layout = layout.toward(nearest_fit(plan, layout, settled[..count]), share)
+    fit = nearest_fit(plan, layout, settled[..count])
+    layout = toward_with_room(plan, layout, fit, share, settled[..count])
   }
 
   layout
@@ -68,10 +72,9 @@ fn ties(leaves: [Box], settled: [Settled], offset: Int) -> List<Tie> {
   })
 }
 
-// The nearest places that meet all the ties at some scale, by Hildreth's method: each tie in turn
-// pushes its two lines into place, and a loose tie may later take back as much as it has pushed.
+// The nearest places that meet all the ties at some scale.
 fn nearest(take places: List<F64>, ties: [Tie]) -> List<F64> {
-  var pushed = List.filled(ties.size, 0.0), scale = 0.0, squares = 0.0
+  var scale = 0.0, squares = 0.0
   for tie in ties {
     if not tie.is_rigid { continue }
     scale += tie.length * (places[tie.second] - places[tie.first])
@@ -79,19 +82,5 @@ fn nearest(take places: List<F64>, ties: [Tie]) -> List<F64> {
   }
 
   // The scale starts at its best guess, and gives way to a push much more easily than the lines do.
-  scale /= squares
-  give = 40.0 / squares
-  for _ in 0..sweeps {
-    for at, tie in ties {
-      shortfall = tie.length * scale - (places[tie.second] - places[tie.first])
-      wanted = shortfall / (2.0 + give * tie.length * tie.length)
-      push = if tie.is_rigid { wanted } else { max(wanted, -pushed[at]) }
-      pushed[at] += push
-      places[tie.first] -= push
-      places[tie.second] += push
-      scale -= push * give * tie.length
-    }
-  }
-
-  places
+  tied(places, ties, scale: scale / squares, give: 40.0 / squares)
 }

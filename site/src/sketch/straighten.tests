@@ -66,8 +66,12 @@ fn check_each_step(panel: Panel, settled: [Settled], given: Size) {
   for count in given + 1..=settled.size {
     layout = straightened(plan, rough, settled[..count], given)
     expect Plan.of(plan.leaves.map(leaf => layout.place(leaf))) == plan
-    expect thinnest(plan, layout, settled[..count]) >= 0.025
+    room = thinnest(plan, layout, settled[..count])
+    expect room >= 0.025
+
+    // The drawing may stand still only if some leaf has no room to spare.
     expect error(layout, truth) < last_error
+      or (error(layout, truth) == last_error and room < 0.0252)
     last_error = error(layout, truth)
   }
 
@@ -90,12 +94,17 @@ fn check_straightening(panel: Panel, seed: Int) {
 // Starts from the puzzle's own givens, and goes on in the hints' order, in a random one, and with
 // the largest first, which leaves the least room for the rest.
 fn check_as_played(puzzle: Puzzle) {
-  var game = Game(puzzle)
+  game = Game(puzzle)
   rest = shuffled_sides(puzzle.panel, 1).filter(it => not puzzle.givens.has(it.leaf))
   check_each_step(puzzle.panel, game.settled + rest, puzzle.givens.size)
   check_each_step(puzzle.panel, game.settled + rest.sorted_by(it => -it.side), puzzle.givens.size)
+  check_each_step(puzzle.panel, in_order_of_hints(puzzle), puzzle.givens.size)
+}
+
+fn in_order_of_hints(puzzle: Puzzle) -> List<Settled> {
+  var game = Game(puzzle)
   while next_step(game.board) is some(step) { _ = game.play(move_for(step)) }
-  check_each_step(puzzle.panel, game.settled, puzzle.givens.size)
+  game.settled
 }
 
 test "each settled side brings the drawing closer to the truth, and the same leaves still meet" {
@@ -118,6 +127,28 @@ test "a puzzle straightens from its own givens, of which an Apprentice panel has
   for number in 1..=25 {
     for grade in Grade.all { check_as_played(fresh_puzzle(grade, number)) }
   }
+}
+
+test "a leaf is kept no wider than it has to be, and the rest goes on straightening round it" {
+  puzzle = fresh_puzzle(:gilder, 5)
+  (plan, truth) = (puzzle.panel.plan, true_layout(puzzle.panel))
+  (rough, settled) = (rough_layout(plan), in_order_of_hints(puzzle))
+  for count in 7..=8 {
+    layout = straightened(plan, rough, settled[..count], 1)
+    expect 0.025 <= thinnest(plan, layout, settled[..count]) < 0.0251
+
+    // Leaf 10 is truly wider than its room, so keeping that costs nothing.
+    earlier = straightened(plan, rough, settled[..count - 1], 1)
+    squeezed = earlier.toward(nearest_fit(plan, earlier, settled[..count]), pull)
+    expect error(layout, truth) < error(squeezed, truth)
+  }
+}
+
+test "a leaf that's settled needs no room" {
+  panel = patterns[19].puzzle.panel
+  settled = shuffled_sides(panel, 1).sorted_by(it => it.side)
+  layout = straightened(panel.plan, rough_layout(panel.plan), settled[..20], 1)
+  expect settled[0].side == 2 and rect_of(layout, panel.plan.leaves[settled[0].leaf]).width < 20.0
 }
 
 test "the givens alone leave the sketch as rough as it was" {

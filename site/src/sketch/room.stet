@@ -1,0 +1,130 @@
+// Keeps the same room for every unsolved leaf, so that it can be read however the rest is pulled.
+//
+// A leaf may truly be smaller than that room, so widening it could take the drawing further from
+// true. How like the truth a drawing is comes to their dot product, over the drawing's own
+// magnitude. Going toward the fit doesn't lessen that product, and nor does pushing apart two lines
+// that are truly in that order. So any such move is safe if the magnitude hasn't grown, and we can
+// tell that without knowing the truth.
+import ../rules/box { Box, flip_all }
+import ../rules/game { Settled }
+import ../rules/plan { Plan, orders_of }
+import ./canvas { Rect, rect_of, sheet_scale, sheet_width }
+import ./layout { Layout, as_floats, span }
+import ./ties { Tie, tied }
+
+const least_room = sheet_width / 40.0
+
+// A leaf is widened by a hair more, so that rounding doesn't leave it short.
+const widened_room = least_room * 1.001
+const widenings = 3
+const halvings = 8
+
+// A layout that hasn't been rounded, or scaled to the full width.
+data Places { across: List<F64>, down: List<F64> }
+
+pub fn has_room(plan: Plan, layout: Layout, settled: [Settled]) -> Bool {
+  for leaf, lines in plan.leaves {
+    if is_unsolved(leaf, settled) and not is_roomy(rect_of(layout, lines)) { return false }
+  }
+
+  true
+}
+
+fn is_unsolved(leaf: Int, settled: [Settled]) -> Bool { not settled.any(it => it.leaf == leaf) }
+
+fn is_roomy(rect: Rect) -> Bool { rect.width >= least_room and rect.height >= least_room }
+
+// Goes this share of the way to the fit, and widens any unsolved leaf that's then too thin. It goes
+// less far only where that wouldn't be safe.
+pub fn toward_with_room(
+  plan: Plan,
+  from: Layout,
+  fit: Layout,
+  share: F64,
+  settled: [Settled],
+) -> Layout {
+  claim result == from or has_room(plan, result, settled)
+
+  // A move that leaves room as it is isn't held back at all.
+  claim if has_room(plan, from.toward(fit, share), settled) { result == from.toward(fit, share) }
+
+  free = from.toward(fit, share)
+  if has_room(plan, free, settled) { return free }
+  if safely_toward(plan, from, fit, share, settled) is some(layout) { return layout }
+  var furthest = copy from, safe = 0.0, unsafe = share
+  for _ in 0..halvings {
+    middle = (safe + unsafe) / 2.0
+    if safely_toward(plan, from, fit, middle, settled) is some(layout) {
+      (furthest, safe) = (layout, middle)
+    } else {
+      unsafe = middle
+    }
+  }
+
+  furthest
+}
+
+fn safely_toward(plan: Plan, from: Layout, fit: Layout, share: F64, settled: [Settled]) -> Layout? {
+  claim if result is some(layout) { has_room(plan, layout, settled) }
+
+  (start, goal) = (Places.of(from), Places.of(fit))
+
+  // The fit is taken at the scale at which it's nearest.
+  scale = start.dot(goal) / goal.dot(goal)
+  var moved = Places {
+    across: blend(start.across, 1.0 - share, goal.across, share * scale),
+    down: blend(start.down, 1.0 - share, goal.down, share * scale),
+  }
+
+  // Widening a leaf may widen the panel, which is then drawn smaller.
+  for _ in 0..widenings {
+    room = widened_room / sheet_scale(span(moved.across), span(moved.down))
+    moved = Places {
+      across: widened(plan.leaves, moved.across, settled, room),
+      down: widened(flip_all(plan.leaves), moved.down, settled, room),
+    }
+  }
+
+  layout = Layout.faithful(plan, moved.across, moved.down)
+  if moved.dot(moved) <= start.dot(start) and has_room(plan, layout, settled) {
+    layout
+  } else {
+    none
+  }
+}
+
+// The room isn't taken from anything else that's narrow, such as the place where two leaves meet.
+fn widened(leaves: [Box], places: [F64], settled: [Settled], room: F64) -> List<F64> {
+  var ties = orders_of(leaves).map(order => {
+    length = min(room, places[order.second] - places[order.first])
+    Tie { first: order.first, second: order.second, length, is_rigid: false }
+  })
+
+  for leaf, lines in leaves {
+    if not is_unsolved(leaf, settled) { continue }
+    ties.push(Tie { first: lines.left, second: lines.right, length: room, is_rigid: false })
+  }
+
+  tied(places, ties)
+}
+
+// The places are measured from their middle, since it doesn't matter where a drawing lies.
+fn Places.of(layout: Layout) -> Places {
+  Places { across: centered(layout.across), down: centered(layout.down) }
+}
+
+fn Places.dot(self, other: Places) -> F64 {
+  var total = 0.0
+  for line, place in @across { total += place * other.across[line] }
+  for line, place in @down { total += place * other.down[line] }
+  total
+}
+
+fn centered(places: [Int]) -> List<F64> {
+  middle = F64(places.sum()) / F64(places.size)
+  as_floats(places).map(place => place - middle)
+}
+
+fn blend(one: [F64], part: F64, other: [F64], other_part: F64) -> List<F64> {
+  List.filled_by(one.size, line => one[line] * part + other[line] * other_part)
+}

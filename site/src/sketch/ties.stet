@@ -1,0 +1,31 @@
+// Moves lines as little as it can, until they're as far apart as they have to be.
+
+const sweeps = 200
+
+// Two lines have to be at least `length` apart, or exactly that if the tie is rigid.
+pub data Tie { first: Int, second: Int, length: F64, is_rigid: Bool }
+
+// The nearest places that meet all the ties, by Hildreth's method: each tie in turn pushes its two
+// lines into place, and a loose tie may later take back as much as it has pushed. The lengths are
+// multiplied by `scale`, and `give` is how easily that gives way to a push.
+pub fn tied(
+  take places: List<F64>,
+  ties: [Tie],
+  take scale: F64 = 1.0,
+  give: F64 = 0.0,
+) -> List<F64> {
+  var pushed = List.filled(ties.size, 0.0)
+  for _ in 0..sweeps {
+    for at, tie in ties {
+      shortfall = tie.length * scale - (places[tie.second] - places[tie.first])
+      wanted = shortfall / (2.0 + give * tie.length * tie.length)
+      push = if tie.is_rigid { wanted } else { max(wanted, -pushed[at]) }
+      pushed[at] += push
+      places[tie.first] -= push
+      places[tie.second] += push
+      scale -= push * give * tie.length
+    }
+  }
+
+  places
+}
