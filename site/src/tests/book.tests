@@ -1,4 +1,5 @@
-import test_tabs { css, open_tab }
+import test_tabs { BrowserTab, css, open_tab }
+import ../puzzles/grade { Grade }
 import ./steps { finish_by_hints, open_panel }
 
 with test_tabs
@@ -74,4 +75,48 @@ test "an address that names no panel says so" {
     each("/panel/0", "/panel/21", "/panel/x", "/fresh/master/0", "/fresh/king/1", "/nowhere")
   )
   expect tab.texts(css("h1")) == ["There's no such panel"]
+}
+
+// Saves the browser's progress as having just these panels finished.
+fn mark_finished(tab: BrowserTab, keys: [Text]) {
+  records = keys.map(key => "\"{key}\":\{\"is_gilded\":true}").join(",")
+  tab.store(:local, "gold-leaf", "\{\"records\":\{{records}}}")
+}
+
+fn card_address(tab: BrowserTab, grade: Grade) -> Text? {
+  tab.attribute(css("section:nth-of-type({Int(grade) + 1}) .fresh"), "href")
+}
+
+test "Next panel passes over a commission that repeats a lower one, up to No. 200" {
+  set_time_limit(120s)
+  (finished, next) = each((7, 11), (16, 22), (199, 201), (201, 202))
+  tab = open_tab("/fresh/master/{finished}")
+  finish_by_hints(tab)
+  expect tab.attribute("Next panel", "href") == "/fresh/master/{next}"
+}
+
+test "the card passes over a commission that repeats the book, unless it's under way" {
+  tab = open_tab("/book")
+  expect card_address(tab, :apprentice) == "/fresh/apprentice/2"
+  tab.visit("/fresh/apprentice/1")
+  expect tab.texts(css(".leaf")) == ["", "", "", "", "14", "5", "", "", "", "", "", "", ""]
+
+  // A hint alone isn't a move.
+  tab.click("Hint")
+  expect card_address(open_tab("/book"), :apprentice) == "/fresh/apprentice/2"
+  tab.click("Show me")
+  tab.click("Pattern book")
+  expect card_address(tab, :apprentice) == "/fresh/apprentice/1"
+  tab.click(css(".fresh", showing: "Under way"))
+  finish_by_hints(tab)
+  tab.click("Pattern book")
+  expect card_address(tab, :apprentice) == "/fresh/apprentice/2"
+}
+
+test "once the book is finished, the front page passes over repeats too" {
+  tab = open_tab("/")
+  book = List.filled_by(20, at => "panel/{at + 1}")
+  mark_finished(tab, book + List.filled_by(7, at => "fresh/master/{at + 1}"))
+  tab.reload()
+  expect tab.texts(css("h1")) == ["Commission No. 11"]
 }
