@@ -1,4 +1,6 @@
 import test_tabs { BrowserTab, css, open_tab }
+import ../puzzles/book { patterns }
+import ../puzzles/fresh { fresh_puzzle }
 import ../puzzles/grade { Grade }
 import ./steps { finish_by_hints, open_panel }
 
@@ -119,4 +121,19 @@ test "once the book is finished, the front page passes over repeats too" {
   mark_finished(tab, book + List.filled_by(7, at => "fresh/master/{at + 1}"))
   tab.reload()
   expect tab.texts(css("h1")) == ["Commission No. 11"]
+}
+
+test "a player who follows the card meets each new set of sides once, and every panel after 200" {
+  set_time_limit(240s)
+  grade = Grade.all[each(0..4)]
+  tab = open_tab("/book")
+  var met = patterns.map(it => it.puzzle.panel.answer().sorted()), finished = List<Text>()
+  for number in 1..=210 {
+    sides = fresh_puzzle(grade, number).panel.answer().sorted()
+    if number <= 200 and met.has(sides) { continue }
+    expect card_address(tab, grade) == "/fresh/{grade.name}/{number}"
+    met.push(sides)
+    finished.push("fresh/{grade.name}/{number}")
+    mark_finished(tab, finished)
+  }
 }
