@@ -11,7 +11,6 @@ It's written in Stet, whose pages are experimental, and it has been tried only i
 
 ## Questions for the owner
 
-- **Should fresh panels repeat less?** Sides are kept to 150, so 5,000 panels of each grade have only 38, 45, 123 and 42 sets of sides, turned about and with other givens. The first twenty Master panels have 11, and /fresh/master/20 has the same as /fresh/master/19. Larger sides would give more, but would need new addresses, to keep saved games.
 - **Must every settled side visibly pull the sketch?** A side moves nothing if the drawing fits it already, as with 71 on /fresh/master/981 in the hints' order. To pull further, the sketch would have to work out unsolved sizes, so it doesn't.
 - **Should amounts allow fractions, or more than 999 of a letter?** A right entry that needs either is refused, with the reason. A player who chooses letters at random seldom meets the limit, and can go on by rubbing a letter out.
 - **Should a refused entry be kept when the player moves on?** Now the page says why it was refused, and drops it. A hint, Undo or a reload drops a half-typed one too. Each leaf could keep its own instead.
@@ -59,6 +58,7 @@ The proofs are about calls that return, and don't rule out a panic or an endless
 - A right amount in letters is accepted, and a letter can be solved just when the equations fix it. That's compared over 4,000 games with a player who chooses letters at random, and writes one in terms of others. The hints finish from partway through such games.
 - A panel's grade is the fewest letters with which it can be solved one seam at a time. That's compared with a full search on 200 fresh panels, and on the book's with every choice of one or two givens, and the hints finish each panel in the book with just that many. The claim on a fresh panel's grade says only that the generator goes by this grading.
 - An address goes on meaning the same panel, with the same givens and numbering. That's pinned for the book, and for the first hundred fresh panels of each grade.
+- Which commissions are repeats, and that they're passed over. That's compared with the generator on the first 210 of each grade.
 - How an entry is read, and what the page shows: the sums, equations, measurements and scores, and where the gold and the seams are drawn.
 
 ## Choices where the brief is silent
@@ -70,13 +70,14 @@ The proofs are about calls that return, and don't rule out a panic or an endless
 - No panel has four leaves meeting at a point, where a sketch couldn't show which seam runs through.
 - An unsolved leaf that would be drawn under a fortieth of the sheet's width is widened to that, and the rest straightens round it. The pull is cut short only where widening might take the drawing further from true, for all that the settled sides can tell. Settled leaves get no such room.
 - A fresh panel is made from its grade and number, so its address can be shared.
+- A commission is a repeat if it has the same set of sides as a panel in the book, or as a lower-numbered commission of its own grade. Among numbers 1 to 200, Next panel, the pattern book's card and the home page pass over a repeat, unless it's unfinished and has saved moves. From 201 on, only finished panels are passed over, so repeats come back, and most commissions there are repeats. Every address opens its own panel, repeat or not.
 
 ## The code
 
 | In site/src | What it has |
 |-|-|
 | rules/ | Panels, amounts, the board, the solver and the grading, with their claims |
-| puzzles/ | The pattern book, and fresh panels made from random electrical networks |
+| puzzles/ | The pattern book, fresh panels made from random electrical networks, and which of those are repeats |
 | sketch/ | The rough layout, its straightening, the room for unsolved leaves, and the shapes to draw |
 | play/ | A sitting at one panel, its words and keys, and what's saved |
 | views/ | The screens, each with its style sheet |

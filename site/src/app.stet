@@ -48,7 +48,7 @@ view Frame(children: view()) {
 
 // The panel is chosen once, so that it stays to be admired when it's finished.
 view Home() at "/" in Frame {
-  var source = progress.first_unfinished(:book(1))
+  var source = progress.first_to_offer(:book(1))
 
   <Workbench job={Job.of(@source)}/>
 }

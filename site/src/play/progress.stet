@@ -2,6 +2,7 @@
 // and the board is played out from them, so a saved game can't hold anything that the rules forbid.
 import json { Json }
 import storage
+import ../puzzles/repeats { is_repeat }
 import ../rules/game { Game, Move }
 import ./job { Job, Source }
 
@@ -19,11 +20,17 @@ pub fn record_of(source: Source) -> Record { @saved.value.records.get(source.key
 
 pub fn game_of(job: Job) -> Game { Game.after(job.puzzle, record_of(job.source).moves) }
 
-// The first panel that's still to be finished, from this one on.
-pub fn first_unfinished(from: Source) -> Source {
+// The first panel that's worth offering, from this one on.
+pub fn first_to_offer(from: Source) -> Source {
   var source = from
-  while record_of(source).is_gilded { source = source.next() }
+  while is_passed_over(source, record_of(source)) { source = source.next() }
   source
+}
+
+// A repeat that the player has begun is still theirs to finish.
+fn is_passed_over(source: Source, record: Record) -> Bool {
+  record.is_gilded
+    or (record.moves.is_empty() and source is :fresh(grade, number) and is_repeat(grade, number))
 }
 
 pub fn add_move(job: Job, move: Move) {

@@ -60,7 +60,7 @@ view Card(job: Job) {
 }
 
 view FreshCard(grade: Grade) {
-  live source: Source = progress.first_unfinished(:fresh(grade, 1))
+  live source: Source = progress.first_to_offer(:fresh(grade, 1))
 
   <a class="pattern fresh" href={@source.address()}>
     <span class="picture"><Icon name={icons.scroll_text}/></span>

@@ -17,7 +17,7 @@ pub view Result(job: Job, sitting: session) {
     <p class="summary">{@score.summary()}</p>
     if not job.story.is_empty() { <p class="story">{job.story}</p> }
     <div class="row">
-      <a class="button primary" href={progress.first_unfinished(job.source.next()).address()}>
+      <a class="button primary" href={progress.first_to_offer(job.source.next()).address()}>
         "Next panel"
         <Icon name={icons.arrow_right}/>
       </a>
