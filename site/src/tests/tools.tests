@@ -32,6 +32,53 @@ test "a hint looks past a wrong pencil mark, and drops what was half typed" {
   expect player.reading(1) == "1"
 }
 
+test "Hint hands in what's typed, as a move of its own, and counts one hint" {
+  player = open_panel(1)
+  player.tab.click(player.leaf(15))
+  for key in ["1", "5"] { player.tab.press(key) }
+  if each(false, true) { player.tab.press("h") } else { player.tab.click("Hint") }
+  expect player.reading(15) == "15" and player.tally() == "3 of 9 gilded"
+  expect player.notice() == "The marked seam gives this leaf: 7 + ? = 8."
+  player.tab.click("Undo")
+  expect player.reading(15) == "blank" and player.tab.is_disabled("Undo")
+  for side in [15, 1, 9, 10, 4, 14, 18] { player.write(side, "{side}") }
+  expect player.tab.has_text(css(".summary"), "You used no letters and 1 hint.")
+}
+
+test "Hint says why it dropped an entry, and then gives its hint" {
+  player = open_panel(1)
+  player.tab.click(player.leaf(15))
+  player.tab.type("Side of the leaf", "1.5")
+  player.tab.click("Hint")
+  expect player.reading(15) == "blank" and player.tab.value("Side of the leaf") == ""
+  expect player.notice()
+    == "That can't be read. Write a number or a sum, such as 12, 18 − 4 or 2x + 3. The marked seam gives this leaf: 7 + ? = 8."
+  player.tab.click("Show me")
+  expect player.reading(1) == "1"
+}
+
+test "no hint is given or counted if what Hint hands in finishes the panel" {
+  player = open_panel(1)
+
+  // With the 18 left till last the others are settled, and with the 9 some wait for it in pencil.
+  last = each(9, 18)
+  for side in [15, 1, 9, 10, 4, 14, 18].filter(it => it != last) { player.write(side, "{side}") }
+  player.tab.click(player.leaf(last))
+  for key in "{last}".chars { player.tab.press("{key}") }
+  if each(false, true) { player.tab.press("h") } else { player.tab.click("Hint") }
+  expect player.tab.texts(css(".result h2")) == ["Flawlessly gilded"]
+}
+
+test "Show me makes its own move, whatever has been typed since the hint" {
+  player = open_panel(1)
+  player.tab.click("Hint")
+  player.tab.type("Side of the leaf", "5")
+  player.tab.click("Show me")
+  expect player.reading(1) == "1"
+  player.tab.click("Undo")
+  expect player.reading(1) == "blank"
+}
+
 test "rubbing out a letter takes what was written with it, and Undo brings it all back" {
   player = open_panel(1)
   player.write(9, "x")
