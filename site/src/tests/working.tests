@@ -139,3 +139,32 @@ test "however the player moves on, they're told of their entry just as Write wou
 
   expect player.notice() == writer.notice() and player.reading(10) == writer.reading(10)
 }
+
+test "Hint does just what moving on and then asking would, and keeps the reason for a refusal" {
+  set_time_limit(240s)
+  (entry, is_refused) = each(
+    ("", false),
+    ("10", false),
+    ("11", false),
+    ("2x-8", false),
+    ("y", false),
+    ("2x-", true),
+    ("0", true),
+    ("2y", true),
+    ("100000", true),
+  )
+  player = open_panel(1)
+  mover = Player { tab: open_tab("/panel/1", browser: "another"), sides: player.sides }
+  for one in [player, mover] {
+    for (side, earlier) in [(9, "x"), (1, "x-8")] { one.write(side, earlier) }
+    one.tab.click(one.leaf(10))
+    for key in entry.chars { one.tab.press("{key}") }
+  }
+
+  mover.tab.click(mover.leaf(18))
+  reason = if is_refused { "{mover.notice()} " } else { "" }
+  mover.tab.click("Hint")
+  if each(false, true) { player.tab.press("h") } else { player.tab.click("Hint") }
+  expect player.tab.stored(:local, "gold-leaf") == mover.tab.stored(:local, "gold-leaf")
+  expect player.notice() == reason + mover.notice() and player.tab.is_visible("Show me")
+}
