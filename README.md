@@ -21,7 +21,7 @@ It's written in Stet, whose pages are experimental, and it has been tried only i
 - Pick a leaf and write its side, by the keyboard or the keypad. A sum such as `18 - 4` will do.
 - The leaves on either side of a seam have equal totals, and so do those along opposite edges of the panel. What a seam bears out is settled, and gilded. Anything else stays in pencil until a seam reaches it, even a guess that happens to be right. Pencil turns red if its seam can't balance, and has a dotted line if that depends on a letter.
 - When no seam has just one blank, write `x` on a leaf, and go on with `x + 3` or `2x - 1`. In time a seam closes and gives an equation. Write the value over `x`, and every leaf that depended on it alone settles. Up to four letters can be in use at once, and one can be written in terms of the others.
-- Hint points the way, and makes the move if you ask again. Games are saved in the browser.
+- Hint hands in what you've typed and points the way, and makes the move if you ask again. Games are saved in the browser.
 
 ## The rules that it keeps
 
@@ -64,6 +64,7 @@ The proofs are about calls that return, and don't rule out a panic or an endless
 ## Choices where the brief is silent
 
 - A whole answer that's penciled in finishes the panel, since only one answer balances every seam. It can beat the grade, and the page says so.
+- Hint hands in an entry as picking another leaf does, and is for the position that results. If the entry is refused, the notice gives the reason and then the hint. If it finishes the panel, no hint is counted. Show me makes its own move, in place of anything typed since.
 - Every letter that's named counts toward your score, even if it's rubbed out. Undo takes a letter back, but not a hint. Start over forgets both.
 - Amounts have whole-number parts only, so a letter can't be written as half of another.
 - An entry can have up to 300 characters, 999 of each letter, and a number up to 99,999. Writing one letter in terms of others is refused if it would take any leaf past that.

@@ -1,13 +1,13 @@
 // A sitting at one panel: which leaf is picked, what's being typed, and what was last said.
 import ../rules/amount { Letter }
-import ../rules/game { Game, Move, Outcome }
+import ../rules/game { Game, Move, Outcome, Refusal }
 import ../rules/marks { Mark }
 import ../rules/solver { Step, next_step }
 import ./guidance { guidance, telling_seam }
 import ./hints { advice, move_for }
 import ./job { Job }
 import ./progress
-import ./wording { Notice, explain, new_equation, tell }
+import ./wording { Notice, after_refusal, explain, new_equation, tell }
 
 pub helper session(job: Job) {
   pub live record = progress.record_of(job.source)
@@ -74,21 +74,25 @@ pub helper session(job: Job) {
     }
   }
 
-  pub fn submit() {
-    if not @draft.is_blank() { play(copy @draft) }
-  }
+  pub fn submit() { _ = hand_in() }
 
   pub fn rub_out() {
     @typed = ""
-    if @can_rub_out { play("") }
+    if @can_rub_out { _ = play("") }
   }
 
+  // A hint moves on to its own leaf, so what was typed is handed in first.
   pub fn hint() {
-    if @is_hinting and @hinted is some((step, _)) { return play(move_for(step).entry) }
+    if @is_hinting and @hinted is some((step, _)) {
+      _ = play(move_for(step).entry)
+      return
+    }
+
+    refusal = hand_in()
     step = next_step(@game.board) else return
     turn_to(move_for(step).leaf)
     if step is :carry(_, seam, _) { @picked_seam = seam }
-    say(Notice { text: advice(@game.board, step) })
+    say(after_refusal(refusal, advice(@game.board, step)))
     @hinted = (step, @record.moves)
     progress.count_hint(job.source)
   }
@@ -112,19 +116,24 @@ pub helper session(job: Job) {
     (@selected, @typed, @picked_seam, @hinted) = (leaf, "", none, none)
   }
 
-  // An entry that's refused stays in the field, to be corrected.
-  fn play(entry: Str) {
-    move = Move { leaf: @selected else return, entry }
+  fn hand_in() -> Refusal? {
+    if @draft.is_blank() { none } else { play(copy @draft) }
+  }
+
+  // An entry that's refused stays in the field, to be corrected, and the result says why.
+  fn play(entry: Str) -> Refusal? {
+    move = Move { leaf: try @selected, entry }
     var after = copy @game
     outcome = after.play(move) catch refusal {
       say(explain(refusal))
-      return
+      return refusal
     }
 
     report = tell(outcome, @game, after)
     (@typed, @picked_seam) = ("", seam_behind(outcome, @game, after))
     progress.add_move(job, move)
     say(report)
+    none
   }
 }
 

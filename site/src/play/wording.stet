@@ -98,6 +98,11 @@ pub fn explain(refusal: Refusal) -> Notice {
   })
 }
 
+// Why an entry was refused, if one was, and then the rest that there is to say.
+pub fn after_refusal(refusal: Refusal?, rest: Str) -> Notice {
+  if refusal is some(reason) { bad("{explain(reason).text} {rest}") } else { Notice { text: rest } }
+}
+
 fn good(text: Str) -> Notice { Notice { text, tone: :good } }
 
 fn bad(text: Str) -> Notice { Notice { text, tone: :bad } }

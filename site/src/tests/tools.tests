@@ -22,7 +22,7 @@ test "a hint lapses when another leaf is picked, or another tab plays" {
   expect not player.tab.is_visible("Show me")
 }
 
-test "a hint looks past a wrong pencil mark, and drops what was half typed" {
+test "a hint looks past a wrong pencil mark, and drops an entry that is refused" {
   player = open_panel(1)
   player.write(1, "2")
   player.tab.type("Side of the leaf", "3+")
