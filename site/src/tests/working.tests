@@ -1,5 +1,5 @@
 import test_tabs { css, open_tab }
-import ./steps { Player, open_panel }
+import ./steps { Player, finish_by_hints, open_panel }
 
 with test_tabs
 
@@ -167,4 +167,26 @@ test "Hint does just what moving on and then asking would, and keeps the reason 
   if each(false, true) { player.tab.press("h") } else { player.tab.click("Hint") }
   expect player.tab.stored(:local, "gold-leaf") == mover.tab.stored(:local, "gold-leaf")
   expect player.notice() == reason + mover.notice() and player.tab.is_visible("Show me")
+}
+
+test "a side that the equations fix is gilded, even where it can't get rid of a letter" {
+  set_time_limit(120s)
+  player = open_panel(20)
+  for _ in 0..20 {
+    player.tab.click("Hint")
+    player.tab.click("Show me")
+  }
+
+  player.write(27, "28")
+  expect player.notice() == "That doesn't agree with the seams. Check your working."
+  player.write(27, "27")
+  expect player.notice()
+    == "The equations fix this side at 27. The other leaves keep their letters."
+  if each(false, true) { player.tab.reload() }
+  expect player.tab.name_of(player.leaf(27)) == "Leaf 3: 27" and player.tally() == "2 of 21 gilded"
+  expect player.tab.name_of(player.leaf(50)) == "Leaf 1: 2z + 90 − 4y"
+  expect player.tab.texts(css(".equations header button"))
+    == ["Solve for x", "Solve for y", "Solve for z"]
+  finish_by_hints(player.tab)
+  expect player.tally() == "21 of 21 gilded"
 }
