@@ -139,6 +139,13 @@ pub fn Game.play(edit self, move: Move) -> Outcome {
     succeeds and @board.marks[move.leaf] == :ink(entered)
   }
 
+  // A number that the equations fix as the side of a leaf in letters always settles that leaf.
+  claim if not move.entry.is_blank()
+      and parse(move.entry) returns entered
+      and is_fixed_at(old @board, move.leaf, entered) {
+    succeeds and @board.marks[move.leaf] == :ink(entered)
+  }
+
   // A letter that's free can name any leaf that isn't in ink.
   claim if not move.entry.is_blank()
       and parse(move.entry) returns entered
@@ -173,6 +180,13 @@ spec fn touches_no_other(earlier: [Mark], later: [Mark], changed: Int, outcome: 
   earlier.size == later.size and every leaf, mark in earlier {
     later[leaf] == if mark.mentions(letter) { Mark.blank } else { mark }
   }
+}
+
+spec fn is_fixed_at(board: Board, leaf: Int, amount: Amount) -> Bool {
+  amount.is_number()
+    and board.marks.get(leaf) is some(:ink(inked))
+    and not inked.is_number()
+    and board.is_known(inked.minus(amount))
 }
 
 spec fn names_a_side(board: Board, leaf: Int, amount: Amount) -> Bool {

@@ -62,8 +62,8 @@ fn rank(amounts: [Amount]) -> Int {
   found
 }
 
-fn Player.is_fixed(self, letter: Letter) -> Bool {
-  rank(@equations() + [Amount.of(letter)]) == rank(@equations())
+fn Player.is_fixed(self, amount: Amount) -> Bool {
+  rank(@equations() + [amount]) == rank(@equations())
 }
 
 fn Player.home(self, letter: Letter) -> Int? { try @notes.find(Amount.of(letter)) }
@@ -87,8 +87,8 @@ fn Player.carry(edit self) {
 fn Player.solve(edit self, letter: Letter) {
   leaf = @home(letter) else return
   (right, wrong) = (Amount { number: @sides[leaf] }, Amount { number: @sides[leaf] + 1 })
-  expect (@game.board.value_of(letter) is not none) == @is_fixed(letter)
-  if @is_fixed(letter) {
+  expect (@game.board.value_of(letter) is not none) == @is_fixed(Amount.of(letter))
+  if @is_fixed(Amount.of(letter)) {
     expect @enter(leaf, wrong) fails Refusal.contradicted
     @replace(letter, right)
   } else {
@@ -96,6 +96,30 @@ fn Player.solve(edit self, letter: Letter) {
     expect @enter(leaf, wrong) fails Refusal.not_yet_shown
     expect @enter(leaf, right) fails Refusal.not_yet_shown
   }
+}
+
+// Writes the true side over any amount in letters. That gets rid of the first letter that it can,
+// and otherwise settles just that leaf.
+fn Player.settle(edit self) {
+  leaf = @rng.below(@notes.size)
+  note = copy @notes[leaf] else return
+  if note.is_number() { return }
+  (right, wrong) = (Amount { number: @sides[leaf] }, Amount { number: @sides[leaf] + 1 })
+  if not @is_fixed(note) {
+    expect @enter(leaf, wrong) fails Refusal.not_yet_shown
+    expect @enter(leaf, right) fails Refusal.not_yet_shown
+    return
+  }
+
+  expect @enter(leaf, wrong) fails Refusal.contradicted
+  expect @enter(leaf, right) succeeds
+  for letter in note.letters() {
+    by = Amount.of(letter).minus(note.minus(right).divided(note.count(letter)) else continue)
+    @notes = @notes_with(letter, by) else continue
+    return
+  }
+
+  @notes[leaf] = right
 }
 
 // Uses an equation to write the letter in terms of the others, if that takes no fractions.
@@ -110,13 +134,22 @@ fn Player.eliminate(edit self, letter: Letter) {
 
 fn Player.replace(edit self, letter: Letter, by: Amount) {
   leaf = @home(letter) else panic("a letter that's in use names a leaf")
-  notes = @notes.map(note => note.map(it => it.replacing(letter, by)))
-  if not by.is_number() and notes.any(note => note is some(amount) and is_too_large(amount)) {
-    expect @enter(leaf, by) fails Refusal.grows_too_large
-  } else {
+  if @notes_with(letter, by) is some(notes) {
     expect @enter(leaf, by) == :replaced(letter, by)
     @notes = notes
+  } else {
+    expect @enter(leaf, by) fails Refusal.grows_too_large
   }
+}
+
+// The notes with this amount in place of the letter, unless that makes one too large.
+fn Player.notes_with(self, letter: Letter, by: Amount) -> List<Amount?>? {
+  notes = @notes.map(note => note.map(it => it.replacing(letter, by)))
+  if not by.is_number() and notes.any(note => note is some(amount) and is_too_large(amount)) {
+    return none
+  }
+
+  notes
 }
 
 // The limit that README.md gives.
@@ -140,6 +173,7 @@ fn Player.take_turn(edit self) {
     1..=8 => @name(letter)
     9..=12 => @solve(letter)
     13..=24 => @eliminate(letter)
+    25..=36 => @settle()
     else => @carry()
   }
 
