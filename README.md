@@ -21,6 +21,7 @@ It's written in Stet, whose pages are experimental, and it has been tried only i
 - Pick a leaf and write its side, by the keyboard or the keypad. A sum such as `18 - 4` will do.
 - The leaves on either side of a seam have equal totals, and so do those along opposite edges of the panel. What a seam bears out is settled, and gilded. Anything else stays in pencil until a seam reaches it, even a guess that happens to be right. Pencil turns red if its seam can't balance, and has a dotted line if that depends on a letter.
 - When no seam has just one blank, write `x` on a leaf, and go on with `x + 3` or `2x - 1`. In time a seam closes and gives an equation. Write the value over `x`, and every leaf that depended on it alone settles. Up to four letters can be in use at once, and one can be written in terms of the others.
+- Once the equations fix a leaf's side, you can write that number over its letters. That gets rid of a letter if it can, and otherwise gilds just that leaf.
 - Hint hands in what you've typed and points the way, and makes the move if you ask again. Games are saved in the browser.
 
 ## The rules that it keeps
@@ -32,6 +33,7 @@ The proofs are about calls that return, and don't rule out a panic or an endless
 - In every panel, the leaves are squares with whole sides, and cover it with no gap or overlap.
 - Whatever is played, and whatever a saved game holds, a side that's settled is the true one. An amount in ink, such as `2x + 1`, is true as well, for the values that its letters stand for.
 - On a leaf that's blank or in pencil, the right number is settled if the rest of one of its seams is, and a free letter is accepted and counted. No right entry is refused as disagreeing with the seams.
+- On a leaf in letters, a number that the equations are found to fix as its side always settles it. Where that gets rid of no letter, every other leaf keeps its amount. That the algebra finds every such number, and gets rid of a letter whenever it can, is only tested.
 - A seam is found not to balance only if something that's written on it is wrong. That a wrong mark is found, and shown in red, is only tested.
 - A game starts with just its givens, and a move fills in no leaf but its own. It blanks no other either, unless it rubs out a letter, which takes just the marks that have that letter.
 - A move that's refused changes nothing in the game, and no move unsettles a side. Undo works by playing fewer moves. That the saved moves are all played again is only tested.
@@ -55,7 +57,7 @@ The proofs are about calls that return, and don't rule out a panic or an endless
 - Neither a letter nor a correct guess moves the sketch, and the pattern book pictures it just as it stands.
 - The first sketch draws no leaf as a square, and at every stage the same leaves meet as in the panel.
 - On the book and over a hundred fresh panels, from one given or two, each settled side brings the seams closer to their true places, taken all together and allowing for scale. One leaf may get worse while the whole gets better, and a side that the drawing fits already makes no difference. Otherwise the drawing stands still only while some leaf has no room to spare, and it never gets further from true. The last side makes the drawing true.
-- A right amount in letters is accepted, and a letter can be solved just when the equations fix it. That's compared over 4,000 games with a player who chooses letters at random, and writes one in terms of others. The hints finish from partway through such games.
+- A right amount in letters is accepted, and a letter or a leaf in letters can be solved just when the equations fix it. That's compared over 4,000 games with a player who chooses letters at random, and writes one in terms of others. The hints finish from partway through such games.
 - A panel's grade is the fewest letters with which it can be solved one seam at a time. That's compared with a full search on 200 fresh panels, and on the book's with every choice of one or two givens, and the hints finish each panel in the book with just that many. The claim on a fresh panel's grade says only that the generator goes by this grading.
 - An address goes on meaning the same panel, with the same givens and numbering. That's pinned for the book, and for the first hundred fresh panels of each grade.
 - Which commissions are repeats, and that they're passed over. That's compared with the generator on the first 210 of each grade.
@@ -67,7 +69,7 @@ The proofs are about calls that return, and don't rule out a panic or an endless
 - Hint hands in an entry as picking another leaf does, and is for the position that results. If the entry is refused, the notice gives the reason and then the hint. If it finishes the panel, no hint is counted. Show me makes its own move, in place of anything typed since.
 - Every letter that's named counts toward your score, even if it's rubbed out. Undo takes a letter back, but not a hint. Start over forgets both.
 - Amounts have whole-number parts only, so a letter can't be written as half of another.
-- An entry can have up to 300 characters, 999 of each letter, and a number up to 99,999. Writing one letter in terms of others is refused if it would take any leaf past that.
+- An entry can have up to 300 characters, 999 of each letter, and a number up to 99,999. Writing one letter in terms of others is refused if it would take any leaf past that. A leaf's true side isn't refused for size or for fractions.
 - No panel has four leaves meeting at a point, where a sketch couldn't show which seam runs through.
 - An unsolved leaf that would be drawn under a fortieth of the sheet's width is widened to that, and the rest straightens round it. The pull is cut short only where widening might take the drawing further from true, for all that the settled sides can tell. Settled leaves get no such room.
 - A fresh panel is made from its grade and number, so its address can be shared.

@@ -71,6 +71,8 @@ pub fn tell(outcome: Outcome, before: Game, after: Game) -> Notice {
       "This side is now {letter.name}. Carry it along a seam, and write a neighbor in terms of it."
     )
     :replaced(letter, by) => good("So {letter.name} = {written(by)}, wherever it was written.")
+    :settled_alone(side) =>
+      good("The equations fix this side at {side}. The other leaves keep their letters.")
     :rubbed_out => Notice { text: "Rubbed out." }
     :took_back(letter) => Notice {
       text: "Rubbed out {letter.name}, and everything that was written with it.",

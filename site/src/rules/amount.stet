@@ -94,7 +94,17 @@ pub fn Amount.minus(self, other: Amount) -> Amount {
   @plus(other.times(-1))
 }
 
+// With `by` in place of the letter, the earlier amount reads as the later one.
+pub spec fn turns_into(earlier: Amount, letter: Letter, by: Amount, later: Amount) -> Bool {
+  count = earlier.count(letter)
+  later.number == earlier.number + count * by.number and every other: Letter {
+    later.count(other)
+      == (if other == letter { 0 } else { earlier.count(other) }) + count * by.count(other)
+  }
+}
+
 pub fn Amount.replacing(self, letter: Letter, by: Amount) -> Amount {
+  claim turns_into(self, letter, by, result)
   claim result.count(letter) == @count(letter) * by.count(letter)
   claim every values: Values {
     if worth(by, values) == worth(Amount.of(letter), values) {
@@ -121,4 +131,11 @@ pub fn Amount.divided(self, divisor: Int) -> Amount? {
   }
 
   if share.times(divisor) == self { share } else { none }
+}
+
+// What the letter has to be for this amount to equal the other, unless that takes fractions.
+pub fn Amount.letter_when(self, letter: Letter, other: Amount) -> Amount? {
+  claim if result is some(by) { turns_into(self, letter, by, other) }
+
+  Amount.of(letter).minus(try @minus(other).divided(@count(letter)))
 }

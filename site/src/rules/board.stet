@@ -1,7 +1,7 @@
 // The board is a puzzle in the course of being solved. It doesn't hold the answer: a mark goes into
 // ink only when the seams force it.
 import ./algebra { all_hold, follows, rules_out, solve_for }
-import ./amount { Amount, Letter, Values, worth }
+import ./amount { Amount, Letter, Values, turns_into, worth }
 import ./marks {
   Mark, are_right, forced_by, inked_total, is_in_reach, is_settled, is_truthful, written_total,
 }
@@ -91,6 +91,14 @@ pub fn Board.pencil_in(edit self, leaf: Int, amount: Amount) {
   claim @sides == old @sides
 
   @marks[leaf] = :pencil(amount)
+}
+
+// Puts a plain number in ink on this leaf alone.
+pub fn Board.settle(edit self, leaf: Int, side: Int) {
+  proved require @sides.get(leaf) == side
+  claim @sides == old @sides
+
+  @marks[leaf] = :ink(Amount { number: side })
 }
 
 pub fn Board.rub_out(edit self, leaf: Int) {
@@ -200,6 +208,12 @@ pub fn Board.substitute(edit self, letter: Letter, amount: Amount) -> Bool {
   claim if not result { identical(self, old self) }
   claim every leaf, mark in old @marks {
     if mark.mentions(letter) { @marks[leaf] != :blank } else { @marks[leaf] == mark }
+  }
+
+  claim every leaf, mark in old @marks {
+    if result and mark is :ink(written) {
+      @marks[leaf] is :ink(now) and turns_into(written, letter, amount, now)
+    }
   }
 
   if not @is_known(amount.minus(Amount.of(letter))) { return false }

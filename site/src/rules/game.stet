@@ -3,7 +3,8 @@ import ./algebra { follows }
 import ./amount { Amount, Letter }
 import ./board { Board }
 import ./marks {
-  Mark, has_same_blanks, inked_total, is_settled, keeps_numbers, keeps_settled, stays_in_reach,
+  Mark, has_same_blanks, inked_total, is_settled, keeps_numbers, keeps_others, keeps_settled,
+  stays_in_reach,
 }
 import ./notation { Slip, parse }
 import ./panel { Panel }
@@ -21,6 +22,7 @@ pub type Outcome =
   | clashed(seam: Int)
   | named(Letter)
   | replaced(letter: Letter, by: Amount)
+  | settled_alone(side: Int)
   | rubbed_out
   | took_back(Letter)
   | balanced_throughout
@@ -146,6 +148,11 @@ pub fn Game.play(edit self, move: Move) -> Outcome {
     succeeds and @board.marks[move.leaf] == :ink(entered)
   }
 
+  // Where it gets rid of no letter, the other leaves keep their amounts.
+  claim if succeeds and result is :settled_alone(_) {
+    keeps_others(old @board.marks, @board.marks, move.leaf)
+  }
+
   // A letter that's free can name any leaf that isn't in ink.
   claim if not move.entry.is_blank()
       and parse(move.entry) returns entered
@@ -182,8 +189,10 @@ spec fn touches_no_other(earlier: [Mark], later: [Mark], changed: Int, outcome: 
   }
 }
 
+// The amount is the side of a leaf in letters, as a plain number, and the equations show it.
 spec fn is_fixed_at(board: Board, leaf: Int, amount: Amount) -> Bool {
   amount.is_number()
+    and board.sides.get(leaf) == amount.number
     and board.marks.get(leaf) is some(:ink(inked))
     and not inked.is_number()
     and board.is_known(inked.minus(amount))
@@ -262,6 +271,11 @@ fn write(edit board: Board, leaf: Int, amount: Amount) -> Outcome {
     succeeds and board.marks[leaf] == :pencil(amount)
   }
 
+  claim if is_fixed_at(old board, leaf, amount) { succeeds and board.marks[leaf] == :ink(amount) }
+  claim if succeeds and result is :settled_alone(_) {
+    keeps_others(old board.marks, board.marks, leaf)
+  }
+
   claim if names_a_side(old board, leaf, amount) {
     succeeds
       and result is :named(_)
@@ -280,7 +294,7 @@ fn write(edit board: Board, leaf: Int, amount: Amount) -> Outcome {
     fail Refusal.unknown_letter(letter)
   }
 
-  if board.marks[leaf] is :ink(inked) { return rewrite(edit board, copy inked, amount) }
+  if board.marks[leaf] is :ink(inked) { return rewrite(edit board, leaf, copy inked, amount) }
   board.pencil_in(leaf, amount)
   if board.witness(leaf, amount) is some(seam) { return :inked(seam) }
   clash = board.plan.seams_around(leaf).first_where(seam => board.is_clashing(seam))
@@ -288,8 +302,23 @@ fn write(edit board: Board, leaf: Int, amount: Amount) -> Outcome {
 }
 
 // Writing over ink says that the two amounts are equal, which is how a letter is solved. Writing 8
-// over x + 3 makes x 5, and writing 13 − 2x over y gets rid of y.
-fn rewrite(edit board: Board, inked: Amount, amount: Amount) -> Outcome {
+// over x + 3 makes x 5, and writing 13 − 2x over y gets rid of y. A number that can get rid of no
+// letter still settles its own leaf.
+fn rewrite(edit board: Board, leaf: Int, inked: Amount, amount: Amount) -> Outcome {
+  proved require board.marks.get(leaf) == Mark.ink(inked)
+  claim board.sides == old board.sides and board.plan == old board.plan
+  claim keeps_settled(old board.marks, board.marks)
+  claim keeps_numbers(old board.marks, board.marks, leaf)
+  claim has_same_blanks(old board.marks, board.marks, leaf)
+  claim if fails { identical(board, old board) }
+  claim if fails Refusal.contradicted { board.worth_of(amount) != board.sides[leaf] }
+  claim if is_fixed_at(old board, leaf, amount) { succeeds }
+  claim if succeeds {
+    board.marks[leaf] == :ink(amount)
+      and (result is :replaced(_, _)
+        or (result is :settled_alone(_) and keeps_others(old board.marks, board.marks, leaf)))
+  }
+
   // An entry that gets rid of a letter is never called no simpler.
   claim if fails Refusal.no_simpler {
     every letter: Letter { inked.count(letter) == 0 or amount.count(letter) != 0 }
@@ -304,7 +333,9 @@ fn rewrite(edit board: Board, inked: Amount, amount: Amount) -> Outcome {
   if dropped.is_empty() { fail Refusal.no_simpler }
   var refusal = Refusal.needs_fractions
   for letter in dropped {
-    by = Amount.of(letter).minus(statement.divided(inked.count(letter)) else continue)
+    invariant identical(board, old board)
+
+    by = inked.letter_when(letter, amount) else continue
     if stays_modest(board, letter, by) {
       if not board.substitute(letter, by) { panic("a share of what's known is known too") }
       return :replaced(letter, by)
@@ -313,7 +344,9 @@ fn rewrite(edit board: Board, inked: Amount, amount: Amount) -> Outcome {
     refusal = :grows_too_large
   }
 
-  fail refusal
+  if not amount.is_number() { fail refusal }
+  board.settle(leaf, amount.number)
+  :settled_alone(amount.number)
 }
 
 // A true but outlandish substitution could make the amounts too large to read or to work with.

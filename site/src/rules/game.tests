@@ -76,6 +76,18 @@ test "a true substitution is refused just if it would make an amount too large t
   expect game.play(on(9, "998x-989")) == :replaced(:y, parse("998x-989"))
 }
 
+test "a true side settles its leaf alone, where getting rid of a letter would make too much" {
+  given = Puzzle { panel: nine(), givens: [leaf_of(nine(), 7), leaf_of(nine(), 8)] }
+  moves = [on(1, "x"), on(9, "y"), on(10, "x+y")]
+  var game = Game.after(given, moves)
+  expect game.play(on(10, "10")) == :replaced(:x, parse("10-y"))
+  game = Game.after(given, moves + [on(15, "999x-999y+8007")])
+  expect game.play(on(10, "10")) == :settled_alone(10)
+  expect game.settled.map(it => it.side) == [7, 8, 10]
+  expect game.board.marks[leaf_of(nine(), 15)] == :ink(parse("999x-999y+8007"))
+  expect game.board.value_of(:x) == 1 and game.board.value_of(:y) == 9
+}
+
 test "the whole answer in pencil finishes the panel, and a near miss doesn't" {
   moves = [7, 8, 9, 10, 15, 4, 14].map(side => on(side, "{side}"))
   var game = Game.after(puzzle(), moves)

@@ -28,6 +28,12 @@ pub spec fn keeps_numbers(earlier: [Mark], later: [Mark], changed: Int) -> Bool 
   }
 }
 
+// Every leaf but this one has the amount that it had, in pencil or in ink.
+pub spec fn keeps_others(earlier: [Mark], later: [Mark], changed: Int) -> Bool {
+  earlier.size == later.size
+    and every leaf, mark in earlier { leaf == changed or later[leaf].amount() == mark.amount() }
+}
+
 // Apart from this one, no leaf has been filled in or rubbed out.
 pub spec fn has_same_blanks(earlier: [Mark], later: [Mark], changed: Int) -> Bool {
   earlier.size == later.size and every leaf, mark in earlier {
