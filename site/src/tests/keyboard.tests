@@ -1,4 +1,4 @@
-import test_tabs
+import test_tabs { css }
 import ./steps { Player, open_panel }
 
 with test_tabs
@@ -45,6 +45,15 @@ test "keys that are pressed while the help is open don't reach the sketch" {
   expect not player.tab.is_visible("Letters") and not player.tab.is_visible("Show me")
   player.press_all(["1", "5", "enter"])
   expect player.reading(15) == "15"
+}
+
+test "the arrow keys work after How to play is closed with no leaf picked" {
+  player = open_panel(1)
+  player.tab.click("How to play")
+  if each(false, true) { player.tab.press("escape") } else { player.tab.click("Close") }
+  expect player.tab.count(css(".leaf[aria-current]")) == 0
+  player.tab.press("right")
+  expect player.tab.attribute(player.leaf(18), "aria-current") == "true"
 }
 
 test "holding the hint key gives just one hint" {
