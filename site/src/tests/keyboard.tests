@@ -1,4 +1,5 @@
-import test_tabs { css }
+import test_tabs { css, open_tab }
+import ../rules/samples { nine_sides }
 import ./steps { Player, open_panel }
 
 with test_tabs
@@ -54,6 +55,70 @@ test "the arrow keys work after How to play is closed with no leaf picked" {
   expect player.tab.count(css(".leaf[aria-current]")) == 0
   player.tab.press("right")
   expect player.tab.attribute(player.leaf(18), "aria-current") == "true"
+}
+
+type Doing = nothing | typing_on_leaf | typing_in_field
+type Closing = button | escape | click_outside
+
+fn player_who_is(doing: Doing, browser: Str) -> Player {
+  player = Player { tab: open_tab("/panel/1", browser: browser), sides: nine_sides }
+  if doing != :nothing { player.press_all(["right", "right", "1"]) }
+  if doing == :typing_in_field { player.tab.focus("Side of the leaf") }
+  player
+}
+
+fn Player.close_help(self, closing: Closing) {
+  match closing {
+    :button => @tab.click("Close")
+    :escape => @tab.press("escape")
+    :click_outside => {
+      @tab.point_at(css("dialog.help"), -10.0, 10.0)
+      @tab.pointer_down()
+      @tab.pointer_up()
+    }
+  }
+
+  expect not @tab.is_visible("Letters")
+}
+
+// Both players press the same keys, and have to see the same after each.
+fn check_same_keys(one: Player, other: Player) {
+  for key in ["5", "left", "down", "enter", "h", "h", "ctrl+z"] {
+    for player in [one, other] { player.tab.press(key) }
+    expect one.tab.texts(css("main")) == other.tab.texts(css("main"))
+  }
+}
+
+test "however How to play is closed, the keys work as if it had never been opened" {
+  set_time_limit(240s)
+  doing = each(Doing.all)
+  (reader, other) = (player_who_is(doing, "one"), player_who_is(doing, "another"))
+  reader.tab.click("How to play")
+  reader.close_help(each(Closing.all))
+  check_same_keys(reader, other)
+}
+
+test "the keys reach the sketch again if How to play was opened from the keyboard" {
+  set_time_limit(120s)
+  doing = each(Doing.nothing, Doing.typing_on_leaf)
+  (reader, other) = (player_who_is(doing, "one"), player_who_is(doing, "another"))
+  reader.tab.press_in("How to play", "enter")
+  reader.close_help(:escape)
+  check_same_keys(reader, other)
+}
+
+test "the keys reach the sketch however the question about starting over is answered" {
+  player = open_panel(1)
+  player.write(15, "15")
+  player.tab.click("Start over")
+  if each(none, some("Cancel"), some("Wipe it")) is some(answer) {
+    player.tab.click(answer)
+  } else {
+    player.tab.press("escape")
+  }
+
+  player.tab.press("h")
+  expect player.tab.is_visible("Show me")
 }
 
 test "holding the hint key gives just one hint" {
