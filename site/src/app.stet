@@ -14,12 +14,15 @@ import ./views/workbench { Workbench }
 view Frame(children: view()) {
   var shows_help = false
 
-  // The focus goes back to the leaf that's picked, so that the player can go on typing.
+  // The dialog puts the focus back where it was. If that's out of the workbench's hearing, it goes to
+  // the leaf that's picked, or else to the workbench itself, since focusing a leaf would pick it.
   action close_help() {
     skip if running
 
     @shows_help = false
     await next_draw()
+    if not Window.find(".workbench :focus", "id").is_empty() { return }
+    Window.focus_match(".workbench", 0)
     Window.focus_match(".leaf[aria-current]", 0)
   }
 
@@ -27,7 +30,8 @@ view Frame(children: view()) {
   <header>
     <a class="wordmark" href="/"><img src="/icon.svg" alt=""/>"Squares of Gold Leaf"</a>
     <nav>
-      <button class="ghost small" on.click={@shows_help = true}>
+      // A click leaves the focus where the player was typing.
+      <button class="ghost small" on.mousedown={event.prevent_default()} on.click={@shows_help = true}>
         <Icon name={icons.circle_question_mark}/>
         <span>"How to play"</span>
       </button>

@@ -5,6 +5,7 @@
   justify-content: center;
   gap: 0.75rem 2.25rem;
   padding: 0.25rem 1.5rem 1.5rem;
+  outline: none;
 }
 
 hgroup { grid-area: title }

@@ -14,7 +14,7 @@ pub view Workbench(job: Job) {
   live sitting = session(job)
   live keys = keyboard(@sitting)
 
-  <main class="workbench" on.keydown={@keys.press(event)}>
+  <main class="workbench" tabindex="-1" on.keydown={@keys.press(event)}>
     <title>"{job.title} · Squares of Gold Leaf"</title>
     <hgroup>
       <h1>{job.title}</h1>
