@@ -14,15 +14,15 @@ import ./views/workbench { Workbench }
 view Frame(children: view()) {
   var shows_help = false
 
-  // The dialog puts the focus back where it was. If that's out of the workbench's hearing, it goes to
-  // the leaf that's picked, or else to the workbench itself, since focusing a leaf would pick it.
+  // The dialog puts the focus back where it was. If that's out of the workbench's hearing, it goes
+  // to the leaf that's picked, or else to the panel's title, since focusing a leaf would pick it.
   action close_help() {
     skip if running
 
     @shows_help = false
     await next_draw()
     if not Window.find(".workbench :focus", "id").is_empty() { return }
-    Window.focus_match(".workbench", 0)
+    Window.focus_match(".workbench h1", 0)
     Window.focus_match(".leaf[aria-current]", 0)
   }
 
@@ -31,7 +31,11 @@ view Frame(children: view()) {
     <a class="wordmark" href="/"><img src="/icon.svg" alt=""/>"Squares of Gold Leaf"</a>
     <nav>
       // A click leaves the focus where the player was typing.
-      <button class="ghost small" on.mousedown={event.prevent_default()} on.click={@shows_help = true}>
+      <button
+        class="ghost small"
+        on.mousedown={event.prevent_default()}
+        on.click={@shows_help = true}
+      >
         <Icon name={icons.circle_question_mark}/>
         <span>"How to play"</span>
       </button>

@@ -67,3 +67,13 @@ test "every stage of a game fits the narrowest phone, from the first hint to the
     expect not tab.overflows_horizontally(css("html"))
   }
 }
+
+test "closing How to play doesn't scroll a small phone's page" {
+  tab = open_panel(1).tab
+  tab.resize(360, 500)
+  top = tab.bounding_box(css(".wordmark")).y
+  tab.click("How to play")
+  tab.press("escape")
+  wait(1s)
+  expect tab.bounding_box(css(".wordmark")).y == top
+}

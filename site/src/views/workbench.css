@@ -5,11 +5,10 @@
   justify-content: center;
   gap: 0.75rem 2.25rem;
   padding: 0.25rem 1.5rem 1.5rem;
-  outline: none;
 }
 
 hgroup { grid-area: title }
-h1 { font-size: 1.875rem; line-height: 1.15 }
+h1 { font-size: 1.875rem; line-height: 1.15; outline: none }
 hgroup p { display: flex; justify-content: space-between; gap: 1rem; color: var(--muted-foreground) }
 .tally { color: var(--gold); white-space: nowrap }
 

@@ -14,10 +14,10 @@ pub view Workbench(job: Job) {
   live sitting = session(job)
   live keys = keyboard(@sitting)
 
-  <main class="workbench" tabindex="-1" on.keydown={@keys.press(event)}>
+  <main class="workbench" on.keydown={@keys.press(event)}>
     <title>"{job.title} · Squares of Gold Leaf"</title>
     <hgroup>
-      <h1>{job.title}</h1>
+      <h1 tabindex="-1">{job.title}</h1>
       <p>
         <span>"{job.grade.title} · takes {letters_in_words(job.grade.letters)}"</span>
         <span class="tally">
