@@ -17,6 +17,7 @@ const least_room = sheet_width / 40.0
 // A leaf is widened by a hair more, so that rounding doesn't leave it short.
 const widened_room = least_room * 1.001
 const widenings = 3
+const sweeps = 20
 const halvings = 8
 
 // A layout that hasn't been rounded, or scaled to the full width.
@@ -105,7 +106,7 @@ fn widened(leaves: [Box], places: [F64], settled: [Settled], room: F64) -> List<
     ties.push(Tie { first: lines.left, second: lines.right, length: room, is_rigid: false })
   }
 
-  tied(places, ties)
+  tied(places, ties, sweeps)
 }
 
 // The places are measured from their middle, since it doesn't matter where a drawing lies.

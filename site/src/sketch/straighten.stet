@@ -13,6 +13,7 @@ import ./ties { Tie, tied }
 
 // Each side takes the drawing this share of the way, except that the last takes it all the way.
 const pull = 0.45
+const sweeps = 200
 
 // `settled` is in the order in which the sides were found, and the first `given` were there from
 // the start.
@@ -82,5 +83,5 @@ fn nearest(take places: List<F64>, ties: [Tie]) -> List<F64> {
   }
 
   // The scale starts at its best guess, and gives way to a push much more easily than the lines do.
-  tied(places, ties, scale: scale / squares, give: 40.0 / squares)
+  tied(places, ties, sweeps, scale: scale / squares, give: 40.0 / squares)
 }

@@ -1,7 +1,5 @@
 // Moves lines as little as it can, until they're as far apart as they have to be.
 
-const sweeps = 200
-
 // Two lines have to be at least `length` apart, or exactly that if the tie is rigid.
 pub data Tie { first: Int, second: Int, length: F64, is_rigid: Bool }
 
@@ -11,6 +9,7 @@ pub data Tie { first: Int, second: Int, length: F64, is_rigid: Bool }
 pub fn tied(
   take places: List<F64>,
   ties: [Tie],
+  sweeps: Int,
   take scale: F64 = 1.0,
   give: F64 = 0.0,
 ) -> List<F64> {
