@@ -9,13 +9,6 @@ A gilder has covered a panel with square leaves, no two alike. Her sketch shows 
 
 It's written in Stet, whose pages are experimental, and it has been tried only in Chromium. Running it needs Node 22.15 or later, and some tests need Chromium. A host has to serve index.html for addresses such as /panel/6.
 
-## Questions for the owner
-
-- **Must every settled side visibly pull the sketch?** A side moves nothing if the drawing fits it already, as with 71 on /fresh/master/981 in the hints' order. To pull further, the sketch would have to work out unsolved sizes, so it doesn't.
-- **Should amounts allow fractions, or more than 999 of a letter?** A right entry that needs either is refused, with the reason. A player who chooses letters at random seldom meets the limit, and can go on by rubbing a letter out.
-- **Should a refused entry be kept when the player moves on?** Now the page says why it was refused, and drops it. A hint, Undo or a reload drops a half-typed one too. Each leaf could keep its own instead.
-- **Should each panel be saved by itself?** They share one slot, so if its text is damaged, all progress is set aside without a word. The page itself doesn't write such text.
-
 ## How to play
 
 - Pick a leaf and write its side, by the keyboard or the keypad. A sum such as `18 - 4` will do.
@@ -61,19 +54,25 @@ The proofs are about calls that return, and don't rule out a panic or an endless
 - A panel's grade is the fewest letters with which it can be solved one seam at a time. That's compared with a full search on 200 fresh panels, and on the book's with every choice of one or two givens, and the hints finish each panel in the book with just that many. The claim on a fresh panel's grade says only that the generator goes by this grading.
 - An address goes on meaning the same panel, with the same givens and numbering. That's pinned for the book, and for the first hundred fresh panels of each grade.
 - Which commissions are repeats, and that they're passed over. That's compared with the generator on the first 210 of each grade.
+- Hint hands in an entry just as moving on does, and the keys work after a dialog as they did before it.
 - How an entry is read, and what the page shows: the sums, equations, measurements and scores, and where the gold and the seams are drawn.
 
 ## Choices where the brief is silent
 
+- A settled side that the drawing already fits needn't move it. To pull further, the sketch would have to work out unsolved sizes.
 - A whole answer that's penciled in finishes the panel, since only one answer balances every seam. It can beat the grade, and the page says so.
+- Moving on hands in what's typed. If that's refused, the page drops it and says why. Undo and a reload drop a half-typed entry.
 - Hint hands in an entry as picking another leaf does, and is for the position that results. If the entry is refused, the notice gives the reason and then the hint. If it finishes the panel, no hint is counted. Show me makes its own move, in place of anything typed since.
 - Every letter that's named counts toward your score, even if it's rubbed out. Undo takes a letter back, but not a hint. Start over forgets both.
-- Amounts have whole-number parts only, so a letter can't be written as half of another.
+- Amounts have whole-number parts only, so a letter can't be written as half of another. A right amount in letters that needs fractions, or goes past the limits below, is refused with the reason.
 - An entry can have up to 300 characters, 999 of each letter, and a number up to 99,999. Writing one letter in terms of others is refused if it would take any leaf past that. A leaf's true side isn't refused for size or for fractions.
 - No panel has four leaves meeting at a point, where a sketch couldn't show which seam runs through.
 - An unsolved leaf that would be drawn under a fortieth of the sheet's width is widened to that, and the rest straightens round it. The pull is cut short only where widening might take the drawing further from true, for all that the settled sides can tell. Settled leaves get no such room.
 - A fresh panel is made from its grade and number, so its address can be shared.
 - A commission is a repeat if it has the same set of sides as a panel in the book, or as a lower-numbered commission of its own grade. Among numbers 1 to 200, Next panel, the pattern book's card and the home page pass over a repeat, unless it's unfinished and has saved moves. From 201 on, only finished panels are passed over, so repeats come back, and most commissions there are repeats. Every address opens its own panel, repeat or not.
+- All progress is saved in one slot, so if its text is damaged, all of it is set aside without a word. The page itself doesn't write such text.
+- Tests are enough for a grade's being the fewest letters, and for accepting right amounts in letters. Neither is to be proved.
+- However How to play is closed, the keys work as they did before it opened. If it was opened from the keyboard, they go back to the sketch.
 
 ## The code
 
