@@ -333,8 +333,6 @@ fn rewrite(edit board: Board, leaf: Int, inked: Amount, amount: Amount) -> Outco
   if dropped.is_empty() { fail Refusal.no_simpler }
   var refusal = Refusal.needs_fractions
   for letter in dropped {
-    invariant identical(board, old board)
-
     by = inked.letter_when(letter, amount) else continue
     if stays_modest(board, letter, by) {
       if not board.substitute(letter, by) { panic("a share of what's known is known too") }

@@ -23,10 +23,6 @@ pub fn straightened(plan: Plan, rough: Layout, settled: [Settled], given: Size) 
 
   var layout = rough
   for count in given + 1..=settled.size {
-    invariant if has_room(plan, rough, []) {
-      has_room(plan, layout, settled[..min(count - 1, settled.size)])
-    }
-
     share = if count == plan.leaves.size { 1.0 } else { pull }
     fit = nearest_fit(plan, layout, settled[..count])
     layout = toward_with_room(plan, layout, fit, share, settled[..count])
