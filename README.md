@@ -32,12 +32,12 @@ The proofs are about calls that return, and don't rule out a panic or an endless
 - A move that's refused changes nothing in the game, and no move unsettles a side. Undo works by playing fewer moves. That the saved moves are all played again is only tested.
 - The list that the sketch is drawn from has each settled leaf just once, and no other. It's as long as there are leaves just when the panel is finished.
 - Any amount that a hint carries is true, and so is any value that's found for a letter. That there is a hint, and that it's turned into the right entry, is only tested.
-- A new board takes nothing from its panel but the plan and the given sides, except in a field that only proofs can read. The only sizes that the drawing is asked to fit are settled ones, each on its own leaf, and the givens alone don't move it. The fitting itself is only tested.
+- A new board takes nothing from its panel but the plan and the given sides, except in a field that only proofs can read. The only sizes that the drawing is asked to fit are settled ones, each on its own leaf, and the givens alone don't move it. The fitting itself, and the widening that keeps room, are only tested.
 
 **Checked each time, with a proof that there's no way round the check**
 
 - When a panel is made: no two sides are alike, no four leaves meet at a point, and the two sides of each seam have equal totals. Each seam in its plan is really there, each edge of each leaf is on just one, and the same leaves meet in the plan as in the panel.
-- When a side is settled: if the first sketch has room for every leaf, then each one that's still unsolved is drawn at least a fortieth of the sheet's width, across and down. A pull that leaves that much room isn't held back. That the first sketch has room is only tested.
+- When a side is settled: if the first sketch has room for every leaf, then each one that's still unsolved is drawn at least a fortieth of the sheet's width, across and down. A pull that leaves that much room isn't held back. That the first sketch has room, and that the check measures it rightly, is only tested.
 - When a whole answer in pencil is accepted: the numbers that are settled are those that were penciled. That a right one is accepted is only tested.
 
 **Kept by the compiler**
