@@ -11,11 +11,13 @@ It's written in Stet, whose pages are experimental, and it has been tried only i
 
 ## How to play
 
-- Pick a leaf and write its side, by the keyboard or the keypad. A sum such as `18 - 4` will do.
+- Pick a leaf and write its side, by the keyboard or the keypad. A sum such as `18 - 4` will do. It may multiply with `*` or `×`, and divide exactly with `/` or `÷`, from left to right and before adding. `2x` and `2(3)` are single terms.
 - The leaves on either side of a seam have equal totals, and so do those along opposite edges of the panel. What a seam bears out is settled, and gilded. Anything else stays in pencil until a seam reaches it, even a guess that happens to be right. Pencil turns red if its seam can't balance, and has a dotted line if that depends on a letter.
-- When no seam has just one blank, write `x` on a leaf, and go on with `x + 3` or `2x - 1`. In time a seam closes and gives an equation. Write the value over `x`, and every leaf that depended on it alone settles. Up to four letters can be in use at once, and one can be written in terms of the others.
+- When no seam has just one blank, write `x` on a leaf, and go on with `x + 3` or `2x - 1`. In time a seam closes and gives an equation. Write the value over `x`, or type `x = 6` on any unsolved leaf, and every leaf that depended on it alone settles. Up to four letters can be in use at once, and one can be written in terms of the others.
+- The Equations box shows each equation as a gathered line, such as `2x − y = −24`. Pick any two lines and a letter that they share, and the page cancels that letter and adds the result as a line of your own. That's refused if it has no letters, is there already, or is too large to write. Making or rubbing out a line is a move, but counts as neither a hint nor a letter.
+- Your lines are rewritten when a letter is solved or written in terms of others. One goes when it has no letters, reads the same as an earlier line, is too large to write, or no longer follows from the seams in ink.
 - Once the equations fix a leaf's side, you can write that number over its letters. That gets rid of a letter if it can, and otherwise gilds just that leaf.
-- Hint hands in what you've typed and points the way, and makes the move if you ask again. Games are saved in the browser.
+- Hint hands in what you've typed and points the way, and makes the move if you ask again. Once the equations fix a letter, it quotes the first line that has just one letter, or else marks two lines to combine, and at most six of those reach such a line. Games are saved in the browser.
 
 ## The rules that it keeps
 
