@@ -87,6 +87,10 @@ pub fn explain(refusal: Refusal) -> Notice {
       "That can't be read. Write a number or a sum, such as 12, 18 − 4 or 2x + 3."
     :slip(:too_large) => "That's too large to write. An amount can have up to {largest_count} of a letter, and a number up to {largest_number.with_commas()}."
     :slip(:too_long) => "That's too long. An entry can have up to {longest_entry} characters."
+    :slip(:letter_times_letter) => "A letter can't be multiplied by a letter, only by a number."
+    :slip(:divided_by_letter) => "You can't divide by a letter, only by a number."
+    :slip(:divided_by_zero) => "You can't divide by zero."
+    :slip(:not_exact) => "That division isn't exact. Every part has to come out whole."
     :already_settled => "This leaf is already settled. Pick another."
     :not_positive => "A side is a whole number, and at least 1."
     :unknown_letter(letter) =>

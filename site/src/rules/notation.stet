@@ -4,7 +4,14 @@ import ./amount { Amount, Letter }
 // This leaves room to write out a whole seam, and bounds how deep the brackets can go.
 pub const longest_entry = 300
 
-pub type Slip = unreadable | too_large | too_long
+pub type Slip =
+  | unreadable
+  | too_large
+  | too_long
+  | letter_times_letter
+  | divided_by_letter
+  | divided_by_zero
+  | not_exact
 
 // Writes an amount as a person would, as in "2x + y − 7" or "13 − x".
 pub fn written(amount: Amount) -> Text { terms(amount).join(" ") }
@@ -31,9 +38,9 @@ table sign(is_negative: Bool, is_first: Bool) -> Str {
   false | false => "+ "
 }
 
-// Reads what the player typed, and does any arithmetic in it, as in "18 - 4" or "2(x+3) - (y-1)".
+// Reads what the player typed, and does any arithmetic in it, as in "63 / 9" or "2(x+3) - (y-1)".
 pub fn parse(entry: Str) -> Amount {
-  tidy = entry.replace("−", "-").trim().lower_ascii()
+  tidy = entry.replace("−", "-").replace("×", "*").replace("÷", "/").trim().lower_ascii()
   if tidy.char_count() > longest_entry { fail Slip.too_long }
   var reader = Reader { bytes: tidy.into_bytes() }
   amount = reader.sum()
@@ -57,16 +64,41 @@ fn Reader.skip_spaces(edit self) {
 }
 
 fn Reader.sum(edit self) -> Amount fails Slip {
-  var total = if @skip('-') { @term().times(-1) } else { @term() }
+  var total = if @skip('-') { @product().times(-1) } else { @product() }
   loop {
     if @skip('+') {
-      total = modest(total.plus(@term()))
+      total = modest(total.plus(@product()))
     } else if @skip('-') {
-      total = modest(total.minus(@term()))
+      total = modest(total.minus(@product()))
     } else {
       return total
     }
   }
+}
+
+fn Reader.product(edit self) -> Amount fails Slip {
+  var total = @term()
+  loop {
+    if @skip('*') {
+      total = modest(multiply(total, @term()))
+    } else if @skip('/') {
+      total = divide(total, @term())
+    } else {
+      return total
+    }
+  }
+}
+
+fn multiply(one: Amount, other: Amount) -> Amount {
+  if other.is_number() { return one.times(other.number) }
+  if not one.is_number() { fail Slip.letter_times_letter }
+  other.times(one.number)
+}
+
+fn divide(whole: Amount, divisor: Amount) -> Amount {
+  if not divisor.is_number() { fail Slip.divided_by_letter }
+  if divisor.number == 0 { fail Slip.divided_by_zero }
+  whole.divided(divisor.number) else fail Slip.not_exact
 }
 
 // A number, a letter or a bracket, or a number that multiplies one of the last two.

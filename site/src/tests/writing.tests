@@ -78,6 +78,32 @@ test "the keypad writes on the leaf that's picked, and moving on hands the entry
   expect player.reading(15) == "15" and player.tab.value("Side of the leaf") == ""
 }
 
+test "an entry may multiply and divide" {
+  player = open_panel(1)
+  player.write(15, each("1+2*7", "3×(7+8)/3", "60/2/2", "60/2(2)"))
+  expect player.tab.name_of(player.leaf(15)) == "Leaf 2: 15" and player.tally() == "3 of 9 gilded"
+}
+
+test "a product or a quotient that can't be written is refused, and the notice says why" {
+  player = open_panel(1)
+  for (entry, reason) in [
+    ("31/2", "That division isn't exact. Every part has to come out whole."),
+    ("15/0", "You can't divide by zero."),
+    ("63/x", "You can't divide by a letter, only by a number."),
+    ("x*x", "A letter can't be multiplied by a letter, only by a number."),
+  ] {
+    player.write(15, entry)
+    expect player.notice() == reason and player.reading(15) == "blank"
+  }
+}
+
+test "the keypad can divide" {
+  player = open_panel(1)
+  player.tab.click(player.leaf(15))
+  for key in ["3", "0", "÷", "Backspace", "÷", "2", "Write"] { player.tab.click(key) }
+  expect player.reading(15) == "15"
+}
+
 test "a given can't be written over" {
   player = open_panel(1)
   player.tab.click(player.leaf(7))
