@@ -6,7 +6,7 @@ import ./marks {
   Mark, has_same_blanks, inked_total, is_settled, keeps_numbers, keeps_others, keeps_settled,
   stays_in_reach,
 }
-import ./notation { Slip, parse }
+import ./notation { Slip, parse_entry }
 import ./panel { Panel }
 import ./plan { indexes }
 import ./solver { solved }
@@ -126,26 +126,27 @@ pub fn Game.play(edit self, move: Move) -> Outcome {
       and keeps_numbers(old @board.marks, @board.marks, move.leaf)
   }
 
-  claim if not move.entry.is_blank()
-      and parse(move.entry) returns entered
+  spec is_written = not move.entry.is_blank() and not is_settled(old @board.marks[move.leaf])
+  claim if is_written
+      and read(old @board, move) returns (leaf, entered)
       and succeeds
-      and old @board.marks[move.leaf] is not :ink(_) {
-    @board.marks[move.leaf].amount() == entered
+      and old @board.marks[leaf] is not :ink(_) {
+    @board.marks[leaf].amount() == entered
   }
 
   // Where a seam has one leaf left, the right number settles it, whatever was penciled there.
-  claim if not move.entry.is_blank()
-      and parse(move.entry) returns entered
-      and (old @board).is_due(move.leaf, entered)
-      and old @board.marks[move.leaf] is not :ink(_) {
-    succeeds and @board.marks[move.leaf] == :ink(entered)
+  claim if is_written
+      and read(old @board, move) returns (leaf, entered)
+      and (old @board).is_due(leaf, entered)
+      and old @board.marks[leaf] is not :ink(_) {
+    succeeds and @board.marks[leaf] == :ink(entered)
   }
 
   // A number that the equations fix as the side of a leaf in letters always settles that leaf.
-  claim if not move.entry.is_blank()
-      and parse(move.entry) returns entered
-      and is_fixed_at(old @board, move.leaf, entered) {
-    succeeds and @board.marks[move.leaf] == :ink(entered)
+  claim if is_written
+      and read(old @board, move) returns (leaf, entered)
+      and is_fixed_at(old @board, leaf, entered) {
+    succeeds and @board.marks[leaf] == :ink(entered)
   }
 
   // Where it gets rid of no letter, the other leaves keep their amounts.
@@ -154,32 +155,48 @@ pub fn Game.play(edit self, move: Move) -> Outcome {
   }
 
   // A letter that's free can name any leaf that isn't in ink.
-  claim if not move.entry.is_blank()
-      and parse(move.entry) returns entered
-      and names_a_side(old @board, move.leaf, entered) {
-    succeeds
-      and @board.marks[move.leaf] == :ink(entered)
-      and @letters_named == old @letters_named + 1
+  claim if is_written
+      and read(old @board, move) returns (leaf, entered)
+      and names_a_side(old @board, leaf, entered) {
+    succeeds and @board.marks[leaf] == :ink(entered) and @letters_named == old @letters_named + 1
   }
 
   // A right entry is never called wrong.
-  claim if parse(move.entry) returns entered and fails Refusal.contradicted {
-    @board.worth_of(entered) != @board.sides[move.leaf]
+  claim if read(old @board, move) returns (leaf, entered) and fails Refusal.contradicted {
+    @board.worth_of(entered) != @board.sides[leaf]
   }
 
   if @board.settled(move.leaf) is not none { fail Refusal.already_settled }
   if move.entry.is_blank() { return erase(edit @board, move.leaf) }
-  amount = parse(move.entry) catch slip { fail Refusal.slip(slip) }
-  var outcome = write(edit @board, move.leaf, amount)
+  (target, amount) = read(@board, move)
+  var outcome = write(edit @board, target, amount)
   if outcome is :named(_) { @letters_named += 1 }
   @board.ink_in()
-  proof stays_in_reach(@board.plan.seams, old @board.marks, @board.marks, move.leaf)
+  proof stays_in_reach(@board.plan.seams, old @board.marks, @board.marks, target)
   if is_right_in_pencil(@board) {
     (@board, outcome) = (confirmed(@board, @start), :balanced_throughout)
   }
 
   @settled += newly_settled(@board, @settled)
   outcome
+}
+
+// The leaf that an entry is meant for, and its amount. "x = 6" is meant for the leaf called x.
+fn read(board: Board, move: Move) -> (Int, Amount) {
+  claim if parse_entry(move.entry) returns (none, amount) {
+    succeeds and result == (move.leaf, amount)
+  }
+
+  claim if parse_entry(move.entry) returns (some(letter), amount) {
+    succeeds == board.marks.has(:ink(Amount.of(letter)))
+      and if succeeds {
+        board.marks[result.0] == :ink(Amount.of(letter)) and result.1 == amount
+      }
+  }
+
+  (subject, amount) = parse_entry(move.entry) catch slip { fail Refusal.slip(slip) }
+  letter = subject else return (move.leaf, amount)
+  (board.home_of(letter) else fail Refusal.unknown_letter(letter), amount)
 }
 
 spec fn touches_no_other(earlier: [Mark], later: [Mark], changed: Int, outcome: Outcome) -> Bool {

@@ -1,4 +1,4 @@
-import ./notation { written }
+import ./notation { parse, written }
 import ./samples { leaf_of, nine, settled_sides, twenty_one }
 
 // Moroń's rectangle, with only its smallest leaf given.
@@ -22,6 +22,35 @@ test "a letter is solved on its own leaf, or on any that has only that letter" {
   var game = carried()
   expect game.play(each(on(7, "7"), on(15, "15"))) == :replaced(:x, parse("7"))
   expect game.board.is_finished() and game.letters_named == 1
+}
+
+test "x = 7 on any unsolved leaf does just what 7 on the leaf called x does" {
+  moves = [
+    on(7, "x"), on(8, "x+1"), on(9, "y"), on(10, "y+1"), on(18, "5"),
+    on(15, "2x+1"), on(4, "y+2-x"), on(18, "2x+y+3-x"), on(14, "2y+3-x"),
+  ]
+
+  // At first the 8 is in ink, the 18 is in pencil and the 14 is blank.
+  played = each(5..=9)
+  (letter, home) = each(("x", 7), ("y", 9))
+  for side in [7, 8, 9, 14, 18] {
+    for amount in ["7", "8", "9", "0", "x", "x+2", "y-2", "z", "14/2", "x*y", "?"] {
+      var there = Game.after(puzzle(), moves[..played]), here = copy there
+      expect said(edit here, on(side, "{letter} = {amount}")) == said(edit there, on(home, amount))
+      expect here.board.marks == there.board.marks and here.settled == there.settled
+    }
+  }
+}
+
+fn said(edit game: Game, move: Move) -> (Outcome?, Refusal?) {
+  (game.play(move) catch refusal { return (none, refusal) }, none)
+}
+
+test "x = 7 is refused on a settled leaf, or if no leaf is called x, and x = rubs nothing out" {
+  var game = carried()
+  expect game.play(on(4, "x = 7")) fails Refusal.already_settled
+  expect game.play(on(8, "y = 7")) fails Refusal.unknown_letter(:y)
+  expect game.play(on(each(7, 8), "x = ")) fails Refusal.slip(:unreadable)
 }
 
 test "the sides are listed in the order in which they were settled" {

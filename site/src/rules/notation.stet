@@ -38,7 +38,15 @@ table sign(is_negative: Bool, is_first: Bool) -> Str {
   false | false => "+ "
 }
 
-// Reads what the player typed, and does any arithmetic in it, as in "63 / 9" or "2(x+3) - (y-1)".
+// Reads what the player typed, which is an amount, or a letter and its amount, as in "x = 6".
+pub fn parse_entry(entry: Str) -> (Letter?, Amount) {
+  if entry.trim().char_count() > longest_entry { fail Slip.too_long }
+  (name, some(rest)) = entry.cut('=') else return (none, parse(entry))
+  letter = Letter.from_name(name.trim().lower_ascii()) else fail Slip.unreadable
+  (letter, parse(rest))
+}
+
+// Reads an amount, and does any arithmetic in it, as in "63 / 9" or "2(x+3) - (y-1)".
 pub fn parse(entry: Str) -> Amount {
   tidy = entry.replace("−", "-").replace("×", "*").replace("÷", "/").trim().lower_ascii()
   if tidy.char_count() > longest_entry { fail Slip.too_long }

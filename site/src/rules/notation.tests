@@ -40,6 +40,17 @@ test "a product or a quotient that isn't an amount is refused, with its reason" 
   }
 }
 
+test "an entry may begin with one letter and an equals sign" {
+  expect parse_entry("6") == (none, Amount { number: 6 })
+  expect parse_entry(" Y=13 − 2x") == (some(Letter.y), Amount { number: 13, x: -2 })
+  for entry in ["x =", "= 6", "2x = 12", "6 = x", "x = 6 = 6", "a = 6", "x == 6"] {
+    expect parse_entry(entry) fails Slip.unreadable
+  }
+
+  expect parse_entry("x=" + "0".repeat(298)) succeeds
+  expect parse_entry("x=" + "0".repeat(299)) fails Slip.too_long
+}
+
 test "half-finished entries are refused" {
   for entry in [
     "", "x+", "(x", "x)", "xy", "x2", "1.5", "a", "3++4", "()", "1 2", "½", "2*", "/2", "2**3",

@@ -27,6 +27,13 @@ pub fn Player.notice(self) -> Text { @tab.texts(css(".notice")).join("") }
 
 pub fn Player.tally(self) -> Text { @tab.texts(css(".tally")).join("") }
 
+pub fn Player.follow_hints(self, moves: Int) {
+  for _ in 0..moves {
+    @tab.click("Hint")
+    @tab.click("Show me")
+  }
+}
+
 // Has the hints play the panel to its end.
 pub fn finish_by_hints(tab: BrowserTab) {
   while tab.count(css(".leaf:not(.settled)")) > 0 {

@@ -172,11 +172,7 @@ test "Hint does just what moving on and then asking would, and keeps the reason 
 test "a side that the equations fix is gilded, even where it can't get rid of a letter" {
   set_time_limit(120s)
   player = open_panel(20)
-  for _ in 0..20 {
-    player.tab.click("Hint")
-    player.tab.click("Show me")
-  }
-
+  player.follow_hints(20)
   player.write(27, "28")
   expect player.notice() == "That doesn't agree with the seams. Check your working."
   player.write(27, "27")

@@ -97,6 +97,32 @@ test "a product or a quotient that can't be written is refused, and the notice s
   }
 }
 
+test "a letter's value can be written from another leaf, and a slip there changes nothing" {
+  player = open_panel(6)
+  player.follow_hints(8)
+  saved = player.tab.stored(:local, "gold-leaf")
+  for (entry, reason) in [
+    ("x*x", "A letter can't be multiplied"),
+    ("63/x", "You can't divide by a letter"),
+    ("(2x+1)/2", "That division isn't exact."),
+    ("x =", "That can't be read."),
+    ("x = 8", "That doesn't agree with the seams."),
+  ] {
+    player.write(33, entry)
+    expect player.notice().starts_with(reason) and player.tab.stored(:local, "gold-leaf") == saved
+  }
+
+  expect player.tab.name_of(player.leaf(33)) == "Leaf 1: 54 − 3x"
+  player.write(33, "x = 63/9")
+  expect player.tally() == "9 of 9 gilded"
+}
+
+test "a letter can't be given a value before a leaf is called by it" {
+  player = open_panel(1)
+  player.write(15, "x = 15")
+  expect player.notice().starts_with("No leaf is called x.") and player.reading(15) == "blank"
+}
+
 test "the keypad can divide" {
   player = open_panel(1)
   player.tab.click(player.leaf(15))
