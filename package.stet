@@ -9,7 +9,7 @@ limits site
   only site/src/puzzles/, site/src/rules/board may use site/src/rules/panel.Panel.answer
   only site/src/rules/game may use site/src/rules/board.Board.new, site/src/rules/solver.solved
   only site/src/rules/game, site/src/play/ may use site/src/rules/solver.stet
-  only site/src/play/ may use site/src/rules/game.stet except site/src/rules/game.equations
+  only site/src/play/ may use site/src/rules/game.stet
 
   // Nor can it work out what a seam gives, or what a letter stands for, ahead of the player.
   only site/src/rules/, site/src/play/ may use site/src/rules/marks.forced_by, site/src/rules/board.Board.value_of

@@ -1,7 +1,7 @@
 // What the page suggests when there's no move to report.
 import ../rules/amount { Letter }
 import ../rules/board { Board }
-import ../rules/game { equations }
+import ../rules/lines { equations }
 import ../rules/marks { forced_by }
 import ../rules/solver { amount_to_carry }
 import ./wording { equation_text, seam_question }

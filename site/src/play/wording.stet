@@ -1,7 +1,8 @@
 // What the page says about a move.
 import ../rules/amount { largest_count, largest_number }
 import ../rules/board { Board }
-import ../rules/game { Equation, Game, Outcome, Refusal, equations }
+import ../rules/game { Game, Outcome, Refusal }
+import ../rules/lines { Equation, equations }
 import ../rules/notation { longest_entry, terms, written }
 
 pub type Tone = plain | good | bad

@@ -113,7 +113,7 @@ fn cancel(row: Amount, letter: Letter, pivot: Amount) -> Amount {
 }
 
 // This keeps the numbers from growing with each letter that's canceled.
-fn in_lowest_terms(row: Amount) -> Amount {
+pub fn in_lowest_terms(row: Amount) -> Amount {
   claim every values: Values { (worth(result, values) == 0) == (worth(row, values) == 0) }
   claim every gone: Letter {
     if row.count(gone) == 0 { result.count(gone) == 0 }

@@ -1,10 +1,8 @@
 // A game takes what the player writes on a leaf, and decides what it means.
-import ./algebra { follows }
 import ./amount { Amount, Letter }
 import ./board { Board }
 import ./marks {
-  Mark, has_same_blanks, inked_total, is_settled, keeps_numbers, keeps_others, keeps_settled,
-  stays_in_reach,
+  Mark, has_same_blanks, is_settled, keeps_numbers, keeps_others, keeps_settled, stays_in_reach,
 }
 import ./notation { Slip, parse_entry }
 import ./panel { Panel }
@@ -39,9 +37,6 @@ pub type Refusal =
   | no_simpler
   | needs_fractions
   | grows_too_large
-
-// A seam that's all in ink, and whose totals say something about the letters.
-pub data Equation { seam: Int, before: Amount, after: Amount }
 
 pub data Settled { leaf: Int, side: Int }
 
@@ -234,20 +229,6 @@ fn newly_settled(board: Board, earlier: [Settled]) -> List<Settled> {
   for leaf in 0..board.marks.size {
     side = board.settled(leaf) else continue
     if not earlier.any(it => it.leaf == leaf) { found.push(Settled { leaf, side }) }
-  }
-
-  found
-}
-
-// The equations that the board shows, without those that only repeat the others.
-pub fn equations(board: Board) -> List<Equation> {
-  var found = List<Equation>(), differences = List<Amount>()
-  for at, seam in board.plan.seams {
-    before = inked_total(board.marks, seam.before) else continue
-    after = inked_total(board.marks, seam.after) else continue
-    if follows(differences, before.minus(after)) { continue }
-    differences.push(before.minus(after))
-    found.push(Equation { seam: at, before, after })
   }
 
   found

@@ -1,3 +1,4 @@
+import ./lines { equations }
 import ./notation { parse, written }
 import ./samples { leaf_of, nine, settled_sides, twenty_one }
 

@@ -16,12 +16,24 @@ pub type Slip =
 // Writes an amount as a person would, as in "2x + y − 7" or "13 − x".
 pub fn written(amount: Amount) -> Text { terms(amount).join(" ") }
 
+// Writes an amount that comes to zero as a line, such as "2x − y + 3z = −24".
+pub fn written_line(line: Amount) -> Text {
+  "{signed(letter_parts(line)).join(" ")} = {written(Amount { number: -line.number })}"
+}
+
 // The terms of an amount, each with its sign. Those that are added come first.
 pub fn terms(amount: Amount) -> List<Text> {
-  var parts = amount.letters().map(letter => (amount.count(letter), copy letter.name))
+  var parts = letter_parts(amount)
   if amount.number != 0 or parts.is_empty() { parts.push((amount.number, "")) }
   parts.sort_by(((count, _)) => count < 0)
+  signed(parts)
+}
 
+fn letter_parts(amount: Amount) -> List<(Int, Text)> {
+  amount.letters().map(letter => (amount.count(letter), copy letter.name))
+}
+
+fn signed(parts: [(Int, Text)]) -> List<Text> {
   var texts = List<Text>()
   for at, (count, name) in parts {
     size = if count.abs() == 1 and not name.is_empty() { "" } else { "{count.abs()}" }

@@ -34,7 +34,7 @@ test "a letter is named, carried to an equation and solved" {
   expect player.equations() == []
   player.write(1, "x - 8")
   expect player.notice() == "That closes a seam, which gives you an equation: x − 1 = 8."
-  expect player.equations() == ["x − 1 = 8"] and player.reading(10) == "2x − 8"
+  expect player.equations() == ["x = 9"] and player.reading(10) == "2x − 8"
 
   player.write(9, "7")
   expect player.notice() == "That doesn't agree with the seams. Check your working."

@@ -33,3 +33,6 @@ small { color: var(--muted-foreground); font-size: 0.8125rem }
 .equations { padding: 0.375rem 0.625rem 0.5rem; border: 1px solid #a9c1ff55; border-radius: var(--radius); background: #23469c2e }
 .equations .line { grid-template-columns: 1fr; text-align: center }
 .equations .sum { font-size: 1.25rem }
+.ungathered { margin: 0; font: 1rem / 1.3 var(--font-heading); text-align: center }
+.ungathered .before { color: var(--verdigris-light) }
+.ungathered .after { color: var(--madder-light) }

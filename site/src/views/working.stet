@@ -3,8 +3,8 @@ import ../play/guidance { solvable_letters }
 import ../play/session { session }
 import ../play/wording { relation, term_of }
 import ../rules/board { Board }
-import ../rules/game { equations }
-import ../rules/notation { written }
+import ../rules/lines { equations }
+import ../rules/notation { written, written_line }
 
 const edges: List<Text> = ["Top", "Right", "Bottom", "Left"]
 
@@ -62,12 +62,15 @@ pub view Equations(sitting: session) {
         aria-pressed={sitting.shown_seam == equation.seam}
         on.click={sitting.show_seam(equation.seam)}
       >
-        <span class="sum">
+        <span class="sum">{written_line(equation.line())}</span>
+      </button>
+      if sitting.shown_seam == equation.seam {
+        <p class="ungathered">
           <span class="before">{written(equation.before)}</span>
           " = "
           <span class="after">{written(equation.after)}</span>
-        </span>
-      </button>
+        </p>
+      }
     }
     if @solvable.is_empty() {
       <small>"That isn't yet enough to fix a letter. Carry on to find another."</small>
