@@ -2,8 +2,8 @@
 import ../rules/amount { largest_count, largest_number }
 import ../rules/board { Board }
 import ../rules/game { Game, Outcome, Refusal }
-import ../rules/lines { Equation, equations }
-import ../rules/notation { longest_entry, terms, written }
+import ../rules/lines { Combination, Equation, equations }
+import ../rules/notation { longest_entry, terms, written, written_line }
 
 pub type Tone = plain | good | bad
 pub data Notice { text: Text, tone: Tone = :plain }
@@ -79,7 +79,24 @@ pub fn tell(outcome: Outcome, before: Game, after: Game) -> Notice {
       text: "Rubbed out {letter.name}, and everything that was written with it.",
     }
     :balanced_throughout => good("Every seam balances.")
+    :worked(:combine(pair)) => good(working(pair))
+    :worked(:rub_out(line)) => Notice { text: "Rubbed out {written_line(line)}." }
   }
+}
+
+// Which multiples of two lines were taken, and what came of it.
+fn working(pair: Combination) -> Text {
+  multiples = pair.multiples()
+  first = "{multiples.0.abs()} × ({written_line(pair.first)})"
+  second = "{multiples.1.abs()} × ({written_line(pair.second)})"
+  taken = match (multiples.0 < 0, multiples.1 < 0) {
+    (true, _) => "{second} minus {first}"
+    (_, true) => "{first} minus {second}"
+    else => "{first} plus {second}"
+  }
+
+  ending = if pair.sum(multiples) == pair.line() { "" } else { " in lowest terms" }
+  "{taken} cancels {pair.letter.name}, and leaves {written_line(pair.line())}{ending}."
 }
 
 pub fn explain(refusal: Refusal) -> Notice {
@@ -102,6 +119,10 @@ pub fn explain(refusal: Refusal) -> Notice {
     :no_simpler => "That's true, but no simpler. Write a letter's value on the leaf that it names."
     :needs_fractions => "That's true, but it would take fractions of a letter. Carry on until you can write a letter's value on its own leaf."
     :grows_too_large => "That's true, but it would make an amount too large to write. Carry on with both letters, or rub one out."
+    :no_such_lines => "The lines have changed. Pick again."
+    :flawed(:no_letters) => "That would leave no letters, since those two lines say the same thing."
+    :flawed(:repeated(line)) => "That gives {written_line(line)}, which is already there."
+    :flawed(:too_large) => "That would be too large to write. A line can have up to {largest_count} of a letter, and a number up to {largest_number.with_commas()}."
   })
 }
 

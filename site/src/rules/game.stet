@@ -1,6 +1,7 @@
 // A game takes what the player writes on a leaf, and decides what it means.
 import ./amount { Amount, Letter }
 import ./board { Board }
+import ./lines { Combination, Flaw, flaw_in, gathered, kept, seam_lines }
 import ./marks {
   Mark, has_same_blanks, is_settled, keeps_numbers, keeps_others, keeps_settled, stays_in_reach,
 }
@@ -11,8 +12,15 @@ import ./solver { solved }
 
 pub data Puzzle { panel: Panel, givens: List<Int> }
 
-// An empty entry rubs the leaf out.
-pub data Move { leaf: Int, entry: Text }
+// An empty entry rubs the leaf out. A move that has `work` does just that, and is on no leaf.
+pub data Move { leaf: Int, entry: Text, work: Work? = none }
+
+// What can be done in the Equations box. It names a line by what it says and not by its place, so
+// that it can't fall on another line if a second tab has just played.
+pub type Work = combine(Combination) | rub_out(line: Amount)
+
+// This is saved in the shape that moves have always had, so an older page passes over it.
+pub fn Move.of(work: Work) -> Move { Move { leaf: -1, entry: "", work } }
 
 pub type Outcome =
   | inked(seam: Int)
@@ -24,6 +32,7 @@ pub type Outcome =
   | rubbed_out
   | took_back(Letter)
   | balanced_throughout
+  | worked(Work)
 
 // A move that's refused changes nothing.
 pub type Refusal =
@@ -37,14 +46,18 @@ pub type Refusal =
   | no_simpler
   | needs_fractions
   | grows_too_large
+  | no_such_lines
+  | flawed(Flaw)
 
 pub data Settled { leaf: Int, side: Int }
 
 // `settled` is in the order in which the sides were found, beginning with the givens.
+// `own_lines` are those that the player has made, which come after the seams' lines.
 pub type Game {
   pub readonly board: Board,
   pub readonly settled: List<Settled>,
   pub readonly letters_named: Int = 0,
+  pub readonly own_lines: List<Amount> = [],
   start: Board,
 }
   claim @board.sides == @start.sides
@@ -94,7 +107,7 @@ pub fn Game.after(puzzle: Puzzle, moves: [Move]) -> Game {
 
   var game = Game(puzzle)
   for move in moves {
-    if 0 <= move.leaf < game.board.marks.size {
+    if move.work is not none or 0 <= move.leaf < game.board.marks.size {
       _ = game.play(move) catch _ { continue }
     }
   }
@@ -121,7 +134,11 @@ pub fn Game.play(edit self, move: Move) -> Outcome {
       and keeps_numbers(old @board.marks, @board.marks, move.leaf)
   }
 
-  spec is_written = not move.entry.is_blank() and not is_settled(old @board.marks[move.leaf])
+  // Work in the Equations box changes the player's lines, and nothing else.
+  claim if move.work is not none { identical(self, Game { ..old self, own_lines: @own_lines }) }
+
+  spec is_written =
+    move.work is none and not move.entry.is_blank() and not is_settled(old @board.marks[move.leaf])
   claim if is_written
       and read(old @board, move) returns (leaf, entered)
       and succeeds
@@ -161,11 +178,25 @@ pub fn Game.play(edit self, move: Move) -> Outcome {
     @board.worth_of(entered) != @board.sides[leaf]
   }
 
+  if move.work is some(work) {
+    @own_lines = after_work(@board, @own_lines, work)
+    return :worked(work)
+  }
+
   if @board.settled(move.leaf) is not none { fail Refusal.already_settled }
-  if move.entry.is_blank() { return erase(edit @board, move.leaf) }
+  if move.entry.is_blank() {
+    erased = erase(edit @board, move.leaf)
+    @own_lines = kept(@board, @own_lines)
+    return erased
+  }
+
   (target, amount) = read(@board, move)
   var outcome = write(edit @board, target, amount)
   if outcome is :named(_) { @letters_named += 1 }
+  if outcome is :replaced(letter, by) {
+    @own_lines = @own_lines.map(line => gathered(line.replacing(letter, by)))
+  }
+
   @board.ink_in()
   proof stays_in_reach(@board.plan.seams, old @board.marks, @board.marks, target)
   if is_right_in_pencil(@board) {
@@ -173,7 +204,30 @@ pub fn Game.play(edit self, move: Move) -> Outcome {
   }
 
   @settled += newly_settled(@board, @settled)
+  @own_lines = kept(@board, @own_lines)
   outcome
+}
+
+// All the lines in the Equations box, in order.
+pub fn Game.lines(self) -> List<Amount> { seam_lines(@board) + @own_lines }
+
+fn after_work(board: Board, own_lines: [Amount], work: Work) -> List<Amount> {
+  match work {
+    :combine(pair) => {
+      lines = seam_lines(board) + own_lines
+      if not (lines.has(pair.first) and lines.has(pair.second) and pair.is_possible()) {
+        fail Refusal.no_such_lines
+      }
+
+      line = pair.line()
+      if flaw_in(line, lines) is some(flaw) { fail Refusal.flawed(flaw) }
+      own_lines + [line]
+    }
+    :rub_out(line) => {
+      if not own_lines.has(line) { fail Refusal.no_such_lines }
+      own_lines.filter(other => other != line)
+    }
+  }
 }
 
 // The leaf that an entry is meant for, and its amount. "x = 6" is meant for the leaf called x.

@@ -143,3 +143,19 @@ test "whatever the player has done, the solver can finish from there" (picks: Li
   game = Game.after(Puzzle { panel, givens: [leaf_of(panel, 2)] }, moves)
   expect settled_sides(solved(game.board)) == panel.answer().map(side => some(side))
 }
+
+test "saved work on lines that aren't there is passed over, however large they are" {
+  given = Puzzle { panel: nine(), givens: [leaf_of(nine(), 7), leaf_of(nine(), 8)] }
+  moves = [on(1, "x"), on(9, "y"), on(10, "x+y"), on(4, "z")]
+  (first, second) = (parse("2x + y - z - 7"), parse("x - y + 8"))
+  made_up = each(parse("x + y - 10"), Amount { x: Int.max_value(), y: Int.min_value() })
+  for work in [
+    Work.combine(Combination { first, second: made_up, letter: :y }),
+    :combine(Combination { first: made_up, second, letter: :y }),
+    :combine(Combination { first, second, letter: :w }),
+    :combine(Combination { first, second: first, letter: :y }),
+    :rub_out(first),
+  ] {
+    expect Game.after(given, moves + [Move.of(work)]).lines() == [parse("x - 1"), first, second]
+  }
+}

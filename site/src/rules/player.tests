@@ -1,6 +1,6 @@
 // A player who goes their own way: they name any leaves, carry along any seams, write one letter in
-// terms of others, and make mistakes. They keep their own notes and do their own algebra, and the
-// game has to agree with them after every move.
+// terms of others, combine lines, and make mistakes. They keep their own notes and do their own
+// algebra, and the game has to agree with them after every move.
 import random { Rng }
 import ../play/hints { move_for }
 import ../puzzles/book { patterns }
@@ -8,12 +8,19 @@ import ../puzzles/fresh { fresh_puzzle }
 import ../puzzles/grade { Grade }
 import ./amount { Amount, Letter }
 import ./game { Game, Move, Outcome, Puzzle, Refusal }
+import ./lines { Combination }
 import ./marks { Mark }
 import ./notation { written }
 import ./plan { Seam, indexes }
 import ./solver { next_step }
 
-type Player { game: Game, sides: List<Int>, notes: List<Amount?>, rng: Rng }
+type Player {
+  game: Game,
+  sides: List<Int>,
+  notes: List<Amount?>,
+  own_lines: List<Amount> = [],
+  rng: Rng,
+}
 
 fn Player.new(puzzle: Puzzle, seed: Int) -> Player {
   sides = puzzle.panel.answer()
@@ -116,7 +123,7 @@ fn Player.settle(edit self) {
   for letter in note.letters() {
     by = Amount.of(letter).minus(note.minus(right).divided(note.count(letter)) else continue)
     @notes = @notes_with(letter, by) else continue
-    return
+    return @rewrite_lines(letter, by)
   }
 
   @notes[leaf] = right
@@ -137,6 +144,7 @@ fn Player.replace(edit self, letter: Letter, by: Amount) {
   if @notes_with(letter, by) is some(notes) {
     expect @enter(leaf, by) == :replaced(letter, by)
     @notes = notes
+    @rewrite_lines(letter, by)
   } else {
     expect @enter(leaf, by) fails Refusal.grows_too_large
   }
@@ -165,6 +173,81 @@ fn Player.take_back(edit self, letter: Letter) {
   }
 }
 
+// Tries every divisor, from the greatest that could do.
+fn tidied(equation: Amount) -> Amount {
+  counts = [equation.x, equation.y, equation.z, equation.w].filter(count => count != 0)
+  positive = equation.times(if (counts.first() else 0) < 0 { -1 } else { 1 })
+  if counts.size < 2 { return positive }
+  for divisor in reverse 2..=counts[0].abs() {
+    if counts[1] % divisor == 0 and positive.divided(divisor) is some(share) { return share }
+  }
+
+  positive
+}
+
+fn Player.seam_lines(self) -> List<Amount> {
+  var lines = List<Amount>()
+  for equation in @equations() {
+    if rank(lines + [equation]) > lines.size { lines.push(tidied(equation)) }
+  }
+
+  lines
+}
+
+fn Player.lines(self) -> List<Amount> { @seam_lines() + @own_lines }
+
+// Counts up to the least common multiple.
+fn canceled(first: Amount, second: Amount, letter: Letter) -> Amount {
+  var multiple = 1
+  while multiple * first.count(letter) % second.count(letter) != 0 { multiple += 1 }
+  other_multiple = multiple * first.count(letter) / second.count(letter)
+  tidied(first.times(multiple).minus(second.times(other_multiple)))
+}
+
+fn Player.combine(edit self, letter: Letter) {
+  lines = @lines().filter(line => line.count(letter) != 0)
+  if lines.size < 2 { return }
+  (first, second) = (lines[@rng.below(lines.size)], lines[@rng.below(lines.size)])
+  move = Move.of(:combine(Combination { first, second, letter }))
+  line = canceled(first, second, letter)
+  if line.is_number() {
+    expect @game.play(move) fails Refusal.flawed(:no_letters)
+  } else if @lines().has(line) {
+    expect @game.play(move) fails Refusal.flawed(:repeated(line))
+  } else if is_too_large(line) {
+    expect @game.play(move) fails Refusal.flawed(:too_large)
+  } else {
+    expect @game.play(move) succeeds
+    @own_lines.push(line)
+  }
+}
+
+fn Player.rub_out_line(edit self) {
+  if @own_lines.is_empty() { return }
+  line = @own_lines.remove(@rng.below(@own_lines.size))
+  expect @game.play(Move.of(:rub_out(line))) succeeds
+}
+
+fn Player.rewrite_lines(edit self, letter: Letter, by: Amount) {
+  @own_lines = @own_lines.map(line => tidied(line.replacing(letter, by)))
+}
+
+// Takes a turn on the leaves, and then up to this many in the Equations box.
+fn Player.take_turn_with_lines(edit self, most: Int) {
+  @take_turn()
+  for line in replace(edit @own_lines, []) {
+    if line.is_number() or @lines().has(line) or is_too_large(line) { continue }
+    if @is_fixed(line) { @own_lines.push(line) }
+  }
+
+  expect @game.lines() == @lines()
+  for _ in 0..@rng.below(most + 1) {
+    if @rng.below(10) == 0 { @rub_out_line() } else { @combine(Letter.all[@rng.below(4)]) }
+  }
+
+  expect @game.lines() == @lines()
+}
+
 // Many turns pass with no move, since what's drawn isn't possible.
 fn Player.take_turn(edit self) {
   letter = Letter.all[@rng.below(4)]
@@ -190,6 +273,16 @@ test "each right move is accepted, whichever letters the player chooses" {
     for seed in 0..100 {
       var player = Player(puzzle, seed)
       while not player.game.board.is_finished() { player.take_turn() }
+    }
+  }
+}
+
+test "lines are made, rewritten and dropped by the rules, and the same entries are accepted" {
+  set_time_limit(240s)
+  for puzzle in puzzles() {
+    for seed in 0..25 {
+      var player = Player(puzzle, seed)
+      while not player.game.board.is_finished() { player.take_turn_with_lines(seed % 5 + 1) }
     }
   }
 }
