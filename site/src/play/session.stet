@@ -1,6 +1,7 @@
-// A sitting at one panel: which leaf is picked, what's being typed, and what was last said.
-import ../rules/amount { Letter }
+// A sitting at one panel: which leaf and lines are picked, what's being typed, and what was last said.
+import ../rules/amount { Amount, Letter }
 import ../rules/game { Game, Move, Outcome, Refusal }
+import ../rules/lines { Combination, equations }
 import ../rules/marks { Mark }
 import ../rules/solver { Step, next_step }
 import ./guidance { guidance, telling_seam }
@@ -16,6 +17,11 @@ pub helper session(job: Job) {
   pub var selected: Int? = none
   var typed = ""
   var picked_seam: Int? = none
+  pub live lines = @game.lines()
+
+  // The last two lines to be picked, less any that another tab has done away with.
+  var picks: List<Amount> = []
+  pub live picked_lines = @picks.filter(line => @lines.has(line))
 
   // A notice or a hint stands only for as long as nothing else is played, here or in another tab.
   var notice: (Notice, List<Move>)? = none
@@ -43,6 +49,20 @@ pub helper session(job: Job) {
   }
 
   pub fn show_seam(seam: Int) { @picked_seam = seam }
+
+  // Picking a line again lets it go.
+  pub fn pick_line(line: Amount) {
+    others = @picked_lines.filter(other => other != line)
+    mark_lines(if @picked_lines.has(line) { others } else { others[max(others.size - 1, 0)..] + [line] })
+  }
+
+  // Returns whether that made a line.
+  pub fn cancel(letter: Letter) -> Bool {
+    [first, second] = @picked_lines else return false
+    play(Move.of(:combine(Combination { first, second, letter }))) is none
+  }
+
+  pub fn rub_out_line(line: Amount) { _ = play(Move.of(:rub_out(line))) }
 
   pub fn go_to_letter(letter: Letter) {
     @notice = none
@@ -78,13 +98,13 @@ pub helper session(job: Job) {
 
   pub fn rub_out() {
     @typed = ""
-    if @can_rub_out { _ = play("") }
+    if @can_rub_out { _ = write("") }
   }
 
   // A hint moves on to its own leaf, so what was typed is handed in first.
   pub fn hint() {
     if @is_hinting and @hinted is some((step, _)) {
-      _ = play(move_for(step).entry)
+      _ = play(move_for(step))
       return
     }
 
@@ -99,7 +119,7 @@ pub helper session(job: Job) {
 
   pub fn undo() {
     last = @record.moves.last() else return
-    turn_to(if 0 <= last.leaf < @game.board.marks.size { last.leaf } else { none })
+    turn_to(if 0 <= last.leaf < @game.board.marks.size { last.leaf } else { @selected })
     progress.undo_move(job)
     say(Notice { text: "Took back your last move." })
   }
@@ -114,15 +134,24 @@ pub helper session(job: Job) {
 
   fn turn_to(leaf: Int?) {
     (@selected, @typed, @picked_seam, @hinted) = (leaf, "", none, none)
+    @picks = []
+  }
+
+  // The sketch shows one seam at a time, so it's that of the later line, if both have one.
+  fn mark_lines(take lines: List<Amount>) {
+    found = equations(@game.board)
+    @picked_seam = lines.filter_map(line => found.first_where(it => it.line() == line)?.seam).last()
+    @picks = lines
   }
 
   fn hand_in() -> Refusal? {
-    if @draft.is_blank() { none } else { play(copy @draft) }
+    if @draft.is_blank() { none } else { write(copy @draft) }
   }
 
+  fn write(entry: Str) -> Refusal? { play(Move { leaf: try @selected, entry }) }
+
   // An entry that's refused stays in the field, to be corrected, and the result says why.
-  fn play(entry: Str) -> Refusal? {
-    move = Move { leaf: try @selected, entry }
+  fn play(move: Move) -> Refusal? {
     var after = copy @game
     outcome = after.play(move) catch refusal {
       say(explain(refusal))
@@ -130,7 +159,8 @@ pub helper session(job: Job) {
     }
 
     report = tell(outcome, @game, after)
-    (@typed, @picked_seam) = ("", seam_behind(outcome, @game, after))
+    if move.work is none { @typed = "" }
+    (@picks, @picked_seam) = ([], seam_behind(outcome, @game, after))
     progress.add_move(job, move)
     say(report)
     none

@@ -1,8 +1,8 @@
 section { display: grid; gap: 0.125rem }
 header { display: flex; flex-wrap: wrap; align-items: center; gap: 0.375rem }
 
-h2 {
-  margin-right: auto;
+h2, h3 {
+  margin: 0 auto 0 0;
   color: var(--muted-foreground);
   font: 600 0.6875rem / 1.75rem var(--font-sans);
   letter-spacing: 0.09em;
@@ -31,8 +31,20 @@ small { color: var(--muted-foreground); font-size: 0.8125rem }
 .own { padding: 0 0.3em; border: 1px solid; border-radius: 3px }
 
 .equations { padding: 0.375rem 0.625rem 0.5rem; border: 1px solid #a9c1ff55; border-radius: var(--radius); background: #23469c2e }
-.equations .line { grid-template-columns: 1fr; text-align: center }
+.equations .line { grid-template-columns: 1fr; padding-inline: 1.875rem; text-align: center; outline-offset: -2px }
+.equations .line[aria-pressed="true"] { box-shadow: inset 0 0 0 1px var(--gold) }
 .equations .sum { font-size: 1.25rem }
-.ungathered { margin: 0; font: 1rem / 1.3 var(--font-heading); text-align: center }
+
+.lines { outline: none }
+.marked { border-radius: 6px; background: #ffffff0a }
+
+.ungathered { margin: 0; padding: 0.125rem 0.5rem 0.25rem; font: 1rem / 1.3 var(--font-heading); text-align: center }
 .ungathered .before { color: var(--verdigris-light) }
 .ungathered .after { color: var(--madder-light) }
+
+h3 { margin-top: 0.25rem; border-top: 1px dashed #a9c1ff55 }
+.own-line { position: relative; color: var(--lapis-light) }
+.own-line .icon { position: absolute; inset: 0 0 0 auto; margin-block: auto }
+
+.canceling { display: flex; align-items: center; justify-content: center; gap: 0.25rem; min-height: 2.25rem }
+.canceling button { min-width: 0; padding-inline: 0.5rem }

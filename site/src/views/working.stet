@@ -1,9 +1,11 @@
 // The player's working: the sums along a leaf's seams, and the equations that have turned up.
+import icons { Icon }
 import ../play/guidance { solvable_letters }
 import ../play/session { session }
 import ../play/wording { relation, term_of }
+import ../rules/amount { Amount, Letter }
 import ../rules/board { Board }
-import ../rules/lines { equations }
+import ../rules/lines { Equation, equations }
 import ../rules/notation { written, written_line }
 
 const edges: List<Text> = ["Top", "Right", "Bottom", "Left"]
@@ -45,10 +47,12 @@ pub view Equations(sitting: session) {
   live solvable = solvable_letters(sitting.game.board)
 
   if @found.is_empty() { return }
-  <section class="equations">
+
+  // A space presses a button here, and isn't added to an entry that's under way.
+  <section class="equations" on.keydown={if event.key == " " { event.stop_propagation() }}>
     <header>
       <h2>
-        if @found.size == 1 { "Equation" } else { "Equations" }
+        if sitting.lines.size == 1 { "Equation" } else { "Equations" }
       </h2>
       for letter in @solvable {
         <button class="small" on.click={sitting.go_to_letter(letter)}>
@@ -56,24 +60,91 @@ pub view Equations(sitting: session) {
         </button>
       }
     </header>
-    for equation in @found key equation.seam {
-      <button
-        class="plain line"
-        aria-pressed={sitting.shown_seam == equation.seam}
-        on.click={sitting.show_seam(equation.seam)}
-      >
-        <span class="sum">{written_line(equation.line())}</span>
-      </button>
-      if sitting.shown_seam == equation.seam {
-        <p class="ungathered">
-          <span class="before">{written(equation.before)}</span>
-          " = "
-          <span class="after">{written(equation.after)}</span>
-        </p>
+    <div class="lines" tabindex="-1">
+      for at, equation in @found key equation.seam {
+        <SeamLine sitting={sitting} equation={equation} at={at}/>
       }
-    }
+      if not sitting.game.own_lines.is_empty() {
+        <div role="group" aria-labelledby="own-lines">
+          <h3 id="own-lines">"Your lines"</h3>
+          for at, line in sitting.game.own_lines key written_line(line) {
+            <OwnLine sitting={sitting} line={line} at={@found.size + at}/>
+          }
+        </div>
+      }
+    </div>
+    if sitting.lines.size > 1 { <Canceling sitting={sitting}/> }
     if @solvable.is_empty() {
       <small>"That isn't yet enough to fix a letter. Carry on to find another."</small>
     }
   </section>
+}
+
+view SeamLine(sitting: session, equation: Equation, at: Int) {
+  <div class="seam-line" class.marked={sitting.shown_seam == equation.seam}>
+    <Line sitting={sitting} line={equation.line()} at={at}/>
+    if sitting.picked_lines.has(equation.line()) {
+      <p class="ungathered">
+        <span class="before">{written(equation.before)}</span>
+        " = "
+        <span class="after">{written(equation.after)}</span>
+      </p>
+    }
+  </div>
+}
+
+view OwnLine(sitting: session, line: Amount, at: Int) {
+  // Delete would otherwise rub out the leaf that's picked.
+  <div
+    class="own-line"
+    on.keydown={
+      if event.key != "Delete" { return }
+      event.stop_propagation()
+      sitting.rub_out_line(line)
+    }
+  >
+    <Line sitting={sitting} line={line} at={at}/>
+    <button
+      class="ghost small icon"
+      aria-label="Rub out {written_line(line)}"
+      on.click={sitting.rub_out_line(line)}
+    >
+      <Icon name={icons.eraser}/>
+    </button>
+  </div>
+}
+
+view Line(sitting: session, line: Amount, at: Int) {
+  <button
+    id="line-{at}"
+    class="plain line"
+    aria-pressed={sitting.picked_lines.has(line)}
+    on.click={sitting.pick_line(line)}
+  >
+    <span class="sum">{written_line(line)}</span>
+  </button>
+}
+
+// A button for each letter that the two picked lines share.
+view Canceling(sitting: session) {
+  live picked = sitting.picked_lines
+  live shared = Letter.all.filter(letter => @picked.count(line => line.count(letter) != 0) == 2)
+
+  <div id="canceling" class="canceling">
+    for letter in @shared {
+      <button
+        class="small primary"
+        on.click={if sitting.cancel(letter) { Window.focus("line-{sitting.lines.size - 1}") }}
+      >
+        "Cancel {letter.name}"
+      </button>
+    }
+    if @shared.is_empty() { <small>{prompt(@picked.size)}</small> }
+  </div>
+}
+
+table prompt(lines_picked: Int) -> Str {
+  0    => "Pick two lines to cancel a letter."
+  1    => "Pick a second line to cancel a letter."
+  else => "Those two lines share no letter."
 }
