@@ -14,5 +14,6 @@ limits site
   // Nor can it work out what a seam gives, or what a letter stands for, ahead of the player.
   only site/src/rules/, site/src/play/ may use site/src/rules/marks.forced_by, site/src/rules/board.Board.value_of
   only site/src/rules/ may use site/src/rules/algebra.solve_for
+  only site/src/play/ may use site/src/rules/elimination.stet
 
 ui site/

@@ -3,11 +3,10 @@ import ../puzzles/fresh { fresh_puzzle }
 import ../puzzles/grade { Grade }
 import ../rules/game { Game, Puzzle }
 import ../rules/samples { leaf_of }
-import ../rules/solver { next_step }
 
 fn played_by_hints(puzzle: Puzzle) -> Game {
   var game = Game(puzzle)
-  while next_step(game.board) is some(step) { _ = game.play(move_for(step)) }
+  while next_hint(game) is some(hint) { _ = game.play(hint.move()) }
   game
 }
 
@@ -36,9 +35,9 @@ test "the hints rub a letter out, where the next amount would be too large to wr
   moves = entries.map(((side, entry)) => Move { leaf: leaf_of(puzzle.panel, side), entry })
   var game = Game.after(puzzle, moves)
   var said = List<Text>()
-  while next_step(game.board) is some(step) {
-    said.push(advice(game.board, step))
-    _ = game.play(move_for(step))
+  while next_hint(game) is some(hint) {
+    said.push(hint.advice(game.board))
+    _ = game.play(hint.move())
   }
 
   expect said.has("The amounts have grown too large to write. Rub out w, and go on from there.")

@@ -3,9 +3,8 @@ import ../rules/amount { Amount, Letter }
 import ../rules/game { Game, Move, Outcome, Refusal }
 import ../rules/lines { Combination, equations }
 import ../rules/marks { Mark }
-import ../rules/solver { Step, next_step }
 import ./guidance { guidance, telling_seam }
-import ./hints { advice, move_for }
+import ./hints { Hint, next_hint }
 import ./job { Job }
 import ./progress
 import ./wording { Notice, after_refusal, explain, new_equation, tell }
@@ -25,7 +24,7 @@ pub helper session(job: Job) {
 
   // A notice or a hint stands only for as long as nothing else is played, here or in another tab.
   var notice: (Notice, List<Move>)? = none
-  var hinted: (Step, List<Move>)? = none
+  var hinted: (Hint, List<Move>)? = none
   pub live is_hinting = @hinted is some((_, moves)) and moves == @record.moves
 
   pub live can_write = @selected is some(leaf) and @game.board.settled(leaf) is none
@@ -103,23 +102,24 @@ pub helper session(job: Job) {
 
   // A hint moves on to its own leaf, so what was typed is handed in first.
   pub fn hint() {
-    if @is_hinting and @hinted is some((step, _)) {
-      _ = play(move_for(step))
+    if @is_hinting and @hinted is some((given, _)) {
+      _ = play(given.move())
       return
     }
 
     refusal = hand_in()
-    step = next_step(@game.board) else return
-    turn_to(move_for(step).leaf)
-    if step is :carry(_, seam, _) { @picked_seam = seam }
-    say(after_refusal(refusal, advice(@game.board, step)))
-    @hinted = (step, @record.moves)
+    next = next_hint(@game) else return
+    turn_to(leaf_for(next.move()))
+    mark_lines(next.lines())
+    if next is :step(:carry(_, seam, _)) { @picked_seam = seam }
+    say(after_refusal(refusal, next.advice(@game.board)))
+    @hinted = (next, @record.moves)
     progress.count_hint(job.source)
   }
 
   pub fn undo() {
     last = @record.moves.last() else return
-    turn_to(if 0 <= last.leaf < @game.board.marks.size { last.leaf } else { @selected })
+    turn_to(leaf_for(last))
     progress.undo_move(job)
     say(Notice { text: "Took back your last move." })
   }
@@ -131,6 +131,12 @@ pub helper session(job: Job) {
   }
 
   fn say(take said: Notice) { @notice = (said, @record.moves) }
+
+  // Work in the Equations box stays with the leaf that's picked.
+  fn leaf_for(move: Move) -> Int? {
+    if move.work is not none { return @selected }
+    if 0 <= move.leaf < @game.board.marks.size { move.leaf } else { none }
+  }
 
   fn turn_to(leaf: Int?) {
     (@selected, @typed, @picked_seam, @hinted) = (leaf, "", none, none)

@@ -26,6 +26,8 @@ pub fn equations(board: Board) -> List<Equation> {
 
 pub fn seam_lines(board: Board) -> List<Amount> { equations(board).map(it => it.line()) }
 
+pub fn has_one_letter(line: Amount) -> Bool { line.letters().size == 1 }
+
 // The same equation with its first letter positive, and in lowest terms. With just one letter it
 // isn't divided, since the last division is the player's.
 pub fn gathered(equation: Amount) -> Amount {

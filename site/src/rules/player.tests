@@ -2,7 +2,7 @@
 // terms of others, combine lines, and make mistakes. They keep their own notes and do their own
 // algebra, and the game has to agree with them after every move.
 import random { Rng }
-import ../play/hints { move_for }
+import ../play/hints { next_hint }
 import ../puzzles/book { patterns }
 import ../puzzles/fresh { fresh_puzzle }
 import ../puzzles/grade { Grade }
@@ -12,7 +12,6 @@ import ./lines { Combination }
 import ./marks { Mark }
 import ./notation { written }
 import ./plan { Seam, indexes }
-import ./solver { next_step }
 
 type Player {
   game: Game,
@@ -292,12 +291,85 @@ test "the hints are accepted, and finish the panel, from wherever the player has
   for puzzle in puzzles() {
     for seed in 0..100 {
       var player = Player(puzzle, seed)
-      for _ in 0..player.rng.below(200) { player.take_turn() }
+      for _ in 0..player.rng.below(200) { player.take_turn_with_lines(seed % 2) }
       for _ in 0..100 {
-        _ = player.game.play(move_for(next_step(player.game.board) else break))
+        _ = player.game.play((next_hint(player.game) else break).move())
       }
 
       expect player.game.board.is_finished()
     }
   }
+}
+
+// Carries an amount that's true but outlandish, by adding multiples of the seams' lines to it.
+fn Player.carry_wildly(edit self) {
+  seam = copy @game.board.plan.seams[@rng.below(@game.board.plan.seams.size)]
+  [leaf] = @blanks(seam) else return
+  var amount = @excess(seam).times(if seam.before.has(leaf) { -1 } else { 1 })
+  for line in @seam_lines() { amount = amount.plus(line.times(@rng.below(41) - 20)) }
+  if is_too_large(amount) { return }
+  expect @enter(leaf, amount) is :inked(_)
+  @notes[leaf] = amount
+}
+
+// Whether schoolbook elimination gets down to this letter without passing the limits.
+fn Player.can_isolate(self, wanted: Letter) -> Bool {
+  var rows = @seam_lines()
+  for letter in Letter.all.filter(it => it != wanted) {
+    pivot = rows.remove(rows.find_where(row => row.count(letter) != 0) else continue)
+    for edit row in rows {
+      if row.count(letter) == 0 { continue }
+      row = canceled(row, pivot, letter)
+      if is_too_large(row) { return false }
+    }
+  }
+
+  not rows.is_empty()
+}
+
+// Follows the hints for as long as they combine lines, and checks the one that comes next. Returns
+// how many that took, or none if the limits were in the way.
+fn Player.combine_by_hints(edit self) -> Int? {
+  var count = 0
+  while next_hint(@game) is some(:combine(pair)) {
+    expect @game.lines().all(line => line.letters().size > 1) and count < 6
+    expect @game.play(Move.of(:combine(pair))) succeeds
+    count += 1
+  }
+
+  hint = next_hint(@game) else panic("combining lines finishes no panel")
+  line = @game.lines().first_where(it => it.letters().size == 1) else {
+    expect count == 0 and not Letter.all.any(letter => @can_isolate(letter))
+    expect hint.advice(@game.board).ends_with("Work it out, and write its value on this leaf.")
+    return none
+  }
+
+  leaf = @home(line.letters()[0]) else panic("a letter that's in use names a leaf")
+  expect hint.lines() == [line] and hint.move() == Move { leaf, entry: "{@sides[leaf]}" }
+  count
+}
+
+test "whatever lines the player has made, six hints reach one with one letter, limits allowing" {
+  set_time_limit(240s)
+  var counts = Set<Int?>()
+  for pattern in patterns[10..] {
+    for seed in 0..60 {
+      var player = Player(pattern.puzzle, seed)
+      for _ in 0..300 {
+        letter = Letter.all[player.rng.below(4)]
+        player.name(letter)
+        if seed % 2 == 0 { player.carry() } else { player.carry_wildly() }
+      }
+
+      for _ in 0..seed % 3 * player.rng.below(20) {
+        player.combine(Letter.all[player.rng.below(4)])
+      }
+
+      if Letter.all.any(letter => player.is_fixed(Amount.of(letter))) {
+        counts.add(player.combine_by_hints())
+      }
+    }
+  }
+
+  expect counts.has(none) and indexes(7).all(count => counts.has(count))
 }

@@ -60,12 +60,17 @@ fn letter_to_solve(board: Board) -> Step? {
   claim is_true(result, board)
 
   for letter in Letter.all {
-    if board.value_of(letter) is some(value) and board.home_of(letter) is some(leaf) {
-      return :solve(leaf, letter, value)
-    }
+    if step_to_solve(board, letter) is some(step) { return step }
   }
 
   none
+}
+
+pub fn step_to_solve(board: Board, letter: Letter) -> Step? {
+  claim is_true(result, board)
+
+  value = try board.value_of(letter)
+  :solve(try board.home_of(letter), letter, value)
 }
 
 // Of the leaves that a seam gives, this takes the one with the smallest amount to write.

@@ -1,5 +1,5 @@
 import test_tabs { css }
-import ./steps { Player, open_panel }
+import ./steps { Player, finish_by_hints, open_panel }
 
 with test_tabs
 
@@ -206,4 +206,39 @@ test "a game that was saved before there were lines opens as it was left, and ta
   player.cancel("x", "x = 1", "x − y = −8")
   player.tab.reload()
   expect player.reading(10) == "x + y" and player.own_lines() == ["y = 9"]
+}
+
+test "Hint quotes the first line that has one letter, and picks that letter's leaf" {
+  set_time_limit(120s)
+  player = after_hints(16, 12)
+  player.cancel("y", "2x − y = −24", "2y = 104")
+  player.tab.click("Hint")
+  expect player.notice()
+    == "The line 2y = 104 has just one letter. Write the value of y on this leaf."
+  expect player.tab.name_of(css(".leaf[aria-current]")) == "Leaf 12: y"
+  player.tab.click("Show me")
+  expect player.tab.name_of(css(".leaf[aria-current]")) == "Leaf 12: 52"
+}
+
+test "otherwise Hint marks two lines, Show me combines them, and each such hint is counted" {
+  set_time_limit(120s)
+  player = after_hints(12, 11)
+  player.tab.click("Hint")
+  expect player.notice() == "Cancel y from the lines x − 6y = −48 and x − 2y = 4."
+  expect player.picked() == carriage_door and player.lines() == carriage_door
+  player.tab.type("Side of the leaf", "4+")
+  player.tab.click("Show me")
+  expect player.own_lines() == ["2x = 60"] and player.tally() == "1 of 12 gilded"
+  expect player.tab.value("Side of the leaf") == "4+"
+  finish_by_hints(player.tab)
+  expect player.tab.has_text(css(".summary"), "You used two letters and 14 hints.")
+}
+
+test "Hint builds on the lines that the player has made" {
+  set_time_limit(120s)
+  player = after_hints(20, 20)
+  player.cancel("z", masterpiece[0], masterpiece[1])
+  player.cancel("z", masterpiece[1], masterpiece[2])
+  player.tab.click("Hint")
+  expect player.picked() == worked[..2]
 }

@@ -61,7 +61,7 @@ test "the last panel is a square, and starting it over forgets the hints" {
   player = open_panel(20)
   finish_by_hints(player.tab)
   expect player.result()[..2] == ["Gilded", "112 × 112"]
-  expect player.result()[2].starts_with("You used three letters and 23 hints.")
+  expect player.result()[2].starts_with("You used three letters and 26 hints.")
   expect player.tab.attribute("Next panel", "href") == "/fresh/master/1"
   player.tab.click("Start over")
   player.tab.click("Wipe it")
