@@ -1,4 +1,5 @@
-// A sitting at one panel: which leaf and lines are picked, what's being typed, and what was last said.
+// A sitting at one panel: which leaf and lines are picked, what's being typed, and what was last
+// said.
 import ../rules/amount { Amount, Letter }
 import ../rules/game { Game, Move, Outcome, Refusal }
 import ../rules/lines { Combination, equations }
@@ -21,6 +22,9 @@ pub helper session(job: Job) {
   // The last two lines to be picked, less any that another tab has done away with.
   var picks: List<Amount> = []
   pub live picked_lines = @picks.filter(line => @lines.has(line))
+
+  // The line that the last move made or brought to light.
+  pub var new_line: Amount? = none
 
   // A notice or a hint stands only for as long as nothing else is played, here or in another tab.
   var notice: (Notice, List<Move>)? = none
@@ -52,7 +56,9 @@ pub helper session(job: Job) {
   // Picking a line again lets it go.
   pub fn pick_line(line: Amount) {
     others = @picked_lines.filter(other => other != line)
-    mark_lines(if @picked_lines.has(line) { others } else { others[max(others.size - 1, 0)..] + [line] })
+    mark_lines(
+      if @picked_lines.has(line) { others } else { others[max(others.size - 1, 0)..] + [line] }
+    )
   }
 
   // Returns whether that made a line.
@@ -120,6 +126,7 @@ pub helper session(job: Job) {
   pub fn undo() {
     last = @record.moves.last() else return
     turn_to(leaf_for(last))
+    @new_line = none
     progress.undo_move(job)
     say(Notice { text: "Took back your last move." })
   }
@@ -167,6 +174,7 @@ pub helper session(job: Job) {
     report = tell(outcome, @game, after)
     if move.work is none { @typed = "" }
     (@picks, @picked_seam) = ([], seam_behind(outcome, @game, after))
+    @new_line = line_added(outcome, @game, after)
     progress.add_move(job, move)
     say(report)
     none
@@ -177,6 +185,10 @@ pub helper session(job: Job) {
 fn seam_behind(outcome: Outcome, before: Game, after: Game) -> Int? {
   if new_equation(before, after) is some(equation) { return equation.seam }
   if outcome is :inked(seam) | :clashed(seam) { seam } else { none }
+}
+
+fn line_added(outcome: Outcome, before: Game, after: Game) -> Amount? {
+  if outcome is :worked(:combine(pair)) { pair.line() } else { new_equation(before, after)?.line() }
 }
 
 fn is_erasable(mark: Mark) -> Bool {

@@ -50,6 +50,23 @@ table sign(is_negative: Bool, is_first: Bool) -> Str {
   false | false => "+ "
 }
 
+// Cuts text into its words and its sums, and each sum into terms that keep their signs.
+pub fn phrases(text: Str) -> List<List<Text>> {
+  var found = List<List<Text>>(), sign_before = ""
+  for word in text.words() {
+    if word is "+" | "−" | "×" | "=" | "≠" {
+      sign_before += "{word} "
+      continue
+    }
+
+    if sign_before.is_empty() or found.is_empty() { found.push([]) }
+    found[found.size - 1].push(sign_before + word)
+    sign_before = ""
+  }
+
+  found
+}
+
 // Reads what the player typed, which is an amount, or a letter and its amount, as in "x = 6".
 pub fn parse_entry(entry: Str) -> (Letter?, Amount) {
   if entry.trim().char_count() > longest_entry { fail Slip.too_long }

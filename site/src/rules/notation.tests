@@ -7,6 +7,12 @@ test "amounts are written as a person would write them" {
   expect written(Amount { z: -3, number: -1 }) == "−3z − 1"
 }
 
+test "text is never cut between a sign and its term" {
+  expect phrases("Take 3 × (x − 5y = −72) or 7 + ? ≠ 8.").map(it => it.join("|"))
+    == ["Take", "3|× (x|− 5y|= −72)", "or", "7|+ ?|≠ 8."]
+  expect phrases("= 90 − 3x").map(it => it.join("|")) == ["= 90|− 3x"]
+}
+
 test "an entry may leave its arithmetic to the page" {
   expect parse("18 - 4") == Amount { number: 14 }
   expect parse("X+3+x") == Amount { x: 2, number: 3 }

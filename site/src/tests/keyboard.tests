@@ -41,7 +41,7 @@ test "keys that are pressed while the help is open don't reach the sketch" {
   player = open_panel(1)
   player.tab.click(player.leaf(15))
   player.tab.click("How to play")
-  expect player.tab.is_visible("Letters")
+  expect player.tab.is_visible("Letters") and player.tab.is_visible("Combining equations")
   player.press_all(["5", "h", "escape"])
   expect not player.tab.is_visible("Letters") and not player.tab.is_visible("Show me")
   player.press_all(["1", "5", "enter"])

@@ -1,6 +1,6 @@
 // These measure the page, so they run in Chromium.
 import test_tabs { BoundingBox, css, wait }
-import ./steps { open_panel }
+import ./steps { Player, open_panel }
 
 with test_tabs
 
@@ -55,6 +55,65 @@ test "three letters that are ready to solve fit a phone" {
   while not tab.is_visible("Solve for z") { tab.press("h") }
   expect tab.count(css(".equations header button")) == 3
   expect not tab.overflows_horizontally(css("html"))
+}
+
+// All four letters are ready to solve, and the lines are about as long as they can be.
+fn crowded_player() -> Player {
+  player = open_panel(1)
+  for (side, entry) in [(1, "x"), (9, "y"), (10, "z"), (4, "w")] { player.write(side, entry) }
+  player.write(15, "999x + 998y - 997z + 996w - 3980")
+  player.write(18, "998z - 999y - 995x - 991w + 3988")
+  player
+}
+
+test "the Solve for buttons share a row, and so do the Cancel buttons, and long lines fit" {
+  set_time_limit(120s)
+  tab = crowded_player().tab
+  for at in [0, 3] { tab.click(css("#line-{at}")) }
+  for width in [1280, 390, 320] {
+    tab.resize(width, 800)
+    for row in [".solving button", ".canceling button"] {
+      buttons = tab.bounding_boxes(css(row))
+      expect buttons.size == 4 and buttons.all(button => is_near(button.y, buttons[0].y))
+    }
+
+    expect not tab.overflows_horizontally(
+      css("html, .notice, .equations, .lines, .equations button")
+    )
+  }
+}
+
+test "each sign in the box and the notice is on the same row as its term" {
+  set_time_limit(120s)
+  tab = crowded_player().tab
+  tab.resize(320, 800)
+  for target in [css("#line-3"), css("#line-1"), "Cancel x", css("#line-0")] { tab.click(target) }
+  for place in [".notice", ".equations .sum", ".ungathered"] {
+    terms = tab.texts(css("{place} .term"))
+    expect terms.join(" ") == tab.texts(css(place)).join(" ")
+    expect not terms.any(term => ["+", "−", "=", "×"].any(sign => term.ends_with(sign)))
+    expect tab.bounding_boxes(css("{place} .term")).all(term => term.height < 30.0)
+  }
+}
+
+test "a new line is brought into view, whether a seam, a hint or the player made it" {
+  set_time_limit(240s)
+  player = open_panel(20)
+  tab = player.tab
+  tab.set_reduced_motion(true)
+  tab.resize(390, 600)
+  window = BoundingBox { x: 0.0, y: 0.0, width: 390.0, height: 600.0 }
+  for _ in 0..40 { tab.press("h") }
+  expect holds(window, tab.bounding_box("2x + 6y − 3z = 72"))
+  for made in 3..6 {
+    for _ in 0..2 { tab.press("h") }
+    expect holds(window, tab.bounding_box(css("#line-{made}")))
+  }
+
+  for target in ["5x + y − 3z = 0", "11x − 9y − 12z = −288", "Cancel z"] { tab.click(target) }
+  line = tab.bounding_box("9x + 13y = 288")
+  expect holds(window, line) and tab.bounding_box(css(".lines")).overlaps(line)
+  expect holds(window, tab.bounding_box(css(".notice")))
 }
 
 test "every stage of a game fits the narrowest phone, from the first hint to the result" {

@@ -38,7 +38,7 @@ pub view Help(on.close) {
     <h3>"Seams"</h3>
     <p>
       "The leaves on either side of a seam have equal totals, and so do those along opposite edges of the panel. "
-      "Pick a leaf and write its side. You can leave the sums to the page, as in 18 − 4. "
+      "Pick a leaf and write its side. You can leave the sums to the page, as in 18 − 4 or 3 × 15 ÷ 5. "
       "What a seam bears out is settled, and anything else waits in pencil."
     </p>
     <h3>"Letters"</h3>
@@ -53,12 +53,25 @@ pub view Help(on.close) {
       ". With two letters, you can also write one in terms of the other. "
       "Naming a leaf in the middle, near the gold, usually keeps the sums light."
     </p>
+    <h3>"Combining equations"</h3>
+    <p>
+      "The Equations box shows each equation as a line, with its letters gathered on the left. "
+      "Pick two lines, and then a letter that they share. The page takes the multiples of the two that cancel that letter, and adds the result as a line of your own. "
+      "Go on until a line has just one letter, as in "
+      <i>"4y = 52"</i>
+      ", and write "
+      <i>"y = 52 ÷ 4"</i>
+      " on any unsolved leaf. "
+      "Making a line or rubbing one out can be undone, and counts as neither a hint nor a letter."
+    </p>
     <h3>"Grades"</h3>
     <p>
       "A panel's grade is the fewest letters that it takes. Use no more than that, and no hints, and your work is flawless."
     </p>
     <h3>"Keys"</h3>
-    <p>"Type straight onto the leaf that's picked, and press Enter."</p>
+    <p>
+      "Type straight onto the leaf that's picked, and press Enter. Tab leads on to the Equations box, where Enter picks a line."
+    </p>
     <shortcuts.Sheet commands={commands}/>
   </dialog.Dialog>
 }

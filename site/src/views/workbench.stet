@@ -8,7 +8,7 @@ import ./help { Primer }
 import ./result { Result }
 import ./sheet { Sheet }
 import ./tools { Tools }
-import ./working { Equations, Seams }
+import ./working { Equations, Seams, Unbroken }
 
 pub view Workbench(job: Job) {
   live sitting = session(job)
@@ -37,7 +37,9 @@ pub view Workbench(job: Job) {
 }
 
 view Desk(sitting: session) {
-  <p class="notice" role="status" data-tone={sitting.message.tone}>{sitting.message.text}</p>
+  <p class="notice" role="status" data-tone={sitting.message.tone}>
+    <span><Unbroken text={sitting.message.text}/></span>
+  </p>
   <Entry sitting={sitting}/>
   <Tools sitting={sitting}/>
   <Equations sitting={sitting}/>

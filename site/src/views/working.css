@@ -27,6 +27,7 @@ small { color: var(--muted-foreground); font-size: 0.8125rem }
 .line[aria-pressed="true"] .after { color: var(--madder-light) }
 
 .sum { font: 1.0625rem / 1.35 var(--font-heading) }
+.phrase { display: inline-block }
 .term { white-space: nowrap }
 .own { padding: 0 0.3em; border: 1px solid; border-radius: 3px }
 
@@ -35,7 +36,14 @@ small { color: var(--muted-foreground); font-size: 0.8125rem }
 .equations .line[aria-pressed="true"] { box-shadow: inset 0 0 0 1px var(--gold) }
 .equations .sum { font-size: 1.25rem }
 
-.lines { outline: none }
+/* The buttons go below the heading together, if they don't all fit beside it. */
+.solving { display: flex; gap: 0.25rem; min-width: 0 }
+.solving button { flex-shrink: 1; min-width: 0; padding-inline: 0.375rem; white-space: normal; line-height: 1 }
+
+/* A long list scrolls by itself, so that the notice and the Cancel buttons stay near. */
+.lines { max-height: max(12rem, 100dvh - 27rem); overflow-y: auto; outline: none }
+.seam-line, .own-line { margin-block: 0.125rem }
+.equations .line, .canceling { scroll-margin-block: 0.5rem }
 .marked { border-radius: 6px; background: #ffffff0a }
 
 .ungathered { margin: 0; padding: 0.125rem 0.5rem 0.25rem; font: 1rem / 1.3 var(--font-heading); text-align: center }
@@ -48,3 +56,7 @@ h3 { margin-top: 0.25rem; border-top: 1px dashed #a9c1ff55 }
 
 .canceling { display: flex; align-items: center; justify-content: center; gap: 0.25rem; min-height: 2.25rem }
 .canceling button { min-width: 0; padding-inline: 0.5rem }
+
+@media (max-width: 22rem) {
+  .solving button { font-size: 0.6875rem }
+}

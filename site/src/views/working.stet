@@ -6,7 +6,7 @@ import ../play/wording { relation, term_of }
 import ../rules/amount { Amount, Letter }
 import ../rules/board { Board }
 import ../rules/lines { Equation, equations }
-import ../rules/notation { written, written_line }
+import ../rules/notation { phrases, written, written_line }
 
 const edges: List<Text> = ["Top", "Right", "Bottom", "Left"]
 
@@ -38,13 +38,35 @@ pub view Seams(sitting: session, leaf: Int) {
 view Terms(board: Board, leaves: [Int], own: Int) {
   for at, leaf in leaves key at {
     if at > 0 { " + " }
-    <span class="term" class.own={leaf == own}>{term_of(board, leaf, leaves.size == 1)}</span>
+    <span class="phrase" class.own={leaf == own}>
+      <Unbroken text={term_of(board, leaf, leaves.size == 1)}/>
+    </span>
+  }
+}
+
+// Text that keeps a sum on one row if it fits, and otherwise breaks it only before a sign.
+pub view Unbroken(text: Str) {
+  for at, phrase in phrases(text) key at {
+    if at > 0 { " " }
+    <span class="phrase">
+      for place, term in phrase key place {
+        if place > 0 { " " }
+        <span class="term">{term}</span>
+      }
+    </span>
   }
 }
 
 pub view Equations(sitting: session) {
   live found = equations(sitting.game.board)
   live solvable = solvable_letters(sitting.game.board)
+
+  task show_new_line {
+    restart on sitting.new_line
+
+    line = sitting.new_line else return
+    Window.scroll_into_view("line-{sitting.lines.find(line) else return}")
+  }
 
   if @found.is_empty() { return }
 
@@ -54,11 +76,13 @@ pub view Equations(sitting: session) {
       <h2>
         if sitting.lines.size == 1 { "Equation" } else { "Equations" }
       </h2>
-      for letter in @solvable {
-        <button class="small" on.click={sitting.go_to_letter(letter)}>
-          "Solve for {letter.name}"
-        </button>
-      }
+      <div class="solving">
+        for letter in @solvable {
+          <button class="small" on.click={sitting.go_to_letter(letter)}>
+            "Solve for {letter.name}"
+          </button>
+        }
+      </div>
     </header>
     <div class="lines" tabindex="-1">
       for at, equation in @found key equation.seam {
@@ -85,9 +109,9 @@ view SeamLine(sitting: session, equation: Equation, at: Int) {
     <Line sitting={sitting} line={equation.line()} at={at}/>
     if sitting.picked_lines.has(equation.line()) {
       <p class="ungathered">
-        <span class="before">{written(equation.before)}</span>
-        " = "
-        <span class="after">{written(equation.after)}</span>
+        <span class="before"><Unbroken text={written(equation.before)}/></span>
+        " "
+        <span class="after"><Unbroken text="= {written(equation.after)}"/></span>
       </p>
     }
   </div>
@@ -121,7 +145,7 @@ view Line(sitting: session, line: Amount, at: Int) {
     aria-pressed={sitting.picked_lines.has(line)}
     on.click={sitting.pick_line(line)}
   >
-    <span class="sum">{written_line(line)}</span>
+    <span class="sum"><Unbroken text={written_line(line)}/></span>
   </button>
 }
 
@@ -129,6 +153,12 @@ view Line(sitting: session, line: Amount, at: Int) {
 view Canceling(sitting: session) {
   live picked = sitting.picked_lines
   live shared = Letter.all.filter(letter => @picked.count(line => line.count(letter) != 0) == 2)
+
+  task show_buttons {
+    restart on @picked
+
+    if @picked.size == 2 { Window.scroll_into_view("canceling") }
+  }
 
   <div id="canceling" class="canceling">
     for letter in @shared {
