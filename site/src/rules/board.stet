@@ -167,9 +167,26 @@ pub fn Board.witness(self, leaf: Int, amount: Amount) -> Int? {
   none
 }
 
+// Whatever the letters stand for, the amount is zero if each seam that's all in ink balances.
+pub spec fn Board.implies(self, statement: Amount) -> Bool {
+  every values: Values {
+    if @balances_in_ink(values) { worth(statement, values) == 0 }
+  }
+}
+
+pub spec fn Board.balances_in_ink(self, values: Values) -> Bool {
+  every seam in @plan.seams {
+    if inked_total(@marks, seam.before) is some(before)
+        and inked_total(@marks, seam.after) is some(after) {
+      worth(before, values) == worth(after, values)
+    }
+  }
+}
+
 // Whether the seams that are all in ink force this amount to be zero.
 pub fn Board.is_known(self, statement: Amount) -> Bool {
   claim if result { worth(statement, @values) == 0 }
+  claim if result { @implies(statement) }
 
   statement.is_zero() or follows(@differences(), statement)
 }
@@ -184,6 +201,9 @@ pub fn Board.is_ruled_out(self, statement: Amount) -> Bool {
 // For each seam that's all in ink, one side's total less the other's.
 pub fn Board.differences(self) -> List<Amount> {
   claim all_hold(result, @values)
+  claim every values: Values {
+    if @balances_in_ink(values) { all_hold(result, values) }
+  }
 
   var found = List<Amount>()
   for seam in @plan.seams {

@@ -68,6 +68,7 @@ pub type Game {
   claim every leaf, mark in @board.marks {
     if is_settled(mark) { lists(@settled, leaf) }
   }
+  claim every line in @own_lines { @board.implies(line) }
 
 // The sketch is made true, and framed, when the list is as long as there are leaves.
 pub proof fn a_full_list_means_finished(game: Game) {
@@ -208,8 +209,31 @@ pub fn Game.play(edit self, move: Move) -> Outcome {
   outcome
 }
 
+// Whatever lines the player has made, a move on a leaf is accepted or refused alike, and leaves the
+// same marks.
+pub proof fn lines_decide_no_entry(game: Game, move: Move) {
+  require move.work is none
+  claim if marks_after(game, move) returns marks
+      and marks_after(Game { ..game, own_lines: [] }, move) returns without_lines {
+    marks == without_lines
+  }
+}
+
+spec fn marks_after(game: Game, move: Move) -> List<Mark>? {
+  var after = game
+  _ = after.play(move) catch _ { return none }
+  after.board.marks
+}
+
 // All the lines in the Equations box, in order.
-pub fn Game.lines(self) -> List<Amount> { seam_lines(@board) + @own_lines }
+pub fn Game.lines(self) -> List<Amount> {
+  claim every line in result { @board.implies(line) }
+
+  // So no line can lead the player to a wrong side.
+  claim every line in result { @board.worth_of(line) == 0 }
+
+  seam_lines(@board) + @own_lines
+}
 
 fn after_work(board: Board, own_lines: [Amount], work: Work) -> List<Amount> {
   match work {
@@ -326,6 +350,7 @@ fn write(edit board: Board, leaf: Int, amount: Amount) -> Outcome {
   claim if is_fixed_at(old board, leaf, amount) { succeeds and board.marks[leaf] == :ink(amount) }
   claim if succeeds and result is :settled_alone(_) {
     keeps_others(old board.marks, board.marks, leaf)
+      and every letter: Letter { old board.marks[leaf] != :ink(Amount.of(letter)) }
   }
 
   claim if names_a_side(old board, leaf, amount) {
@@ -369,6 +394,11 @@ fn rewrite(edit board: Board, leaf: Int, inked: Amount, amount: Amount) -> Outco
     board.marks[leaf] == :ink(amount)
       and (result is :replaced(_, _)
         or (result is :settled_alone(_) and keeps_others(old board.marks, board.marks, leaf)))
+  }
+
+  // A number on a letter's own leaf always gets rid of that letter.
+  claim if succeeds and result is :settled_alone(_) {
+    every letter: Letter { inked != Amount.of(letter) }
   }
 
   // An entry that gets rid of a letter is never called no simpler.

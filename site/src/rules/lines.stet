@@ -8,12 +8,30 @@ import ./marks { inked_total }
 // A seam that's all in ink, and whose totals say something about the letters.
 pub data Equation { seam: Int, before: Amount, after: Amount }
 
-pub fn Equation.line(self) -> Amount { gathered(@before.minus(@after)) }
+pub fn Equation.line(self) -> Amount {
+  claim every values: Values {
+    (worth(result, values) == 0) == (worth(@before, values) == worth(@after, values))
+  }
+
+  gathered(@before.minus(@after))
+}
+
+spec fn is_borne_out(equation: Equation, board: Board) -> Bool {
+  every values: Values {
+    if board.balances_in_ink(values) {
+      worth(equation.before, values) == worth(equation.after, values)
+    }
+  }
+}
 
 // The equations that the board shows, without those that only repeat the others.
 pub fn equations(board: Board) -> List<Equation> {
+  claim every it in result { is_borne_out(it, board) }
+
   var found = List<Equation>(), differences = List<Amount>()
   for at, seam in board.plan.seams {
+    invariant every it in found { is_borne_out(it, board) }
+
     before = inked_total(board.marks, seam.before) else continue
     after = inked_total(board.marks, seam.after) else continue
     if follows(differences, before.minus(after)) { continue }
@@ -24,7 +42,11 @@ pub fn equations(board: Board) -> List<Equation> {
   found
 }
 
-pub fn seam_lines(board: Board) -> List<Amount> { equations(board).map(it => it.line()) }
+pub fn seam_lines(board: Board) -> List<Amount> {
+  claim every line in result { board.implies(line) }
+
+  equations(board).map(it => it.line())
+}
 
 pub fn has_one_letter(line: Amount) -> Bool { line.letters().size == 1 }
 
@@ -64,7 +86,13 @@ pub fn Combination.sum(self, multiples: (Int, Int)) -> Amount {
   @first.times(multiples.0).plus(@second.times(multiples.1))
 }
 
-pub fn Combination.line(self) -> Amount { gathered(@sum(@multiples())) }
+pub fn Combination.line(self) -> Amount {
+  claim every values: Values {
+    if worth(@first, values) == 0 and worth(@second, values) == 0 { worth(result, values) == 0 }
+  }
+
+  gathered(@sum(@multiples()))
+}
 
 pub type Flaw = no_letters | repeated(Amount) | too_large
 
@@ -77,6 +105,8 @@ pub fn flaw_in(line: Amount, earlier: [Amount]) -> Flaw? {
 
 // Those of the player's lines that can stay on this board.
 pub fn kept(board: Board, own_lines: [Amount]) -> List<Amount> {
+  claim every line in result { board.implies(line) }
+
   if own_lines.is_empty() { return [] }
   var earlier = seam_lines(board), staying = List<Amount>()
   for line in own_lines {
