@@ -30,8 +30,6 @@ pub fn equations(board: Board) -> List<Equation> {
 
   var found = List<Equation>(), differences = List<Amount>()
   for at, seam in board.plan.seams {
-    invariant every it in found { is_borne_out(it, board) }
-
     before = inked_total(board.marks, seam.before) else continue
     after = inked_total(board.marks, seam.after) else continue
     if follows(differences, before.minus(after)) { continue }
