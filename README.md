@@ -30,6 +30,9 @@ The proofs are about calls that return, and don't rule out a panic or an endless
 - On a leaf that's blank or in pencil, the right number is settled if the rest of one of its seams is, and a free letter is accepted and counted. No right entry is refused as disagreeing with the seams.
 - On a leaf in letters, a number that the equations are found to fix as its side always settles it. Where that gets rid of no letter, every other leaf keeps its amount. That the algebra finds every such number, and gets rid of a letter whenever it can, is only tested.
 - A seam is found not to balance only if something that's written on it is wrong. That a wrong mark is found, and shown in red, is only tested.
+- Whatever is played or saved, every line of the Equations box follows from the seams that are in ink at that moment, and so is true of the real sides. That the box draws those lines, and writes them out rightly, is only tested.
+- Making or rubbing out a line changes nothing in the game but your lines, so no leaf, no count of letters and nothing that the sketch is drawn from. Whatever lines you have, a move on a leaf is accepted just when it would be without them, and leaves the same marks.
+- `x = 6` is read as 6 for the leaf called x, and is refused if there's none.
 - A game starts with just its givens, and a move fills in no leaf but its own. It blanks no other either, unless it rubs out a letter, which takes just the marks that have that letter.
 - A move that's refused changes nothing in the game, and no move unsettles a side. Undo works by playing fewer moves. That the saved moves are all played again is only tested.
 - The list that the sketch is drawn from has each settled leaf just once, and no other. It's as long as there are leaves just when the panel is finished.
@@ -53,6 +56,9 @@ The proofs are about calls that return, and don't rule out a panic or an endless
 - The first sketch draws no leaf as a square, and at every stage the same leaves meet as in the panel.
 - On the book and over a hundred fresh panels, from one given or two, each settled side brings the seams closer to their true places, taken all together and allowing for scale. One leaf may get worse while the whole gets better, and a side that the drawing fits already makes no difference. Otherwise the drawing stands still only while some leaf has no room to spare, and it never gets further from true. The last side makes the drawing true.
 - A right amount in letters is accepted, and a letter or a leaf in letters can be solved just when the equations fix it. That's compared over 4,000 games with a player who chooses letters at random, and writes one in terms of others. The hints finish from partway through such games.
+- How a line is gathered, what combining gives and when it's refused, and which lines stay after a move. That's compared over 1,000 games with a player who does the same algebra by slower means.
+- At most six hints reach a line with one letter, whatever lines have been made, and they give up only where schoolbook elimination would pass the limits too.
+- A game that was saved before there were lines opens as it was left.
 - A panel's grade is the fewest letters with which it can be solved one seam at a time. That's compared with a full search on 200 fresh panels, and on the book's with every choice of one or two givens, and the hints finish each panel in the book with just that many. The claim on a fresh panel's grade says only that the generator goes by this grading.
 - An address goes on meaning the same panel, with the same givens and numbering. That's pinned for the book, and for the first hundred fresh panels of each grade.
 - Which commissions are repeats, and that they're passed over. That's compared with the generator on the first 210 of each grade.
@@ -63,11 +69,15 @@ The proofs are about calls that return, and don't rule out a panic or an endless
 
 - A settled side that the drawing already fits needn't move it. To pull further, the sketch would have to work out unsolved sizes.
 - A whole answer that's penciled in finishes the panel, since only one answer balances every seam. It can beat the grade, and the page says so.
-- Moving on hands in what's typed. If that's refused, the page drops it and says why. Undo and a reload drop a half-typed entry.
-- Hint hands in an entry as picking another leaf does, and is for the position that results. If the entry is refused, the notice gives the reason and then the hint. If it finishes the panel, no hint is counted. Show me makes its own move, in place of anything typed since.
+- Moving on hands in what's typed. If that's refused, the page drops it and says why. Undo and a reload drop a half-typed entry, even if it's a line that Undo takes back.
+- Hint hands in an entry as picking another leaf does, and is for the position that results. If the entry is refused, the notice gives the reason and then the hint. If it finishes the panel, no hint is counted. Show me makes its own move, in place of anything typed since, but leaves that alone if it makes a line.
 - Every letter that's named counts toward your score, even if it's rubbed out. Undo takes a letter back, but not a hint. Start over forgets both.
 - Amounts have whole-number parts only, so a letter can't be written as half of another. A right amount in letters that needs fractions, or goes past the limits below, is refused with the reason.
 - An entry can have up to 300 characters, 999 of each letter, and a number up to 99,999. Writing one letter in terms of others is refused if it would take any leaf past that. A leaf's true side isn't refused for size or for fractions.
+- The limits hold at each step of an entry's arithmetic, and each division has to be exact, so `1/2*30` is refused. They hold for a line of yours once it's gathered, and not for a seam's line.
+- A seam whose equation only repeats the others has no line. The notice quotes a seam's equation ungathered.
+- Picking a third line lets the first go, and picking a line again lets it go. A move or another leaf clears the picks. Delete on a line of yours rubs out that line. A seam's new line is brought into view, as yours is.
+- A hint takes the shortest way that it finds to a line with one letter. It tries every order of getting rid of letters from the seams' lines, skipping the lines that you've made already, and any two lines that finish in one step. If all of those pass the limits, it says "Work it out", though a longer way round might exist. That has been seen only after amounts that were made outlandish on purpose.
 - No panel has four leaves meeting at a point, where a sketch couldn't show which seam runs through.
 - An unsolved leaf that would be drawn under a fortieth of the sheet's width is widened to that, and the rest straightens round it. The pull is cut short only where widening might take the drawing further from true, for all that the settled sides can tell. Settled leaves get no such room.
 - A fresh panel is made from its grade and number, so its address can be shared.
@@ -80,7 +90,7 @@ The proofs are about calls that return, and don't rule out a panic or an endless
 
 | In site/src | What it has |
 |-|-|
-| rules/ | Panels, amounts, the board, the solver and the grading, with their claims |
+| rules/ | Panels, amounts, the board, the lines and how to combine them, the solver and the grading, with their claims |
 | puzzles/ | The pattern book, fresh panels made from random electrical networks, and which of those are repeats |
 | sketch/ | The rough layout, its straightening, the room for unsolved leaves, and the shapes to draw |
 | play/ | A sitting at one panel, its words and keys, and what's saved |
