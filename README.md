@@ -18,6 +18,7 @@ It's written in Stet, whose pages are experimental, and it has been tried only i
 - Your lines are rewritten when a letter is solved or written in terms of others. One goes when it has no letters, reads the same as an earlier line, is too large to write, or no longer follows from the seams in ink.
 - Once the equations fix a leaf's side, you can write that number over its letters. That gets rid of a letter if it can, and otherwise gilds just that leaf.
 - Hint hands in what you've typed and points the way, and makes the move if you ask again. Once the equations fix a letter, it quotes the first line that has just one letter, or else marks two lines to combine, and at most six of those reach such a line. Games are saved in the browser.
+- Square up is a switch that draws every settled leaf as a square, all to one scale, and fits the others round them. Each is right to a thousandth of the sheet's width, unless some unsolved leaf is down to its least room, which comes first. The same leaves meet as ever. It changes only the drawing, and isn't a move or a hint. It's off whenever a panel is opened or started over, and a finished panel doesn't offer it.
 
 ## The rules that it keeps
 
@@ -67,6 +68,7 @@ The proofs are about calls that return, and don't rule out a panic or an endless
 
 ## Choices where the brief is silent
 
+- Square up leaves a number in pencil out, right or wrong, until a seam settles it. Its ticket asks for every plain number, but the brief says that the sketch never uses an unsolved size, and that comes first. A wrong guess often couldn't be drawn at all with the same leaves meeting.
 - A settled side that the drawing already fits needn't move it. To pull further, the sketch would have to work out unsolved sizes.
 - A whole answer that's penciled in finishes the panel, since only one answer balances every seam. It can beat the grade, and the page says so.
 - Moving on hands in what's typed. If that's refused, the page drops it and says why. Undo and a reload drop a half-typed entry, even if it's a line that Undo takes back.
