@@ -48,6 +48,31 @@ test "nothing runs off the side of a small phone, even a very long entry" {
   expect not player.tab.overflows_horizontally(css("html"))
 }
 
+// Uses only the keypad, and looks for overflow after each key.
+fn Player.tap_out(self, side: Int, entry: Str) {
+  @tab.click(@leaf(side))
+  for key in entry.chars.map(key => "{key}").list() + ["Write"] {
+    @tab.click(key)
+    expect not @tab.overflows_horizontally(css("html, .keypad, .keypad button"))
+  }
+}
+
+test "a phone's keypad can multiply" {
+  player = open_panel(1)
+  player.tab.resize(390, 800)
+  player.tap_out(15, "3×5")
+  expect player.tab.name_of(player.leaf(15)) == "Leaf 2: 15" and player.tally() == "3 of 9 gilded"
+}
+
+test "a phone's keypad can give a letter its value" {
+  set_time_limit(120s)
+  player = open_panel(6)
+  player.tab.resize(390, 800)
+  player.follow_hints(8)
+  player.tap_out(33, "x=63÷9")
+  expect player.tab.name_of(player.leaf(33)) == "Leaf 1: 33" and player.tally() == "9 of 9 gilded"
+}
+
 test "three letters that are ready to solve fit a phone" {
   set_time_limit(120s)
   tab = open_panel(16).tab

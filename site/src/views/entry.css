@@ -7,13 +7,9 @@ form { display: grid; gap: 0.5rem; max-width: none }
 input { font: 600 1.25rem var(--font-heading) }
 input::placeholder { font-size: 1rem; font-style: italic; font-weight: 400 }
 
-.keypad { display: flex; flex-wrap: wrap; gap: 0.3125rem }
-
-/* The two rows of digits have six keys each, and the last row has seven. */
-.keypad button:nth-child(n + 13) { flex-basis: 12% }
+.keypad { display: grid; grid-template-columns: repeat(7, 1fr); gap: 0.3125rem }
 
 .keypad button {
-  flex: 1 15%;
   min-width: 0;
   height: 2.25rem;
   padding: 0;

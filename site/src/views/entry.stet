@@ -3,7 +3,8 @@ import icons { Icon }
 import ../play/session { session }
 
 const keys: List<Text> = [
-  "1", "2", "3", "4", "5", "+", "6", "7", "8", "9", "0", "−", "x", "y", "z", "w", "(", ")", "÷",
+  "1", "2", "3", "4", "5", "+", "×", "6", "7", "8", "9", "0", "−", "÷", "x", "y", "z", "w", "(",
+  ")", "=",
 ]
 
 pub view Entry(sitting: session) {
