@@ -5,7 +5,7 @@ import ./layout { Layout }
 
 pub const sheet_width = 1000.0
 pub const sheet_height = 840.0
-const margin = 46.0
+pub const margin = 46.0
 
 pub data Rect { x: F64, y: F64, width: F64, height: F64 }
 

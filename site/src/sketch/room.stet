@@ -15,7 +15,7 @@ import ./ties { Tie, tied }
 const least_room = sheet_width / 40.0
 
 // A leaf is widened by a hair more, so that rounding doesn't leave it short.
-const widened_room = least_room * 1.001
+pub const widened_room = least_room * 1.001
 const widenings = 3
 const sweeps = 20
 const halvings = 8
@@ -31,7 +31,7 @@ pub fn has_room(plan: Plan, layout: Layout, settled: [Settled]) -> Bool {
   true
 }
 
-fn is_unsolved(leaf: Int, settled: [Settled]) -> Bool { not settled.any(it => it.leaf == leaf) }
+pub fn is_unsolved(leaf: Int, settled: [Settled]) -> Bool { not settled.any(it => it.leaf == leaf) }
 
 fn is_roomy(rect: Rect) -> Bool { rect.width >= least_room and rect.height >= least_room }
 

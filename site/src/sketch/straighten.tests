@@ -1,14 +1,12 @@
-import random
-import ../play/hints { move_for }
 import ../puzzles/book { patterns }
 import ../puzzles/fresh { fresh_puzzle }
 import ../puzzles/grade { Grade }
 import ../rules/game { Game, Puzzle }
 import ../rules/panel { Panel }
 import ../rules/plan { indexes, last_line }
-import ../rules/solver { next_step }
-import ./canvas { rect_of, sheet_width }
+import ./canvas { rect_of }
 import ./rough { rough_layout }
+import ./stages { in_order_of_hints, shuffled_sides, thinnest }
 
 // Where the lines truly are, worked out from all of the sides.
 fn true_places(leaves: [Box], sides: [Int]) -> List<Int> {
@@ -46,18 +44,6 @@ fn error(drawn: Layout, truth: Layout) -> F64 {
   max(0.0, 1.0 - dot(one, other) * dot(one, other) / dot(one, one) / dot(other, other)).sqrt()
 }
 
-// The least that any unsolved leaf measures, across or down, as a share of the sheet's width.
-fn thinnest(plan: Plan, layout: Layout, settled: [Settled]) -> F64 {
-  var least = sheet_width
-  for leaf, lines in plan.leaves {
-    if settled.any(it => it.leaf == leaf) { continue }
-    rect = rect_of(layout, lines)
-    least = min(least, min(rect.width, rect.height))
-  }
-
-  least / sheet_width
-}
-
 // Checks the drawing after each side but the first `given`, which were there from the start.
 fn check_each_step(panel: Panel, settled: [Settled], given: Size) {
   (plan, truth, rough) = (panel.plan, true_layout(panel), rough_layout(panel.plan))
@@ -78,14 +64,6 @@ fn check_each_step(panel: Panel, settled: [Settled], given: Size) {
   expect last_error < 0.0002
 }
 
-fn shuffled_sides(panel: Panel, seed: Int) -> List<Settled> {
-  var rng = random.new(seed)
-  var settled =
-    indexes(panel.answer().size).map(leaf => Settled { leaf, side: panel.answer()[leaf] })
-  rng.shuffle(edit settled)
-  settled
-}
-
 // Settles the sides in a random order, from one given and from two.
 fn check_straightening(panel: Panel, seed: Int) {
   for given in 1..=2 { check_each_step(panel, shuffled_sides(panel, seed), given) }
@@ -99,12 +77,6 @@ fn check_as_played(puzzle: Puzzle) {
   check_each_step(puzzle.panel, game.settled + rest, puzzle.givens.size)
   check_each_step(puzzle.panel, game.settled + rest.sorted_by(it => -it.side), puzzle.givens.size)
   check_each_step(puzzle.panel, in_order_of_hints(puzzle), puzzle.givens.size)
-}
-
-fn in_order_of_hints(puzzle: Puzzle) -> List<Settled> {
-  var game = Game(puzzle)
-  while next_step(game.board) is some(step) { _ = game.play(move_for(step)) }
-  game.settled
 }
 
 test "each settled side brings the drawing closer to the truth, and the same leaves still meet" {
