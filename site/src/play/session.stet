@@ -19,6 +19,9 @@ pub helper session(job: Job) {
   var picked_seam: Int? = none
   pub live lines = @game.lines()
 
+  // Whether Square up is on. That's only a way of looking at the panel, so it isn't saved.
+  pub var is_squared = false
+
   // The last two lines to be picked, less any that another tab has done away with.
   var picks: List<Amount> = []
   pub live picked_lines = @picks.filter(line => @lines.has(line))
@@ -52,6 +55,8 @@ pub helper session(job: Job) {
   }
 
   pub fn show_seam(seam: Int) { @picked_seam = seam }
+
+  pub fn flip_squaring() { @is_squared = not @is_squared }
 
   // Picking a line again lets it go.
   pub fn pick_line(line: Amount) {
@@ -133,7 +138,7 @@ pub helper session(job: Job) {
 
   pub fn start_over() {
     turn_to(none)
-    @notice = none
+    (@notice, @is_squared) = (none, false)
     progress.wipe(job.source)
   }
 

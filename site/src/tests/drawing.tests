@@ -9,8 +9,6 @@ fn Player.gold(self, position: Int, attribute: Str) -> F64 {
   text.to_float() else panic("that leaf isn't in gold")
 }
 
-fn Player.seam_path(self) -> Text? { @tab.attribute(css(".seams:not(.faint)"), "d") }
-
 test "the finished drawing has every square at its true size and place" {
   player = open_panel(1)
   for side in [15, 1, 9, 10, 4, 14, 18] { player.write(side, "{side}") }
@@ -141,5 +139,20 @@ test "settled leaves don't squeeze an unsolved one to a sliver, and the end is s
   for leaf in 0..16 {
     (width, height) = drawn_size(tab, leaf)
     expect (width - height).abs() < 0.1
+  }
+}
+
+test "Square up brings two givens nearer to square, and each blank leaf keeps its room" {
+  tab = open_panel(3).tab
+  rough = [1, 2].map(leaf => drawn_size(tab, leaf))
+  tab.click("Square up")
+  wait(2s)
+  expect tab.texts(css(".leaf.settled")) == ["26", "41"]
+  for leaf in 0..10 {
+    (width, height) = drawn_size(tab, leaf)
+    expect min(width, height) >= 25.0
+    if leaf is 1 | 2 {
+      expect (width - height).abs() < 1.0 < (rough[leaf - 1].0 - rough[leaf - 1].1).abs()
+    }
   }
 }

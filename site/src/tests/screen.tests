@@ -15,6 +15,7 @@ fn holds(outer: BoundingBox, inner: BoundingBox) -> Bool {
 
 test "a leaf's button lies exactly over its gold" {
   player = open_panel(1)
+  if each(false, true) { player.tab.click("Square up") }
   player.write(15, "15")
   wait(2s)
   for at, side in [7, 8, 15] {
@@ -27,6 +28,8 @@ test "a leaf's button lies exactly over its gold" {
 
 test "the bars of a seam lie along it, one in each of its leaves" {
   player = open_panel(1)
+  if each(false, true) { player.tab.click("Square up") }
+  wait(2s)
   player.tab.click(player.leaf(15))
   upper = player.tab.bounding_box(player.leaf(15))
   above = player.tab.bounding_box(css(".bars .before"))
@@ -146,6 +149,7 @@ test "every stage of a game fits the narrowest phone, from the first hint to the
   tab = open_panel(20).tab
   tab.set_reduced_motion(true)
   tab.resize(320, 640)
+  if each(false, true) { tab.click("Square up") }
   while tab.count(css(".result")) == 0 {
     tab.press("h")
     expect not tab.overflows_horizontally(css("html"))

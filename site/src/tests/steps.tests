@@ -27,6 +27,8 @@ pub fn Player.notice(self) -> Text { @tab.texts(css(".notice")).join("") }
 
 pub fn Player.tally(self) -> Text { @tab.texts(css(".tally")).join("") }
 
+pub fn Player.seam_path(self) -> Text? { @tab.attribute(css(".seams:not(.faint)"), "d") }
+
 pub fn Player.follow_hints(self, moves: Int) {
   for _ in 0..moves {
     @tab.click("Hint")

@@ -3,6 +3,7 @@ import ../rules/game { Settled }
 import ../rules/plan { Plan }
 import ../sketch/layout { Layout }
 import ../sketch/rough { rough_layout }
+import ../sketch/square_up { squared_up }
 import ../sketch/straighten { straightened }
 
 const glide_ms = 700.0
@@ -15,11 +16,18 @@ pub fn shape_of(plan: Plan, rough: Layout, settled: [Settled], given: Size) -> S
   Shape { layout: straightened(plan, rough, settled, given), looseness }
 }
 
-pub helper easing(plan: Plan, settled: [Settled], given: Size) {
+pub helper easing(plan: Plan, settled: [Settled], given: Size, is_squared: Bool) {
   var laid: Size = settled.size
   pub live gilded: List<Settled> = settled[..min(@laid, settled.size)]
   live rough = rough_layout(plan)
-  live target = shape_of(plan, @rough, @gilded, given)
+  live sketch = shape_of(plan, @rough, @gilded, given)
+
+  live target = if is_squared {
+    Shape { ..@sketch, layout: squared_up(plan, @sketch.layout, @gilded) }
+  } else {
+    @sketch
+  }
+
   pub var shape = @target
 
   // Solving a letter can settle a dozen leaves at once, which is better seen one by one.

@@ -64,6 +64,13 @@ pub view Help(on.close) {
       " on any unsolved leaf. "
       "Making a line or rubbing one out can be undone, and counts as neither a hint nor a letter."
     </p>
+    <h3>"Square up"</h3>
+    <p>
+      "Switch on Square up to see how your numbers fit together. "
+      "Every gilded leaf is drawn as a square, all to one scale, as nearly as leaves room to write on the others. "
+      "A number in pencil waits until it's settled. "
+      "The switch changes only the drawing, and counts as neither a move nor a hint."
+    </p>
     <h3>"Grades"</h3>
     <p>
       "A panel's grade is the fewest letters that it takes. Use no more than that, and no hints, and your work is flawless."

@@ -15,7 +15,7 @@ type Look = blank | pencil | doubtful | clashing | lettered | settled
 
 pub view Sheet(sitting: session, given: Size) {
   live plan = sitting.game.board.plan
-  live eased = easing(@plan, sitting.game.settled, given)
+  live eased = easing(@plan, sitting.game.settled, given, sitting.is_squared)
   live layout = @eased.shape.layout
   live is_framed = @eased.gilded.size == @plan.leaves.size
 

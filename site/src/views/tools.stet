@@ -1,4 +1,4 @@
-// The buttons for hints, and for taking things back.
+// The buttons for hints and for taking things back, and the switch that squares up the sketch.
 import icons { Icon }
 import widgets/dialog
 import ../play/session { session }
@@ -23,6 +23,22 @@ pub view Tools(sitting: session) {
     </button>
     <StartOver sitting={sitting}/>
   </div>
+}
+
+pub view SquareUp(sitting: session) {
+  // A click leaves the focus where the player was typing.
+  <label class="square-up" on.mousedown={event.prevent_default()}>
+    // A space flips the switch, and isn't added to an entry that's under way.
+    <input
+      type="checkbox"
+      role="switch"
+      checked={sitting.is_squared}
+      on.change={sitting.flip_squaring()}
+      on.keydown.enter={sitting.flip_squaring()}
+      on.keydown.space={event.stop_propagation()}
+    />
+    "Square up"
+  </label>
 }
 
 pub view StartOver(sitting: session) {

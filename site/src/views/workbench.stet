@@ -7,7 +7,7 @@ import ./entry { Entry }
 import ./help { Primer }
 import ./result { Result }
 import ./sheet { Sheet }
-import ./tools { Tools }
+import ./tools { SquareUp, Tools }
 import ./working { Equations, Seams, Unbroken }
 
 pub view Workbench(job: Job) {
@@ -37,6 +37,7 @@ pub view Workbench(job: Job) {
 }
 
 view Desk(sitting: session) {
+  <SquareUp sitting={sitting}/>
   <p class="notice" role="status" data-tone={sitting.message.tone}>
     <span><Unbroken text={sitting.message.text}/></span>
   </p>
