@@ -9,10 +9,13 @@ import ./room { has_room, is_unsolved, widened_room }
 import ./springs { Spring, at_rest }
 
 // The springs' stiffnesses, each far above the next. What has to hold comes first, then the
-// squares, and then that it's easy to see where two leaves meet.
+// squares, and then that nothing is squeezed for no good reason.
 const must_hold = 1e10
 const square = 1e6
 const easy_to_see = 30.0
+
+// A leaf, or the place where two meet, resists being made any narrower once it's down to this.
+const ample_room = 3.0 * widened_room
 
 // The nearest drawing to the sketch in which the settled leaves are as square as the room allows.
 pub fn squared_up(plan: Plan, sketch: Layout, settled: [Settled]) -> Layout {
@@ -76,7 +79,7 @@ fn springs(
   // Leaves that meet do so along at least 1, as they do in the true panel.
   for order in orders_of(leaves) {
     (first, second) = (offset + order.first, offset + order.second)
-    length = min(widened_room, places[second] - places[first])
+    length = min(ample_room, places[second] - places[first])
     found.push(Spring { first, second, units: 1.0, stiffness: must_hold })
     found.push(Spring { first, second, length, stiffness: easy_to_see })
   }

@@ -108,3 +108,9 @@ test "room comes first, where the squares would leave a leaf too little" {
   expect not check_stage(panel.plan, sketch, settled)
   expect misses(panel.plan, squared_up(panel.plan, sketch, settled), settled).all(it => it < 1.6)
 }
+
+test "a blank leaf isn't squeezed to its least room where there's more to be had" {
+  puzzle = patterns[2].puzzle
+  (plan, givens) = (puzzle.panel.plan, Game(puzzle).settled)
+  expect thinnest(plan, squared_up(plan, rough_layout(plan), givens), givens) > 0.05
+}
