@@ -56,7 +56,12 @@ pub helper session(job: Job) {
 
   pub fn show_seam(seam: Int) { @picked_seam = seam }
 
-  pub fn flip_squaring() { @is_squared = not @is_squared }
+  pub fn flip_squaring() {
+    // The moves and the count of hints are all in what's saved, so this can't change them.
+    claim never uses Storage
+
+    @is_squared = not @is_squared
+  }
 
   // Picking a line again lets it go.
   pub fn pick_line(line: Amount) {

@@ -52,12 +52,16 @@ fn whole(place: F64) -> Int {
   place.round().to_int_clamped(-100 * full_width, 100 * full_width)
 }
 
+pub spec fn keeps(places: [Int], orders: [Order]) -> Bool {
+  every order in orders {
+    if 0 <= order.first < order.second < places.size { places[order.first] < places[order.second] }
+  }
+}
+
 // Moves each line on, if need be, until it's past all those that it has to follow.
 fn in_order(take places: List<Int>, orders: [Order]) -> List<Int> {
   claim result.size == old places.size
-  claim every order in orders {
-    if 0 <= order.first < order.second < result.size { result[order.first] < result[order.second] }
-  }
+  claim keeps(result, orders)
 
   for line in 0..places.size {
     for order in orders {

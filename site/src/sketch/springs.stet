@@ -16,7 +16,7 @@ pub data Spring {
 // A spring that's short by less than this doesn't push, so that rounding can't turn it on and off.
 const play = 0.005
 
-// Five turns are usual, and the most that have been seen are about 200.
+// Five turns are usual, and nothing that's been tried has taken over 600.
 const most_turns = 5000
 
 // Each line is also held to its place, with a stiffness of 1. The scale is free, so some spring

@@ -4,7 +4,7 @@ import ../rules/box { Box, flip_all }
 import ../rules/game { Settled }
 import ../rules/plan { Plan, last_line, orders_of }
 import ./canvas { margin, sheet_height, sheet_scale, sheet_width }
-import ./layout { Layout, as_floats }
+import ./layout { Layout, as_floats, keeps }
 import ./room { has_room, is_unsolved, widened_room }
 import ./springs { Spring, at_rest }
 
@@ -21,6 +21,11 @@ const ample_room = 3.0 * widened_room
 pub fn squared_up(plan: Plan, sketch: Layout, settled: [Settled]) -> Layout {
   claim result == sketch or has_room(plan, result, settled)
   claim if settled.size == plan.leaves.size { result == sketch }
+
+  // No line is drawn past one that it has to come before, which is what would part two leaves.
+  claim result == sketch
+    or (keeps(result.across, orders_of(plan.leaves))
+      and keeps(result.down, orders_of(flip_all(plan.leaves))))
 
   // A finished panel is true already.
   if settled.size == plan.leaves.size { return sketch }
