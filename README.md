@@ -38,24 +38,29 @@ The proofs are about calls that return, and don't rule out a panic or an endless
 - A move that's refused changes nothing in the game, and no move unsettles a side. Undo works by playing fewer moves. That the saved moves are all played again is only tested.
 - The list that the sketch is drawn from has each settled leaf just once, and no other. It's as long as there are leaves just when the panel is finished.
 - Any amount that a hint carries is true, and so is any value that's found for a letter. That there is a hint, and that it's turned into the right entry, is only tested.
-- A new board takes nothing from its panel but the plan and the given sides, except in a field that only proofs can read. The only sizes that the drawing is asked to fit are settled ones, each on its own leaf, and the givens alone don't move it. The fitting itself, and the widening that keeps room, are only tested.
+- A new board takes nothing from its panel but the plan and the given sides, except in a field that only proofs can read. The only sizes that the drawing is asked to fit are settled ones, each on its own leaf, with Square up on or off. While it's off, the givens alone don't move the drawing. The fitting itself, and the widening that keeps room, are only tested.
+- Square up leaves a finished panel's drawing as it is. Otherwise, it draws no line past one that the plan says it has to come before. That this makes the same leaves meet is only tested.
 
 **Checked each time, with a proof that there's no way round the check**
 
 - When a panel is made: no two sides are alike, no four leaves meet at a point, and the two sides of each seam have equal totals. Each seam in its plan is really there, each edge of each leaf is on just one, and the same leaves meet in the plan as in the panel.
 - When a side is settled: if the first sketch has room for every leaf, then each one that's still unsolved is drawn at least a fortieth of the sheet's width, across and down. A pull that leaves that much room isn't held back. That the first sketch has room, and that the check measures it rightly, is only tested.
+- When the sketch is squared up: each unsolved leaf has that same room, or else the plain sketch is drawn. That it never comes to that is only tested.
 - When a whole answer in pencil is accepted: the numbers that are settled are those that were penciled. That a right one is accepted is only tested.
 
 **Kept by the compiler**
 
 - The limits in package.stet help to keep unsolved sizes out of the sketch. Nothing in sketch/ or views/ can itself ask a panel for its sides, ask what a seam gives or a letter stands for, run the solver or play a game, and that includes the pattern book's pictures. The limits are on direct calls: puzzles/ reads the sides and play/ runs the solver for hints, and it's only tested that they hand the sketch nothing more.
+- Flipping Square up can't touch what's saved, which is where the moves and the count of hints are kept.
 
 **Only tested**
 
 - A plan and its numbering give no size away. They stay the same as the seams of sixty panels are slid about.
 - Neither a letter nor a correct guess moves the sketch, and the pattern book pictures it just as it stands.
 - The first sketch draws no leaf as a square, and at every stage the same leaves meet as in the panel.
-- On the book and over a hundred fresh panels, from one given or two, each settled side brings the seams closer to their true places, taken all together and allowing for scale. One leaf may get worse while the whole gets better, and a side that the drawing fits already makes no difference. Otherwise the drawing stands still only while some leaf has no room to spare, and it never gets further from true. The last side makes the drawing true.
+- With Square up off, on the book and over a hundred fresh panels, from one given or two, each settled side brings the seams closer to their true places, taken all together and allowing for scale. One leaf may get worse while the whole gets better, and a side that the drawing fits already makes no difference. Otherwise the drawing stands still only while some leaf has no room to spare, and it never gets further from true. The last side makes the drawing true.
+- With it on, on the book and sixty fresh panels, each settled in three orders, the same leaves meet and the panel stays on the sheet. The settled leaves are square and to one scale whenever a slower model finds that the room allows it. Otherwise some unsolved leaf is down to its least room, and they're still nearer to square than in the sketch, taken all together.
+- Square up leaves the picked leaf, the picked lines, an entry and Show me alone, is off when it should be, and leaves no trace on the sketch or the pattern book.
 - A right amount in letters is accepted, and a letter or a leaf in letters can be solved just when the equations fix it. That's compared over 4,000 games with a player who chooses letters at random, and writes one in terms of others. The hints finish from partway through such games.
 - How a line is gathered, what combining gives and when it's refused, and which lines stay after a move. That's compared over 1,000 games with a player who does the same algebra by slower means.
 - At most six hints reach a line with one letter, whatever lines have been made, and they give up only where schoolbook elimination would pass the limits too.
@@ -69,6 +74,8 @@ The proofs are about calls that return, and don't rule out a panic or an endless
 ## Choices where the brief is silent
 
 - Square up leaves a number in pencil out, right or wrong, until a seam settles it. Its ticket asks for every plain number, but the brief says that the sketch never uses an unsolved size, and that comes first. A wrong guess often couldn't be drawn at all with the same leaves meeting.
+- Square up moves the sketch's lines as little as it can, and spreads the squeeze among the unsolved leaves. It takes them down to their least room before it lets a square be out. It also keeps two leaves that meet in touch along at least 1, at the squares' scale.
+- The switch comes just after the sketch, so Tab reaches it from the picked leaf, and Space or Enter flips it. A click on it leaves the focus where it was. Each tab has its own switch, so Start over in another tab doesn't turn it off.
 - A settled side that the drawing already fits needn't move it. To pull further, the sketch would have to work out unsolved sizes.
 - A whole answer that's penciled in finishes the panel, since only one answer balances every seam. It can beat the grade, and the page says so.
 - Moving on hands in what's typed. If that's refused, the page drops it and says why. Undo and a reload drop a half-typed entry, even if it's a line that Undo takes back.
@@ -94,9 +101,9 @@ The proofs are about calls that return, and don't rule out a panic or an endless
 |-|-|
 | rules/ | Panels, amounts, the board, the lines and how to combine them, the solver and the grading, with their claims |
 | puzzles/ | The pattern book, fresh panels made from random electrical networks, and which of those are repeats |
-| sketch/ | The rough layout, its straightening, the room for unsolved leaves, and the shapes to draw |
+| sketch/ | The rough layout, its straightening and squaring up, the room for unsolved leaves, and the shapes to draw |
 | play/ | A sitting at one panel, its words and keys, and what's saved |
 | views/ | The screens, each with its style sheet |
 | tests/ | The page tests |
 
-It uses Stet's look, icons, dialogs and shortcuts. It leaves out three parts that might have fitted. extra/zoomable takes the arrow keys and the drags that picking leaves needs, and the smallest leaves have enlarged buttons instead. extra/undo keeps its history in memory, whereas the saved list of moves lets Undo outlast a reload. widgets/toasts would take away a message that has to stay while you work on it.
+It uses Stet's look and its switch, icons, dialogs and shortcuts. It leaves out three parts that might have fitted. extra/zoomable takes the arrow keys and the drags that picking leaves needs, and the smallest leaves have enlarged buttons instead. extra/undo keeps its history in memory, whereas the saved list of moves lets Undo outlast a reload. widgets/toasts would take away a message that has to stay while you work on it.
