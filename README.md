@@ -24,34 +24,35 @@ It's written in Stet, whose pages are experimental, and it has been tried only i
 
 **Proved**
 
-The proofs are about calls that return, and don't rule out a panic or an endless loop. Those about an entry start from the amount that was read from it.
+The proofs say what's true when the code gives an answer. They don't rule out a crash or an endless loop. They also stop short of the screen: reading what you type, and showing the result, are only tested.
 
 - In every panel, the leaves are squares with whole sides, and cover it with no gap or overlap.
-- Whatever is played, and whatever a saved game holds, a side that's settled is the true one. An amount in ink, such as `2x + 1`, is true as well, for the values that its letters stand for.
-- On a leaf that's blank or in pencil, the right number is settled if the rest of one of its seams is, and a free letter is accepted and counted. No right entry is refused as disagreeing with the seams.
-- On a leaf in letters, a number that the equations are found to fix as its side always settles it. Where that gets rid of no letter, every other leaf keeps its amount. That the algebra finds every such number, and gets rid of a letter whenever it can, is only tested.
-- A seam is found not to balance only if something that's written on it is wrong. That a wrong mark is found, and shown in red, is only tested.
-- Whatever is played or saved, every line of the Equations box follows from the seams that are in ink at that moment, and so is true of the real sides. That the box draws those lines, and writes them out rightly, is only tested.
-- Making or rubbing out a line changes nothing in the game but your lines, so no leaf, no count of letters and nothing that the sketch is drawn from. Whatever lines you have, a move on a leaf is accepted just when it would be without them, and leaves the same marks.
-- `x = 6` is read as 6 for the leaf called x, and is refused if there's none.
-- A game starts with just its givens, and a move fills in no leaf but its own. It blanks no other either, unless it rubs out a letter, which takes just the marks that have that letter.
-- A move that's refused changes nothing in the game, and no move unsettles a side. Undo works by playing fewer moves. That the saved moves are all played again is only tested.
-- The list that the sketch is drawn from has each settled leaf just once, and no other. It's as long as there are leaves just when the panel is finished.
-- Any amount that a hint carries is true, and so is any value that's found for a letter. That there is a hint, and that it's turned into the right entry, is only tested.
-- A new board takes nothing from its panel but the plan and the given sides, except in a field that only proofs can read. The only sizes that the drawing is asked to fit are settled ones, each on its own leaf, with Square up on or off. While it's off, the givens alone don't move the drawing. The fitting itself, and the widening that keeps room, are only tested.
-- Square up leaves a finished panel's drawing as it is. Otherwise, it draws no line past one that the plan says it has to come before. That this makes the same leaves meet is only tested.
+- A game starts with just its givens, and is told nothing else about the panel but which leaves meet along which seams.
+- Whatever is played or saved, a side that's settled is the true one. An amount in ink, such as `2x + 1`, is true as well, for the values that its letters stand for.
+- On a leaf that's blank or in pencil, the right number is settled if all the other leaves on one of its seams are. A letter that isn't in use is accepted there, and counted.
+- A right entry is never refused as disagreeing with the seams, though it may be refused for another reason.
+- If the page finds that the equations fix the side of a leaf in letters, writing that number settles the leaf. Where that gets rid of no letter, the other leaves keep their amounts. That it finds every such side, and gets rid of a letter whenever it can, is only tested.
+- `x = 6` writes 6 on the leaf called x, and is refused if there's none.
+- A seam is found not to balance only if something that's written on it is wrong. All the pencil on that seam turns red, even a mark that's right. That every such seam is found is only tested.
+- Every line in the Equations box follows from the seams that are in ink at that moment, and so is true of the real sides.
+- Making or rubbing out a line changes no leaf, no count of letters and nothing in the sketch. Your lines make no difference to whether an entry is accepted, or to what it leaves on the leaves.
+- A move fills in no blank leaf but its own. It blanks no other leaf either, unless it rubs out a letter, which takes just the marks that have that letter.
+- A move that's refused changes nothing in the game, and no move unsettles a side. Undo and a reload play your saved moves again, and that they're all played is only tested.
+- Any amount that a hint works out is true, and so is any value that's found for a letter. That there is a hint, and that Show me writes that amount, is only tested.
+- Only settled sides pull on the sketch, each on its own leaf, with Square up on or off. While it's off, the givens alone don't move the sketch. How well the drawing fits those sides is only tested.
+- Square up leaves a finished panel as it is. Otherwise it either keeps the seams in their order, or falls back on the plain sketch. That it makes squares at all, and that the same leaves still meet, is only tested.
 
 **Checked each time, with a proof that there's no way round the check**
 
-- When a panel is made: no two sides are alike, no four leaves meet at a point, and the two sides of each seam have equal totals. Each seam in its plan is really there, each edge of each leaf is on just one, and the same leaves meet in the plan as in the panel.
-- When a side is settled: if the first sketch has room for every leaf, then each one that's still unsolved is drawn at least a fortieth of the sheet's width, across and down. A pull that leaves that much room isn't held back. That the first sketch has room, and that the check measures it rightly, is only tested.
+- When a panel is made: no two sides are alike, no four leaves meet at a point, and the two sides of each seam have equal totals. The seams that the game goes by are just those of the real squares.
+- When a side is settled: each unsolved leaf is drawn at least a fortieth of the sheet's width, across and down, provided that the first sketch had that room. The straightening is held back only to keep this room. That the first sketch has it, and that it's measured rightly, is only tested.
 - When the sketch is squared up: each unsolved leaf has that same room, or else the plain sketch is drawn. That it never comes to that is only tested.
 - When a whole answer in pencil is accepted: the numbers that are settled are those that were penciled. That a right one is accepted is only tested.
 
 **Kept by the compiler**
 
-- The limits in package.stet help to keep unsolved sizes out of the sketch. Nothing in sketch/ or views/ can itself ask a panel for its sides, ask what a seam gives or a letter stands for, run the solver or play a game, and that includes the pattern book's pictures. The limits are on direct calls: puzzles/ reads the sides and play/ runs the solver for hints, and it's only tested that they hand the sketch nothing more.
-- Flipping Square up can't touch what's saved, which is where the moves and the count of hints are kept.
+- The code that draws, in sketch/ and views/, can't itself ask a panel for its sides, ask what a seam gives or a letter stands for, run the solver or play a game. That includes the pattern book's pictures. These limits are in package.stet, and cover only direct calls. puzzles/ reads the sides and play/ runs the solver for hints, and it's only tested that they pass no unsolved size to the sketch.
+- The code that turns Square up on and off can't touch your saved moves or count of hints. That the switch does nothing besides is only tested.
 
 **Only tested**
 
