@@ -32,3 +32,32 @@ test "two independent equations give back the values that they were made from" (
   expect solve_for(equations, :x) == x and solve_for(equations, :w) == w
   expect follows(equations, Amount { x: 1, number: -x })
 }
+
+type Side = Int where 1 <= it <= 200
+
+test "four equations give back the values that they were made from, however large their counts" (
+  sides: [Side; 4],
+  counts: [[i32; 4]; 4],
+) {
+  var equations = List<Amount>()
+  for at, row in counts {
+    // Each letter outweighs all the others in one equation, which makes the four independent.
+    [x, y, z, w] = [0, 1, 2, 3].map(place => if place == at { 1 << 33 } else { Int(row[place]) })
+      else panic("there are four letters")
+    equations.push(Amount {
+      x,
+      y,
+      z,
+      w,
+      number: -x * sides[0] - y * sides[1] - z * sides[2] - w * sides[3],
+    })
+  }
+
+  for at, letter in Letter.all {
+    right = Amount.of(letter).minus(Amount { number: sides[at] })
+    wrong = right.plus(Amount { number: 1 })
+    expect solve_for(equations, letter) == sides[at]
+    expect follows(equations, right) and not rules_out(equations, right)
+    expect rules_out(equations, wrong) and not follows(equations, wrong)
+  }
+}
