@@ -15,6 +15,8 @@ pub fn follows(equations: [Amount], statement: Amount) -> Bool {
     if result and all_hold(equations, values) { worth(statement, values) == 0 }
   }
 
+  claim never panics
+
   reduced(equations, statement).is_zero()
 }
 
@@ -23,6 +25,8 @@ pub fn rules_out(equations: [Amount], statement: Amount) -> Bool {
   claim every values: Values {
     if result and all_hold(equations, values) { worth(statement, values) != 0 }
   }
+
+  claim never panics
 
   rest = reduced(equations, statement)
   rest.is_number() and rest.number != 0
@@ -59,6 +63,8 @@ pub fn solve_for(equations: [Amount], wanted: Letter) -> Int? {
       worth(Amount.of(wanted), values) == value
     }
   }
+
+  claim never panics
 
   var rows: List<Amount> = equations
   for done, letter in Letter.all {
