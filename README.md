@@ -24,7 +24,7 @@ It's written in Stet, whose pages are experimental, and it has been tried only i
 
 **Proved**
 
-The proofs say what's true when the code gives an answer. They don't rule out a crash or an endless loop. They also stop short of the screen: reading what you type, and showing the result, are only tested.
+The proofs say what's true when the code gives an answer. Except where one says so, they don't rule out a crash or an endless loop. They also stop short of the screen: reading what you type, and showing the result, are only tested.
 
 - In every panel, the leaves are squares with whole sides, and cover it with no gap or overlap.
 - A game starts with just its givens, and is told nothing else about the panel but which leaves meet along which seams.
@@ -35,6 +35,7 @@ The proofs say what's true when the code gives an answer. They don't rule out a 
 - `x = 6` writes 6 on the leaf called x, and is refused if there's none.
 - A seam is found not to balance only if something that's written on it is wrong. All the pencil on that seam turns red, even a mark that's right. That every such seam is found is only tested.
 - Every line in the Equations box follows from the seams that are in ink at that moment, and so is true of the real sides.
+- Working out what the equations fix or rule out can't overflow, however large their numbers are. That no other sum overflows is only tested.
 - Making or rubbing out a line changes no leaf, no count of letters and nothing in the sketch. Your lines make no difference to whether an entry is accepted, or to what it leaves on the leaves.
 - A move fills in no blank leaf but its own. It blanks no other leaf either, unless it rubs out a letter, which takes just the marks that have that letter.
 - A move that's refused changes nothing in the game, and no move unsettles a side. Undo and a reload play your saved moves again, and that they're all played is only tested.
@@ -65,6 +66,7 @@ The proofs say what's true when the code gives an answer. They don't rule out a 
 - A right amount in letters is accepted, and a letter or a leaf in letters can be solved just when the equations fix it. That's compared over 4,000 games with a player who chooses letters at random, and writes one in terms of others. The hints finish from partway through such games.
 - How a line is gathered, what combining gives and when it's refused, and which lines stay after a move. That's compared over 1,000 games with a player who does the same algebra by slower means.
 - At most six hints reach a line with one letter, whatever lines have been made, and they give up only where schoolbook elimination would pass the limits too.
+- With the largest amounts that can be written, right or wrong, nothing crashes, the saved moves open as they were left, and the hints finish. That's tried on 120 random games, over the whole book.
 - A game that was saved before there were lines opens as it was left.
 - A panel's grade is the fewest letters with which it can be solved one seam at a time. That's compared with a full search on 200 fresh panels, and on the book's with every choice of one or two givens, and the hints finish each panel in the book with just that many. The claim on a fresh panel's grade says only that the generator goes by this grading.
 - An address goes on meaning the same panel, with the same givens and numbering. That's pinned for the book, and for the first hundred fresh panels of each grade.
@@ -84,7 +86,7 @@ The proofs say what's true when the code gives an answer. They don't rule out a 
 - Every letter that's named counts toward your score, even if it's rubbed out. Undo takes a letter back, but not a hint. Start over forgets both.
 - Amounts have whole-number parts only, so a letter can't be written as half of another. A right amount in letters that needs fractions, or goes past the limits below, is refused with the reason.
 - An entry can have up to 300 characters, 999 of each letter, and a number up to 99,999. Writing one letter in terms of others is refused if it would take any leaf past that. A leaf's true side isn't refused for size or for fractions.
-- The limits hold at each step of an entry's arithmetic, and each division has to be exact, so `1/2*30` is refused. They hold for a line of yours once it's gathered, and not for a seam's line.
+- The limits hold at each step of an entry's arithmetic, and each division has to be exact, so `1/2*30` is refused. They hold for a line of yours once it's gathered, and not for a seam's line. The page's own working on the equations has no limit.
 - A seam whose equation only repeats the others has no line. The notice quotes a seam's equation ungathered.
 - Picking a third line lets the first go, and picking a line again lets it go. A move or another leaf clears the picks. Delete on a line of yours rubs out that line. A seam's new line is brought into view, as yours is.
 - A hint takes the shortest way that it finds to a line with one letter. It tries every order of getting rid of letters from the seams' lines, skipping the lines that you've made already, and any two lines that finish in one step. If all of those pass the limits, it says "Work it out", though a longer way round might exist. That has been seen only after amounts that were made outlandish on purpose.

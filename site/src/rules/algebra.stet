@@ -1,12 +1,19 @@
 // What can be concluded from equations. Each is given as an amount that's known to come to zero.
+// No equations are too large for this. The "deep recursion" that the claims allow is in `big`, for
+// numbers far longer than canceling four letters can make.
 import ./amount { Amount, Letter, Values, worth }
+import ./row { Row }
 
 pub spec fn all_hold(equations: [Amount], values: Values) -> Bool {
   every equation in equations { worth(equation, values) == 0 }
 }
 
-spec fn all_lack(equations: [Amount], letter: Letter) -> Bool {
-  every equation in equations { equation.count(letter) == 0 }
+spec fn all_are_zero(rows: [Row], values: Values) -> Bool {
+  every row in rows { row.worth(values) == 0 }
+}
+
+spec fn all_lack(rows: [Row], letter: Letter) -> Bool {
+  every row in rows { not row.has(letter) }
 }
 
 // Whether the equations force `statement` to come to zero too.
@@ -15,9 +22,10 @@ pub fn follows(equations: [Amount], statement: Amount) -> Bool {
     if result and all_hold(equations, values) { worth(statement, values) == 0 }
   }
 
-  claim never panics
+  claim never panics except ["deep recursion"]
 
-  reduced(equations, statement).is_zero()
+  rest = reduced(equations, statement)
+  rest.is_number() and rest.number.is_zero()
 }
 
 // Whether they force it not to.
@@ -26,37 +34,37 @@ pub fn rules_out(equations: [Amount], statement: Amount) -> Bool {
     if result and all_hold(equations, values) { worth(statement, values) != 0 }
   }
 
-  claim never panics
+  claim never panics except ["deep recursion"]
 
   rest = reduced(equations, statement)
-  rest.is_number() and rest.number != 0
+  rest.is_number() and not rest.number.is_zero()
 }
 
 // What's left of a statement, once the equations have got rid of all the letters that they can.
-fn reduced(equations: [Amount], statement: Amount) -> Amount {
+fn reduced(equations: [Amount], statement: Amount) -> Row {
   claim every values: Values {
     if all_hold(equations, values) {
-      (worth(result, values) == 0) == (worth(statement, values) == 0)
+      (result.worth(values) == 0) == (worth(statement, values) == 0)
     }
   }
 
-  var rows: List<Amount> = equations, rest = statement
+  var rows = equations.map(Row.of), rest = Row.of(statement)
   for letter in Letter.all {
     invariant every values: Values {
       if all_hold(equations, values) {
-        all_hold(rows, values) and (worth(rest, values) == 0) == (worth(statement, values) == 0)
+        all_are_zero(rows, values) and (rest.worth(values) == 0) == (worth(statement, values) == 0)
       }
     }
 
-    pivot = rows.first_where(row => row.count(letter) != 0) else continue
-    rest = cancel(rest, letter, pivot)
+    pivot = rows.remove(rows.find_where(row => row.has(letter)) else continue)
+    rest = rest.without(letter, pivot)
     rows = cancel_in_all(rows, letter, pivot)
   }
 
   rest
 }
 
-// The letter's value, if the equations leave it only one.
+// The letter's value, if the equations leave it only one, and that's a whole number.
 pub fn solve_for(equations: [Amount], wanted: Letter) -> Int? {
   claim every values: Values {
     if result is some(value) and all_hold(equations, values) {
@@ -64,12 +72,12 @@ pub fn solve_for(equations: [Amount], wanted: Letter) -> Int? {
     }
   }
 
-  claim never panics
+  claim never panics except ["deep recursion"]
 
-  var rows: List<Amount> = equations
+  var rows = equations.map(Row.of)
   for done, letter in Letter.all {
     invariant every values: Values {
-      if all_hold(equations, values) { all_hold(rows, values) }
+      if all_hold(equations, values) { all_are_zero(rows, values) }
     }
 
     invariant every gone: Letter {
@@ -77,48 +85,37 @@ pub fn solve_for(equations: [Amount], wanted: Letter) -> Int? {
     }
 
     if letter == wanted { continue }
-    pivot = rows.first_where(row => row.count(letter) != 0) else continue
+    pivot = rows.remove(rows.find_where(row => row.has(letter)) else continue)
     rows = cancel_in_all(rows, letter, pivot)
   }
 
-  last = try rows.first_where(row => row.count(wanted) != 0)
-  -last.number / last.count(wanted)
-}
-
-fn cancel_in_all(rows: [Amount], letter: Letter, pivot: Amount) -> List<Amount> {
-  require pivot.count(letter) != 0
-  claim every values: Values {
-    if all_hold(rows, values) and worth(pivot, values) == 0 { all_hold(result, values) }
-  }
-
-  claim every gone: Letter {
-    if gone == letter or (all_lack(rows, gone) and pivot.count(gone) == 0) {
-      all_lack(result, gone)
+  last = try rows.first_where(row => row.has(wanted))
+  prove every other: Letter { other == wanted or not last.has(other) }
+  prove every values: Values {
+    if all_hold(equations, values) {
+      last.count(wanted).value() * worth(Amount.of(wanted), values) == -last.number.value()
     }
   }
 
-  var canceled = List<Amount>()
-  for row in rows { canceled.push(cancel(row, letter, pivot)) }
+  division = try last.number.neg().div_rem_truncated(last.count(wanted))
+  if division.remainder.is_zero() { try division.quotient.to_int() } else { none }
+}
+
+fn cancel_in_all(rows: [Row], letter: Letter, pivot: Row) -> List<Row> {
+  require pivot.has(letter)
+  claim every values: Values {
+    if all_are_zero(rows, values) and pivot.worth(values) == 0 { all_are_zero(result, values) }
+  }
+
+  claim every gone: Letter {
+    if gone == letter or (all_lack(rows, gone) and not pivot.has(gone)) { all_lack(result, gone) }
+  }
+
+  var canceled = List<Row>()
+  for row in rows { canceled.push(row.without(letter, pivot)) }
   canceled
 }
 
-// Uses the equation `pivot` to get rid of a letter in `row`.
-fn cancel(row: Amount, letter: Letter, pivot: Amount) -> Amount {
-  require pivot.count(letter) != 0
-  claim every values: Values {
-    if worth(pivot, values) == 0 { (worth(result, values) == 0) == (worth(row, values) == 0) }
-  }
-
-  claim every gone: Letter {
-    if gone == letter or (row.count(gone) == 0 and pivot.count(gone) == 0) {
-      result.count(gone) == 0
-    }
-  }
-
-  in_lowest_terms(row.times(pivot.count(letter)).minus(pivot.times(row.count(letter))))
-}
-
-// This keeps the numbers from growing with each letter that's canceled.
 pub fn in_lowest_terms(row: Amount) -> Amount {
   claim every values: Values { (worth(result, values) == 0) == (worth(row, values) == 0) }
   claim every gone: Letter {

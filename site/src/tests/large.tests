@@ -14,7 +14,7 @@ fn Player.check_plays_on(self) {
   expect @tab.texts(css(".lettered")).size == 8
     and @reading(54) == "431x + 696w + 14791 − 993y − 513z"
   expect @tab.count(css(".equations .sum")) == 4 and not @notice().is_empty()
-  expect ["Keypad", "Undo", "Start over", "Solve for w"].all(name => @tab.is_visible(name))
+  expect [css(".keypad"), "Undo", "Start over", "Solve for w"].all(name => @tab.is_visible(name))
   finish_by_hints(@tab)
   expect @tab.texts(css(".leaf")) == ["44", "26", "41", "11", "15", "7", "4", "3", "57", "54"]
 }
