@@ -1,19 +1,21 @@
 // Which leaf a finger or the mouse picks, on screens so small that the leaves' buttons overlap.
 import test_tabs { open_blank_tab }
-import ../puzzles/book { patterns }
+import ../play/hints { next_hint }
+import ../play/job { Job, Source }
+import ../rules/game { Game }
 import ./steps { Player }
 
 with test_tabs
 
 data Screen { width: Int, height: Int, is_touch: Bool = true }
 
-fn open_on(screen: Screen, number: Int) -> Player {
+fn open_on(screen: Screen, source: Source) -> Player {
   tab = open_blank_tab()
   if screen.is_touch { tab.add_touch_screen() }
   tab.resize(screen.width, screen.height)
   tab.set_reduced_motion(true)
-  tab.visit("/panel/{number}")
-  Player { tab, sides: patterns[number - 1].puzzle.panel.answer() }
+  tab.visit("/{source.key()}")
+  Player { tab, sides: Job.of(source).puzzle.panel.answer() }
 }
 
 // A leaf's button has the same middle as the leaf.
@@ -37,7 +39,7 @@ test "on a phone that's held sideways, an entry goes on the sliver that was tapp
     Screen { width: 640, height: 360 },
     Screen { width: 640, height: 400, is_touch: false },
   )
-  player = open_on(screen, 3)
+  player = open_on(screen, :book(3))
   for side in [15, 11, 4, 7, 3] {
     expect player.reading(3) == "blank"
     player.pick(side, screen)
@@ -51,11 +53,47 @@ test "on a phone that's held sideways, an entry goes on the sliver that was tapp
 test "two small leaves side by side can each be tapped" {
   set_time_limit(240s)
   screen = each(Screen { width: 640, height: 360 }, Screen { width: 320, height: 568 })
-  player = open_on(screen, 20)
+  player = open_on(screen, :book(20))
   player.follow_hints(25)
   expect player.tab.is_visible("Leaf 15: z − 9")
   for _ in 0..2 {
     for leaf in [14, 11] { player.pick(player.sides[leaf], screen) }
     player.tab.click("Square up")
+  }
+}
+
+// The sheet is at its narrowest in the first, where the desk only just fits beside it.
+const screens: List<Screen> = [
+  Screen { width: 609, height: 360 },
+  Screen { width: 320, height: 568 },
+  Screen { width: 609, height: 400, is_touch: false },
+  Screen { width: 667, height: 375 },
+]
+
+const sources: List<Source> = [
+  :book(3), :book(5), :book(13), :book(20), :fresh(:gilder, 39), :fresh(:journeyman, 63), :book(17),
+  :fresh(:apprentice, 7),
+]
+
+test "the middle of each unsolved leaf picks it, whenever the hints have moved the sketch" {
+  set_time_limit(300s)
+  at = each(0..sources.size)
+  (source, screen) = (sources[at], screens[at % screens.size])
+  player = open_on(screen, source)
+  var game = Game(Job.of(source).puzzle), settled = 0
+  while next_hint(game) is some(hint) {
+    if game.settled.size > settled {
+      settled = game.settled.size
+      for _ in 0..2 {
+        for leaf, side in player.sides {
+          if game.board.settled(leaf) is none { player.pick(side, screen) }
+        }
+
+        player.tab.click("Square up")
+      }
+    }
+
+    _ = game.play(hint.move())
+    for _ in 0..2 { player.tab.press("h") }
   }
 }
