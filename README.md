@@ -63,6 +63,7 @@ The proofs say what's true when the code gives an answer. Except where one says 
 - With Square up off, on the book and over a hundred fresh panels, from one given or two, each settled side brings the seams closer to their true places, taken all together and allowing for scale. One leaf may get worse while the whole gets better, and a side that the drawing fits already makes no difference. Otherwise the drawing stands still only while some leaf has no room to spare, and it never gets further from true. The last side makes the drawing true.
 - With it on, on the book and sixty fresh panels, each settled in three orders, the same leaves meet and the panel stays on the sheet. The settled leaves are square and to one scale whenever a slower model finds that the room allows it. Otherwise some unsolved leaf is down to its least room, and they're still nearer to square than in the sketch, taken all together.
 - Square up leaves the picked leaf, the picked lines, an entry and Show me alone, is off when it should be, and leaves no trace on the sketch or the pattern book.
+- The middle of an unsolved leaf picks that leaf, and the smallest can be pressed beyond its edges. That's worked out for every stage of eighty panels on the smallest sheet, with Square up on and off, and tapped through eight games in Chromium.
 - A right amount in letters is accepted, and a letter or a leaf in letters can be solved just when the equations fix it. That's compared over 4,000 games with a player who chooses letters at random, and writes one in terms of others. The hints finish from partway through such games.
 - How a line is gathered, what combining gives and when it's refused, and which lines stay after a move. That's compared over 1,000 games with a player who does the same algebra by slower means.
 - At most six hints reach a line with one letter, whatever lines have been made, and they give up only where schoolbook elimination would pass the limits too.
@@ -92,6 +93,7 @@ The proofs say what's true when the code gives an answer. Except where one says 
 - A hint takes the shortest way that it finds to a line with one letter. It tries every order of getting rid of letters from the seams' lines, skipping the lines that you've made already, and any two lines that finish in one step. If all of those pass the limits, it says "Work it out", though a longer way round might exist. That has been seen only after amounts that were made outlandish on purpose.
 - No panel has four leaves meeting at a point, where a sketch couldn't show which seam runs through.
 - An unsolved leaf that would be drawn under a fortieth of the sheet's width is widened to that, and the rest straightens round it. The pull is cut short only where widening might take the drawing further from true, for all that the settled sides can tell. Settled leaves get no such room.
+- A leaf's button is at least 20 pixels each way, but can't be pressed over the middle of another leaf that's unsolved. Where buttons overlap, a tiny unsolved leaf comes first, and then the smaller one.
 - A fresh panel is made from its grade and number, so its address can be shared.
 - A commission is a repeat if it has the same set of sides as a panel in the book, or as a lower-numbered commission of its own grade. Among numbers 1 to 200, Next panel, the pattern book's card and the home page pass over a repeat, unless it's unfinished and has saved moves. From 201 on, only finished panels are passed over, so repeats come back, and most commissions there are repeats. Every address opens its own panel, repeat or not.
 - All progress is saved in one slot, so if its text is damaged, all of it is set aside without a word. The page itself doesn't write such text.
@@ -104,7 +106,7 @@ The proofs say what's true when the code gives an answer. Except where one says 
 |-|-|
 | rules/ | Panels, amounts, the board, the lines and how to combine them, the solver and the grading, with their claims |
 | puzzles/ | The pattern book, fresh panels made from random electrical networks, and which of those are repeats |
-| sketch/ | The rough layout, its straightening and squaring up, the room for unsolved leaves, and the shapes to draw |
+| sketch/ | The rough layout, its straightening and squaring up, the room for unsolved leaves, the shapes to draw, and where each leaf can be pressed |
 | play/ | A sitting at one panel, its words and keys, and what's saved |
 | views/ | The screens, each with its style sheet |
 | tests/ | The page tests |

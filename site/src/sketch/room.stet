@@ -12,7 +12,7 @@ import ./canvas { Rect, rect_of, sheet_scale, sheet_width }
 import ./layout { Layout, as_floats, span }
 import ./ties { Tie, tied }
 
-const least_room = sheet_width / 40.0
+pub const least_room = sheet_width / 40.0
 
 // A leaf is widened by a hair more, so that rounding doesn't leave it short.
 pub const widened_room = least_room * 1.001

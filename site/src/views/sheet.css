@@ -1,6 +1,7 @@
 .sheet {
   position: relative;
   container-type: inline-size;
+  isolation: isolate;
   aspect-ratio: 1000 / 840;
   border-radius: 4px;
   background: radial-gradient(120% 120% at 30% 20%, #f8f1df, #eadbb9);
@@ -25,6 +26,7 @@ svg { position: relative; display: block; width: 100%; height: 100% }
   translate: -50% -50%;
   color: inherit;
   cursor: pointer;
+  pointer-events: none;
 }
 
 .label {
@@ -34,12 +36,10 @@ svg { position: relative; display: block; width: 100%; height: 100% }
   line-height: 1.05;
   text-align: center;
   white-space: nowrap;
-  pointer-events: none;
 }
 
-/* A speck of a leaf is still large enough to press, so it has to lie above its neighbors. */
-.leaf.tiny { z-index: 1 }
-.leaf.tiny:not(.settled) { z-index: 2 }
+/* A speck of a leaf has a button that's large enough to press, but only within its reach. */
+.reach { position: absolute; pointer-events: auto }
 
 .leaf:hover { background: #23469c12 }
 .leaf.lettered { background: #5b8cff2e; color: var(--lapis) }
@@ -53,7 +53,8 @@ svg { position: relative; display: block; width: 100%; height: 100% }
 .leaf[aria-current]:not(.settled) { background: #ffffff8c }
 .leaf:focus-visible:not([aria-current]) { outline-style: dotted }
 
-.bars { position: absolute; inset: 0; z-index: 3; pointer-events: none }
+/* These lie above every leaf's layer. */
+.bars { position: absolute; inset: 0; z-index: 100; pointer-events: none }
 .before { fill: var(--verdigris) }
 .after { fill: var(--madder) }
 

@@ -7,6 +7,7 @@ import ../rules/plan { Plan, Seam }
 import ../sketch/canvas { Rect, bars, panel_rect, rect_of, sheet_height, sheet_width }
 import ../sketch/label { fitted }
 import ../sketch/layout { Layout }
+import ../sketch/reach { Reach, reach_of }
 import ./drawing { Block, Drawing }
 import ./easing { easing }
 import ./framing { Framing }
@@ -17,6 +18,7 @@ pub view Sheet(sitting: session, given: Size) {
   live plan = sitting.game.board.plan
   live eased = easing(@plan, sitting.game.settled, given, sitting.is_squared)
   live layout = @eased.shape.layout
+  live rects = @plan.leaves.map(lines => rect_of(@layout, lines))
   live is_framed = @eased.gilded.size == @plan.leaves.size
 
   <div class="sheet" class.finished={@is_framed} role="group" aria-label="The sketch">
@@ -29,8 +31,9 @@ pub view Sheet(sitting: session, given: Size) {
       />
       if @is_framed { <Framing panel={panel_rect(@layout)}/> }
     </svg>
-    for leaf, lines in @plan.leaves key leaf {
-      <Leaf sitting={sitting} leaf={leaf} rect={rect_of(@layout, lines)}/>
+    for leaf, rect in @rects key leaf {
+      reach = reach_of(leaf, @rects, sitting.game.settled)
+      <Leaf sitting={sitting} leaf={leaf} rect={rect} reach={reach}/>
     }
     if not sitting.is_finished and sitting.shown_seam is some(seam) {
       <SeamBars plan={@plan} layout={@layout} seam={@plan.seams[seam]}/>
@@ -49,7 +52,7 @@ view SeamBars(plan: Plan, layout: Layout, seam: Seam) {
   </svg>
 }
 
-view Leaf(sitting: session, leaf: Int, rect: Rect) {
+view Leaf(sitting: session, leaf: Int, rect: Rect, reach: Reach) {
   live is_selected = sitting.selected == leaf and not sitting.is_finished
   live is_drafting = @is_selected and not sitting.draft.is_blank()
   live look = look_of(sitting.game.board, leaf)
@@ -62,19 +65,21 @@ view Leaf(sitting: session, leaf: Int, rect: Rect) {
 
   live label = fitted(@writing, rect)
 
+  // Two leaves can be so close that a tap on each would otherwise be taken for a double press.
   <button
     id="leaf-{leaf}"
     class="plain leaf {@look.name}"
     class.drafting={@is_drafting}
-    class.tiny={min(rect.width, rect.height) < 60.0}
     aria-label="Leaf {leaf + 1}: {@amount.map(it => written(it)) else "blank"}{remark(@look)}"
     aria-current={if @is_selected { "true" }}
+    data-allow-double-press=""
     disabled={sitting.is_finished}
     tabindex={if (sitting.selected else 0) == leaf { 0 } else { -1 }}
     style.left="{(rect.x + rect.width / 2.0) / sheet_width * 100.0}%"
     style.top="{(rect.y + rect.height / 2.0) / sheet_height * 100.0}%"
     style.width="{rect.width / sheet_width * 100.0}%"
     style.height="{rect.height / sheet_height * 100.0}%"
+    style.z-index={reach.layer}
     on.click={sitting.select(leaf)}
     on.focus={sitting.select(leaf)}
     on.keydown.enter={sitting.submit()}
@@ -82,6 +87,13 @@ view Leaf(sitting: session, leaf: Int, rect: Rect) {
     <span class="label" style.font-size="max(0.625rem, {@label.size / sheet_width * 100.0}cqw)">
       for at, line in @label.lines key at { <span>{line}</span> }
     </span>
+    <span
+      class="reach"
+      style.top="max(0px, 50% - {reach.up / sheet_width * 100.0}cqw)"
+      style.right="max(0px, 50% - {reach.right / sheet_width * 100.0}cqw)"
+      style.bottom="max(0px, 50% - {reach.down / sheet_width * 100.0}cqw)"
+      style.left="max(0px, 50% - {reach.left / sheet_width * 100.0}cqw)"
+    ></span>
   </button>
 }
 
