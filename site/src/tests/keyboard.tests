@@ -146,3 +146,21 @@ test "every character but the hint's key goes into the entry, however long that 
     expect player.tab.value("Side of the leaf") == typed
   }
 }
+
+test "a sign that's typed with Option or AltGr goes into the entry" {
+  player = open_panel(1)
+  player.tab.click(player.leaf(15))
+  player.press_all(["4", "5", "alt+÷", "3", "enter"])
+  expect player.reading(15) == "15" and player.tally() == "3 of 9 gilded"
+  player.press_all(["ctrl+z", "3", "ctrl+alt+×", "5"])
+  expect player.tab.value("Side of the leaf") == "3×5" and player.tally() == "2 of 9 gilded"
+  player.tab.press("enter")
+  expect player.reading(15) == "15" and player.tally() == "3 of 9 gilded"
+}
+
+test "a shortcut types nothing" {
+  player = open_panel(1)
+  player.tab.click(player.leaf(1))
+  player.press_all(["ctrl+c", "alt+d", "meta+c", "ctrl+z", "ctrl+alt+d", "alt+1", "ctrl+-"])
+  expect player.tab.value("Side of the leaf") == ""
+}
