@@ -26,7 +26,6 @@ svg { position: relative; display: block; width: 100%; height: 100% }
   translate: -50% -50%;
   color: inherit;
   cursor: pointer;
-  pointer-events: none;
 }
 
 .label {
@@ -36,10 +35,16 @@ svg { position: relative; display: block; width: 100%; height: 100% }
   line-height: 1.05;
   text-align: center;
   white-space: nowrap;
+  pointer-events: none;
 }
 
-/* A speck of a leaf has a button that's large enough to press, but only within its reach. */
+/* A speck of a leaf has a button that's large enough to press. On all but the largest sheets that
+   could cover another leaf's middle, so there only the part within its reach takes the pointer. */
 .reach { position: absolute; pointer-events: auto }
+
+@container (max-width: 60rem) {
+  .leaf { pointer-events: none }
+}
 
 .leaf:hover { background: #23469c12 }
 .leaf.lettered { background: #5b8cff2e; color: var(--lapis) }
