@@ -4,10 +4,11 @@ A gilder has covered a panel with square leaves, no two alike. Her sketch shows 
 
     stet run --watch    # serves it at http://127.0.0.1:8080
     stet test           # checks the code and runs its tests
+    stet test --scripts # also drives Chromium, for keyboards and themes
     stet prove          # proves its claims
     stet release        # writes the site to site/dist
 
-It's written in Stet, whose pages are experimental, and it has been tried only in Chromium. Running it needs Node 22.15 or later, and some tests need Chromium. A host has to serve index.html for addresses such as /panel/6.
+It's written in Stet, whose pages are experimental, and it has been tried only in Chromium. Running it needs Node 22.15 or later, and some tests need Chromium. The scripts in site/test need Python 3 too. A host has to serve index.html for addresses such as /panel/6.
 
 ## How to play
 
@@ -72,6 +73,7 @@ The proofs say what's true when the code gives an answer. Except where one says 
 - A panel's grade is the fewest letters with which it can be solved one seam at a time. That's compared with a full search on 200 fresh panels, and on the book's with every choice of one or two givens, and the hints finish each panel in the book with just that many. The claim on a fresh panel's grade says only that the generator goes by this grading.
 - An address goes on meaning the same panel, with the same givens and numbering. That's pinned for the book, and for the first hundred fresh panels of each grade.
 - Which commissions are repeats, and that they're passed over. That's compared with the generator on the first 210 of each grade.
+- The keys that make a character in the entry field make it on a leaf too, with Option or AltGr as well, and a shortcut types nothing. That's tried with the events that such keyboards send, and not on real ones.
 - Hint hands in an entry just as moving on does, and the keys work after a dialog as they did before it.
 - How an entry is read, and what the page shows: the sums, equations, measurements and scores, and where the gold and the seams are drawn.
 
@@ -82,6 +84,7 @@ The proofs say what's true when the code gives an answer. Except where one says 
 - The switch comes just after the sketch, so Tab reaches it from the picked leaf, and Space or Enter flips it. A click on it leaves the focus where it was. Each tab has its own switch, so Start over in another tab doesn't turn it off.
 - A settled side that the drawing already fits needn't move it. To pull further, the sketch would have to work out unsolved sizes.
 - A whole answer that's penciled in finishes the panel, since only one answer balances every seam. It can beat the grade, and the page says so.
+- On a leaf, H is the key for a hint, and Shift+H types an h. A dead key types `^`, whichever accent it has, since the browser tells that only to a field. So the entry is refused, and isn't read without it.
 - Moving on hands in what's typed. If that's refused, the page drops it and says why. Undo and a reload drop a half-typed entry, even if it's a line that Undo takes back.
 - Hint hands in an entry as picking another leaf does, and is for the position that results. If the entry is refused, the notice gives the reason and then the hint. If it finishes the panel, no hint is counted. Show me makes its own move, in place of anything typed since, but leaves that alone if it makes a line.
 - Every letter that's named counts toward your score, even if it's rubbed out. Undo takes a letter back, but not a hint. Start over forgets both.

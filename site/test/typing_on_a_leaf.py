@@ -36,6 +36,16 @@ def alt_code(digits, text):
     return press
 
 
+def ligature(text):
+    """Chromium has no name for such a key, and sends its characters one by one."""
+    def press(tab):
+        tab.key("Unidentified")
+        for character in text:
+            tab.call("Input.dispatchKeyEvent", type="char", key=character, text=character)
+
+    return press
+
+
 # Each case has a name, its keys, and what they add to an entry, in the field as on a leaf.
 cases = [
     *((f"{text} with modifiers {held}", makes(text, held), text)
@@ -43,8 +53,9 @@ cases = [
     *((f"the shortcut {key} with modifiers {held}", makes_nothing(key, held), "")
       for key in "d1/в" for held in [ALT, CTRL, META, ALT_GR]),
     ("Shift+H", makes("H", SHIFT), "H"),
-    ("a key with two characters", makes("لا", 0), "لا"),
+    ("a key with two characters", ligature("لا"), "لا"),
     ("Alt+0247", alt_code("0247", "÷"), "÷"),
+    ("a key with no character", makes_nothing("F2", 0), ""),
     ("Shift alone", makes_nothing("Shift", SHIFT), ""),
     ("AltGr alone", makes_nothing("AltGraph", 0), ""),
 ]
@@ -73,6 +84,9 @@ with open_tab() as tab:
     for text in CHARACTERS:
         if (entry := entry_after(tab, "the leaf", makes(text, ALT_GR))) != f"4{text}5":
             faults.append(f"{text} with AltGr gave {entry}")
+
+    if (entry := entry_after(tab, "the leaf", makes("d", ALT))) != "45":
+        faults.append(f"Alt+D, where it comes with a keypress, gave {entry}")
 
     # Only a field is told which accent a dead key has, but 4^5 mustn't become 45.
     for held in [0, SHIFT, ALT, ALT_GR]:

@@ -1,4 +1,5 @@
 // The screen on which a panel is solved.
+import browser
 import ../play/job { Job }
 import ../play/keys { keyboard }
 import ../play/session { session }
@@ -14,7 +15,7 @@ pub view Workbench(job: Job) {
   live sitting = session(job)
   live keys = keyboard(@sitting)
 
-  <main class="workbench" on.keydown={@keys.press(event)}>
+  <main class="workbench" on.keydown={@keys.press(event)} on.mount={@keys.hear_characters(element)}>
     <title>"{job.title} · Squares of Gold Leaf"</title>
     <hgroup>
       <h1 tabindex="-1">{job.title}</h1>
