@@ -1,5 +1,5 @@
 #!/usr/bin/env -S python3 -B
-"""In a high-contrast theme, what's picked or marked can be read, and still looks picked.
+"""In a high-contrast theme, all the text can be read, and what's picked or marked still looks it.
 
 A page test can't turn on forced colors.
 """
@@ -10,8 +10,8 @@ from chromium import open_tab
 
 LEAST_CONTRAST = 4.5
 
-# Each piece of text in these elements, and its contrast with the commonest color behind it.
-CONTRASTS = """async (selector, picture) => {
+# Each piece of text that isn't disabled, and its contrast with the commonest color behind it.
+CONTRASTS = """async picture => {
   const bytes = Uint8Array.from(atob(picture), it => it.charCodeAt(0))
   const bitmap = await createImageBitmap(new Blob([bytes]))
   const pen = new OffscreenCanvas(bitmap.width, bitmap.height).getContext("2d", { willReadFrequently: true })
@@ -23,7 +23,7 @@ CONTRASTS = """async (selector, picture) => {
     const range = new Range()
     range.selectNode(text)
     const box = range.getClientRects()[0]
-    if (!box || !text.data.trim() || !text.parentElement.closest(selector)) continue
+    if (!box || !text.data.trim() || text.parentElement.closest(":disabled")) continue
     const pixels = pen.getImageData(box.x, box.y, box.width, box.height).data, counts = new Map()
     for (let at = 0; at < pixels.length; at += 4) {
       const color = pixels.slice(at, at + 3).join()
@@ -51,7 +51,7 @@ HIGHLIGHTS = """selector => {
     style.backgroundColor == highlight || (style.outlineStyle != "none" && style.outlineColor == highlight))
 }"""
 
-PICKED = "[aria-pressed=true], [aria-current]"
+PICKED = "[aria-pressed=true], [aria-current], .marked"
 faults = []
 
 
@@ -62,7 +62,7 @@ def check(tab, when):
         tab.settle()
         tab.run("document.getAnimations().forEach(it => it.finish())")
         picture = tab.call("Page.captureScreenshot")["data"]
-        contrasts = tab.run(f"({CONTRASTS})({json.dumps(PICKED)}, '{picture}')")
+        contrasts = tab.run(f"({CONTRASTS})('{picture}')")
         assert contrasts, f"there's nothing to read {when}"
         faults.extend(
             f"{text} has a contrast of {contrast:.1f} in the {scheme} theme, {when}"
@@ -74,6 +74,15 @@ def check(tab, when):
             faults.append(f"a line looks picked that isn't, in the {scheme} theme, {when}")
 
 
+def click(tab, selector):
+    """Clicks the first match, and leaves the pointer over it."""
+    box = tab.run(f"document.querySelector({json.dumps(selector)}).getBoundingClientRect().toJSON()")
+    at = {"x": box["x"] + box["width"] / 2, "y": box["y"] + box["height"] / 2}
+    for kind in ["mousePressed", "mouseReleased"]:
+        tab.call("Input.dispatchMouseEvent", type=kind, button="left", clickCount=1, **at)
+    tab.settle()
+
+
 with open_tab() as tab:
     # The window is tall enough that nothing has to be scrolled to.
     tab.call("Emulation.setDeviceMetricsOverride", width=1000, height=1600, deviceScaleFactor=1, mobile=False)
@@ -83,6 +92,26 @@ with open_tab() as tab:
     picked = tab.run("[...document.querySelectorAll('.equations [aria-pressed=true]')].map(it => it.textContent)")
     assert picked == ["2x + 6y − 3z = 72", "5x + y − 3z = 0"], picked
     check(tab, "when a hint marks two lines")
+    tab.key("h", "h")
+    for selector in [".own-line .line", ".seam-line .line", ".seams-list .line"]:
+        click(tab, selector)
+        check(tab, f"after a click on {selector}")
+
+    # Each way that a leaf can look, while its entry is being typed and once it's handed in.
+    tab.visit("/panel/1")
+    entries = [(0, "x", "lettered"), (8, "9", "pencil"), (4, "14", "pencil"), (5, "4", "doubtful"),
+               (1, "16", "clashing"), (1, "15", "settled")]
+    for leaf, entry, look in entries:
+        click(tab, f"#leaf-{leaf}")
+        for key in entry:
+            tab.key(key, key)
+        check(tab, f"as {entry} is typed")
+        tab.key("Enter", "\r")
+        assert tab.run(f"document.querySelector('#leaf-{leaf}').matches('.{look}')"), look
+        check(tab, f"with a {look} leaf picked")
+
+    click(tab, "nav a")
+    check(tab, "in the pattern book")
 
 if faults:
     sys.exit("\n".join([*faults, f"{len(faults)} things can't be made out."]))
