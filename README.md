@@ -75,6 +75,7 @@ The proofs say what's true when the code gives an answer. Except where one says 
 - Which commissions are repeats, and that they're passed over. That's compared with the generator on the first 210 of each grade.
 - The keys that make a character in the entry field make it on a leaf too, with Option or AltGr as well, and a shortcut types nothing. That's tried with the events that such keyboards send, and not on real ones.
 - Hint hands in an entry just as moving on does, and the keys work after a dialog as they did before it.
+- In a high-contrast theme, light or dark, text that isn't disabled has a contrast of at least 4.5 to 1, and what's picked or marked has the theme's highlight. That's measured with each kind of line and leaf picked, in Chromium's emulation.
 - How an entry is read, and what the page shows: the sums, equations, measurements and scores, and where the gold and the seams are drawn.
 
 ## Choices where the brief is silent

@@ -77,3 +77,11 @@ svg { position: relative; display: block; width: 100%; height: 100% }
 .sheet.finished { --seam-color: var(--bole); --seam-width: 1.8 }
 .sheet.finished::before { opacity: 1 }
 .leaf:disabled { background: none; color: inherit; opacity: 1; cursor: default }
+
+/* The look would leave a picked leaf our own colors, which need the paper behind them. */
+@media (forced-colors: active) {
+  .leaf[aria-current] { forced-color-adjust: auto; outline-color: Highlight }
+  .leaf[aria-current]:not(.settled) { background: Highlight }
+  .leaf[aria-current] .label { background: Canvas }
+  .leaf.settled { background: none }
+}

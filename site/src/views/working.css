@@ -60,3 +60,12 @@ h3 { margin-top: 0.25rem; border-top: 1px dashed #a9c1ff55 }
 @media (max-width: 22rem) {
   .solving button { font-size: 0.6875rem }
 }
+
+/* The look leaves the colors of a picked line to us, so they have to be the theme's own pair. */
+@media (forced-colors: active) {
+  .line[aria-pressed="true"] { background: Highlight; color: HighlightText; outline-color: HighlightText; outline-offset: -4px }
+  .line[aria-pressed="true"] :is(small, .before, .after) { color: inherit }
+  .equations .line[aria-pressed="true"] { box-shadow: none }
+  .marked { outline: 2px dashed Highlight; outline-offset: -2px }
+  .own-line .icon { background: Canvas }
+}
