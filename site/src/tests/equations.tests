@@ -156,6 +156,26 @@ test "Delete on one of the player's lines rubs out that line, and not the leaf t
   expect player.notice() == "Rubbed out 2x = 60." and player.lines() == carriage_door
 }
 
+fn Player.readings(self) -> List<Text> { @sides.map(side => @reading(side)) }
+
+test "a second Delete, or one on a seam's line, doesn't reach the sketch" {
+  set_time_limit(120s)
+  player = after_hints(20, 22)
+  player.tab.click("Solve for x")
+  readings = player.readings()
+  player.tab.click("3x − 5y = −72")
+  for _ in 0..2 { player.tab.press("delete") }
+  expect player.own_lines() == ["x − 11y = −192"] and player.readings() == readings
+  player.tab.click(masterpiece[0])
+  player.tab.press("delete")
+  expect player.lines() == masterpiece + ["x − 11y = −192"] and player.readings() == readings
+  player.tab.click("Undo")
+  expect player.own_lines() == ["3x − 5y = −72", "x − 11y = −192"]
+  player.tab.click("Leaf 13: x")
+  player.tab.press("delete")
+  expect player.notice() == "Rubbed out x, and everything that was written with it."
+}
+
 fn Player.tab_to(self, target: Str) {
   for _ in 0..40 {
     if @tab.is_focused(target) { return }
