@@ -176,6 +176,62 @@ test "a second Delete, or one on a seam's line, doesn't reach the sketch" {
   expect player.notice() == "Rubbed out x, and everything that was written with it."
 }
 
+// The leaf called x is picked, so a Delete that strays will show.
+fn player_with_two_lines() -> Player {
+  player = after_hints(12, 11)
+  player.tab.click("Leaf 2: x")
+  for letter in ["x", "y"] { player.cancel(letter, carriage_door[0], carriage_door[1]) }
+  player
+}
+
+fn Player.hold_delete(self) {
+  @tab.key_down("delete")
+  for _ in 0..3 { @tab.key_repeat("delete") }
+  @tab.key_up("delete")
+}
+
+test "wherever the focus is in the box, Delete takes no more than the player's line that has it" {
+  set_time_limit(120s)
+  player = player_with_two_lines()
+  readings = player.readings()
+  target = each("Solve for x", "x − 2y = 4", "Cancel x", "4y = 52", "Rub out 2x = 60")
+  staying = player.own_lines().filter(line => not target.ends_with(line))
+  for line in carriage_door { player.tab.click(line) }
+  player.tab.focus(target)
+  player.hold_delete()
+  player.tab.press("delete")
+  expect player.lines() == carriage_door + staying and player.readings() == readings
+}
+
+type Aside = nothing | undo_by_key | undo_by_button | pick_a_seam | tab_onward
+
+test "once a line is rubbed out, Delete does nothing until the player goes to a leaf" {
+  set_time_limit(120s)
+  player = player_with_two_lines()
+  (tab, readings, aside) = (player.tab, player.readings(), each(Aside.all))
+  if each(false, true) { tab.press("delete") } else { tab.click("Rub out 2x = 60") }
+  match aside {
+    :nothing => {}
+    :undo_by_key => tab.press("ctrl+z")
+    :undo_by_button => tab.click("Undo")
+    :pick_a_seam => tab.click(css(".seams-list .line", showing: "Left"))
+    :tab_onward => player.tab_to(css(".seams-list .line", showing: "Left"))
+  }
+
+  lines = player.lines()
+  player.hold_delete()
+  expect player.lines() == lines and player.readings() == readings
+  if each(false, true) { tab.click("Leaf 2: x") } else { tab.focus("Leaf 2: x") }
+  tab.press("delete")
+  expect player.reading(30) == "blank"
+}
+
+test "Delete rubs out one line after another, if the player goes to each" {
+  player = player_with_two_lines()
+  for line in ["2x = 60", "4y = 52"] { player.tab.press_in(line, "delete") }
+  expect player.lines() == carriage_door
+}
+
 fn Player.tab_to(self, target: Str) {
   for _ in 0..40 {
     if @tab.is_focused(target) { return }
