@@ -74,6 +74,7 @@ The proofs say what's true when the code gives an answer. Except where one says 
 - An address goes on meaning the same panel, with the same givens and numbering. That's pinned for the book, and for the first hundred fresh panels of each grade.
 - Which commissions are repeats, and that they're passed over. That's compared with the generator on the first 210 of each grade.
 - The keys that make a character in the entry field make it on a leaf too, with Option or AltGr as well, and a shortcut types nothing. That's tried with the events that such keyboards send, and not on real ones.
+- Delete in the Equations box changes no leaf, however often it's pressed or held.
 - Hint hands in an entry just as moving on does, and the keys work after a dialog as they did before it.
 - In a high-contrast theme, light or dark, text that isn't disabled has a contrast of at least 4.5 to 1, and what's picked or marked has the theme's highlight. That's measured with each kind of line and leaf picked, in Chromium's emulation.
 - How an entry is read, and what the page shows: the sums, equations, measurements and scores, and where the gold and the seams are drawn.
@@ -93,7 +94,8 @@ The proofs say what's true when the code gives an answer. Except where one says 
 - An entry can have up to 300 characters, 999 of each letter, and a number up to 99,999. Writing one letter in terms of others is refused if it would take any leaf past that. A leaf's true side isn't refused for size or for fractions.
 - The limits hold at each step of an entry's arithmetic, and each division has to be exact, so `1/2*30` is refused. They hold for a line of yours once it's gathered, and not for a seam's line. The page's own working on the equations has no limit.
 - A seam whose equation only repeats the others has no line. The notice quotes a seam's equation ungathered.
-- Picking a third line lets the first go, and picking a line again lets it go. A move or another leaf clears the picks. Delete on a line of yours rubs out that line. A seam's new line is brought into view, as yours is.
+- Picking a third line lets the first go, and picking a line again lets it go. A move or another leaf clears the picks. A seam's new line is brought into view, as yours is.
+- Delete on a line of yours rubs out that line, and anywhere else in the Equations box it does nothing. Once a line is rubbed out, Delete leaves the leaves alone, even after Undo, until you go to one or make another move.
 - A hint takes the shortest way that it finds to a line with one letter. It tries every order of getting rid of letters from the seams' lines, skipping the lines that you've made already, and any two lines that finish in one step. If all of those pass the limits, it says "Work it out", though a longer way round might exist. That has been seen only after amounts that were made outlandish on purpose.
 - No panel has four leaves meeting at a point, where a sketch couldn't show which seam runs through.
 - An unsolved leaf that would be drawn under a fortieth of the sheet's width is widened to that, and the rest straightens round it. The pull is cut short only where widening might take the drawing further from true, for all that the settled sides can tell. Settled leaves get no such room.

@@ -34,6 +34,12 @@ pub helper keyboard(sitting: session) {
 
     shortcut = @listener.press(event, commands) else return
 
+    // After a line has gone, Delete waits for the player to go to a leaf, and Undo isn't going there.
+    if sitting.has_rubbed_out_line and shortcut is :rub_out | :undo {
+      if shortcut == :undo { sitting.undo() }
+      return
+    }
+
     // A key that's held a moment too long mustn't give the whole panel away.
     if shortcut != :hint or not event.repeat { run(shortcut) }
     return_to_leaf(event)

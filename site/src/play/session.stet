@@ -29,6 +29,9 @@ pub helper session(job: Job) {
   // The line that the last move made or brought to light.
   pub var new_line: Amount? = none
 
+  // This lasts until the player goes to a leaf or makes another move.
+  pub var has_rubbed_out_line = false
+
   // A notice or a hint stands only for as long as nothing else is played, here or in another tab.
   var notice: (Notice, List<Move>)? = none
   var hinted: (Hint, List<Move>)? = none
@@ -86,6 +89,7 @@ pub helper session(job: Job) {
 
   // Moving on hands in whatever was typed, as it would in a spreadsheet.
   pub fn select(leaf: Int) {
+    @has_rubbed_out_line = false
     if @selected == leaf { return }
     if @draft.is_blank() { @notice = none } else { submit() }
     turn_to(leaf)
@@ -185,6 +189,7 @@ pub helper session(job: Job) {
     if move.work is none { @typed = "" }
     (@picks, @picked_seam) = ([], seam_behind(outcome, @game, after))
     @new_line = line_added(outcome, @game, after)
+    @has_rubbed_out_line = outcome is :worked(:rub_out(_))
     progress.add_move(job, move)
     say(report)
     none

@@ -226,6 +226,13 @@ test "once a line is rubbed out, Delete does nothing until the player goes to a 
   expect player.reading(30) == "blank"
 }
 
+test "Delete does nothing after a click on the box itself" {
+  player = player_with_two_lines()
+  player.tab.click(css(".equations h2"))
+  player.tab.press("delete")
+  expect player.reading(30) == "x" and player.own_lines().size == 2
+}
+
 test "Delete rubs out one line after another, if the player goes to each" {
   player = player_with_two_lines()
   for line in ["2x = 60", "4y = 52"] { player.tab.press_in(line, "delete") }

@@ -31,7 +31,7 @@ small { color: var(--muted-foreground); font-size: 0.8125rem }
 .term { white-space: nowrap }
 .own { padding: 0 0.3em; border: 1px solid; border-radius: 3px }
 
-.equations { padding: 0.375rem 0.625rem 0.5rem; border: 1px solid #a9c1ff55; border-radius: var(--radius); background: #23469c2e }
+.equations { padding: 0.375rem 0.625rem 0.5rem; border: 1px solid #a9c1ff55; border-radius: var(--radius); background: #23469c2e; outline: none }
 .equations .line { grid-template-columns: 1fr; padding-inline: 1.875rem; text-align: center; outline-offset: -2px }
 .equations .line[aria-pressed="true"] { box-shadow: inset 0 0 0 1px var(--gold) }
 .equations .sum { font-size: 1.25rem }

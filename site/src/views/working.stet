@@ -70,8 +70,9 @@ pub view Equations(sitting: session) {
 
   if @found.is_empty() { return }
 
-  // A space presses a button here, and isn't added to an entry that's under way.
-  <section class="equations" on.keydown={if event.key == " " { event.stop_propagation() }}>
+  // A space presses a button here, and isn't added to an entry that's under way. Nor does Delete
+  // go on to rub out the leaf that's picked.
+  <section class="equations" tabindex="-1" on.keydown={if event.key is " " | "Delete" { event.stop_propagation() }}>
     <header>
       <h2>
         if sitting.lines.size == 1 { "Equation" } else { "Equations" }
@@ -118,15 +119,7 @@ view SeamLine(sitting: session, equation: Equation, at: Int) {
 }
 
 view OwnLine(sitting: session, line: Amount, at: Int) {
-  // Delete would otherwise rub out the leaf that's picked.
-  <div
-    class="own-line"
-    on.keydown={
-      if event.key != "Delete" { return }
-      event.stop_propagation()
-      sitting.rub_out_line(line)
-    }
-  >
+  <div class="own-line" on.keydown={if event.key == "Delete" { sitting.rub_out_line(line) }}>
     <Line sitting={sitting} line={line} at={at}/>
     <button
       class="ghost small icon"
