@@ -64,7 +64,7 @@ The proofs say what's true when the code gives an answer. Except where one says 
 - With Square up off, on the book and over a hundred fresh panels, from one given or two, each settled side brings the seams closer to their true places, taken all together and allowing for scale. One leaf may get worse while the whole gets better, and a side that the drawing fits already makes no difference. Otherwise the drawing stands still only while some leaf has no room to spare, and it never gets further from true. The last side makes the drawing true.
 - With it on, on the book and sixty fresh panels, each settled in three orders, the same leaves meet and the panel stays on the sheet. The settled leaves are square and to one scale whenever a slower model finds that the room allows it. Otherwise some unsolved leaf is down to its least room, and they're still nearer to square than in the sketch, taken all together.
 - Square up leaves the picked leaf, the picked lines, an entry and Show me alone, is off when it should be, and leaves no trace on the sketch or the pattern book.
-- The middle of an unsolved leaf picks that leaf, and the smallest can be pressed beyond its edges. That's worked out for every stage of eighty panels on the smallest sheet, with Square up on and off, and tapped through eight games in Chromium.
+- The middle of an unsolved leaf picks that leaf, and the smallest, if it's tiny, can be pressed beyond its edges. That's worked out for every stage of eighty panels on the smallest sheet, with Square up on and off, and tapped through eight games in Chromium.
 - A right amount in letters is accepted, and a letter or a leaf in letters can be solved just when the equations fix it. That's compared over 4,000 games with a player who chooses letters at random, and writes one in terms of others. The hints finish from partway through such games.
 - How a line is gathered, what combining gives and when it's refused, and which lines stay after a move. That's compared over 1,000 games with a player who does the same algebra by slower means.
 - At most six hints reach a line with one letter, whatever lines have been made, and they give up only where schoolbook elimination would pass the limits too.

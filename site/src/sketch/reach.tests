@@ -54,7 +54,7 @@ fn check_presses(rects: [Rect], settled: [Settled]) {
 
   smallest = unsolved.min_by(leaf => rects[leaf].width * rects[leaf].height) else return
   Rect { width, height, .. } = rects[smallest]
-  if max(width, height) > 60.0 { return }
+  if min(width, height) >= 60.0 { return }
   expect pressed_around(rects, reaches, smallest, width / 2.0 - 1.0, height / 2.0 - 1.0)
     .all(it => it == smallest)
   expect pressed_around(rects, reaches, smallest, width / 2.0 + 7.0, height / 2.0 + 7.0)
