@@ -34,7 +34,8 @@ pub helper keyboard(sitting: session) {
 
     shortcut = @listener.press(event, commands) else return
 
-    // After a line has gone, Delete waits for the player to go to a leaf, and Undo isn't going there.
+    // Once a line has gone, Delete waits for the player to go to a leaf. So Undo leaves the focus
+    // where it is, since moving it to the leaf would count as that.
     if sitting.has_rubbed_out_line and shortcut is :rub_out | :undo {
       if shortcut == :undo { sitting.undo() }
       return

@@ -72,7 +72,11 @@ pub view Equations(sitting: session) {
 
   // A space presses a button here, and isn't added to an entry that's under way. Nor does Delete
   // go on to rub out the leaf that's picked.
-  <section class="equations" tabindex="-1" on.keydown={if event.key is " " | "Delete" { event.stop_propagation() }}>
+  <section
+    class="equations"
+    tabindex="-1"
+    on.keydown={if event.key is " " | "Delete" { event.stop_propagation() }}
+  >
     <header>
       <h2>
         if sitting.lines.size == 1 { "Equation" } else { "Equations" }
