@@ -2,7 +2,7 @@ import test_tabs { BrowserTab, css, open_tab }
 import ../puzzles/book { patterns }
 import ../puzzles/fresh { fresh_puzzle }
 import ../puzzles/grade { Grade }
-import ./steps { finish_by_hints, open_panel }
+import ./steps { finish_by_hints, open_commission, open_panel }
 
 with test_tabs
 
@@ -34,9 +34,9 @@ test "the front page has the first panel that's unfinished, and keeps it when it
 }
 
 test "a commission is waiting where it was left, and another follows it" {
-  tab = open_tab("/fresh/journeyman/1")
-  tab.click("Hint")
-  tab.click("Show me")
+  player = open_commission(:journeyman, 1)
+  player.follow_hints(1)
+  tab = player.tab
   tab.click("Pattern book")
   tab.click(css(".fresh", showing: "Under way"))
   expect tab.texts(css(".lettered")) == ["x"]

@@ -1,6 +1,6 @@
-import test_tabs { BrowserTab, css, open_tab, wait }
+import test_tabs { BrowserTab, css, wait }
 import ../rules/plan { indexes }
-import ./steps { Player, finish_by_hints, open_panel }
+import ./steps { Player, finish_by_hints, open_commission, open_panel }
 
 with test_tabs
 
@@ -118,12 +118,9 @@ fn percent(style: Str, property: Str) -> F64 {
 
 test "settled leaves don't squeeze an unsolved one to a sliver, and the end is still true" {
   set_time_limit(120s)
-  tab = open_tab("/fresh/gilder/5")
-  for _ in 0..15 {
-    tab.click("Hint")
-    tab.click("Show me")
-  }
-
+  player = open_commission(:gilder, 5)
+  player.follow_hints(15)
+  tab = player.tab
   wait(3s)
   expect tab.texts(css(".tally")) == ["8 of 16 gilded"]
   expect tab.name_of(css("#leaf-9")) == "Leaf 10: 3y + 10"

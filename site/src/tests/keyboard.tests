@@ -1,5 +1,4 @@
-import test_tabs { css, open_tab }
-import ../rules/samples { nine_sides }
+import test_tabs { css }
 import ./steps { Player, open_panel }
 
 with test_tabs
@@ -61,7 +60,7 @@ type Doing = nothing | typing_on_leaf | typing_in_field
 type Closing = button | escape | click_outside
 
 fn player_who_is(doing: Doing, browser: Str) -> Player {
-  player = Player { tab: open_tab("/panel/1", browser: browser), sides: nine_sides }
+  player = open_panel(1, browser: browser)
   if doing != :nothing { player.press_all(["right", "right", "1"]) }
   if doing == :typing_in_field { player.tab.focus("Side of the leaf") }
   player

@@ -1,4 +1,4 @@
-import test_tabs { css, open_tab, wait }
+import test_tabs { css, wait }
 import ../rules/plan { indexes }
 import ./steps { Player, open_panel }
 
@@ -30,11 +30,6 @@ fn Player.drawing(self) -> (Text?, List<(F64, F64)>) {
   (@seam_path(), sizes)
 }
 
-// Someone in another browser, who never touches the switch.
-fn Player.twin(self) -> Player {
-  Player { tab: open_tab(@tab.address(), browser: "another"), sides: @sides }
-}
-
 test "the switch squares the givens, isn't a move, and puts every leaf back when it's off" {
   player = open_panel(1)
   rough = player.drawing()
@@ -55,7 +50,7 @@ test "the squares follow each move and each Undo, and leave no trace on the sket
   player.tab.click("Undo")
   expect player.has_squares([7, 8, 1])
   player.tab.click("Square up")
-  twin = player.twin()
+  twin = open_panel(1, browser: "another")
   twin.write(1, "1")
   expect player.drawing() == twin.drawing()
 }
@@ -112,7 +107,7 @@ test "the switch keeps the picked leaf and the entry, and a finished panel is as
   player.tab.click("Write")
   expect player.reading(15) == "15" and player.has_squares([7, 8, 15])
 
-  twin = player.twin()
+  twin = open_panel(1, browser: "another")
   twin.write(15, "7+8")
   for side in [1, 9, 10, 4, 14, 18] {
     for one in [player, twin] { one.write(side, "{side}") }

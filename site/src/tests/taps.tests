@@ -1,22 +1,11 @@
 // Which leaf a finger or the mouse picks, on screens so small that the leaves' buttons overlap.
-import test_tabs { open_blank_tab }
+import test_tabs
 import ../play/hints { next_hint }
 import ../play/job { Job, Source }
 import ../rules/game { Game }
-import ./steps { Player }
+import ./steps { Player, Screen, open_job }
 
 with test_tabs
-
-data Screen { width: Int, height: Int, is_touch: Bool = true }
-
-fn open_on(screen: Screen, source: Source) -> Player {
-  tab = open_blank_tab()
-  if screen.is_touch { tab.add_touch_screen() }
-  tab.resize(screen.width, screen.height)
-  tab.set_reduced_motion(true)
-  tab.visit("/{source.key()}")
-  Player { tab, sides: Job.of(source).puzzle.panel.answer() }
-}
 
 // A leaf's button has the same middle as the leaf.
 fn Player.pick(self, side: Int, screen: Screen) {
@@ -39,7 +28,7 @@ test "on a phone that's held sideways, an entry goes on the sliver that was tapp
     Screen { width: 640, height: 360 },
     Screen { width: 640, height: 400, is_touch: false },
   )
-  player = open_on(screen, :book(3))
+  player = open_job(:book(3), screen: screen)
   for side in [15, 11, 4, 7, 3] {
     expect player.reading(3) == "blank"
     player.pick(side, screen)
@@ -53,7 +42,7 @@ test "on a phone that's held sideways, an entry goes on the sliver that was tapp
 test "two small leaves side by side can each be tapped" {
   set_time_limit(240s)
   screen = each(Screen { width: 640, height: 360 }, Screen { width: 320, height: 568 })
-  player = open_on(screen, :book(20))
+  player = open_job(:book(20), screen: screen)
   player.follow_hints(25)
   expect player.tab.is_visible("Leaf 15: z − 9")
   for _ in 0..2 {
@@ -79,7 +68,7 @@ test "the middle of each unsolved leaf picks it, whenever the hints have moved t
   set_time_limit(300s)
   at = each(0..sources.size)
   (source, screen) = (sources[at], screens[at % screens.size])
-  player = open_on(screen, source)
+  player = open_job(source, screen: screen)
   var game = Game(Job.of(source).puzzle), settled = 0
   while next_hint(game) is some(hint) {
     if game.settled.size > settled {

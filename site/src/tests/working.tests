@@ -1,4 +1,4 @@
-import test_tabs { css, open_tab }
+import test_tabs { css }
 import ./steps { Player, finish_by_hints, open_panel }
 
 with test_tabs
@@ -122,7 +122,7 @@ test "however the player moves on, they're told of their entry just as Write wou
   set_time_limit(120s)
   entry = each("2x-", "0", "11", "2x-8")
   player = open_panel(1)
-  writer = Player { tab: open_tab("/panel/1", browser: "another"), sides: player.sides }
+  writer = open_panel(1, browser: "another")
   for (side, earlier) in [(9, "x"), (1, "x-8")] {
     player.write(side, earlier)
     writer.write(side, earlier)
@@ -154,7 +154,7 @@ test "Hint does just what moving on and then asking would, and keeps the reason 
     ("100000", true),
   )
   player = open_panel(1)
-  mover = Player { tab: open_tab("/panel/1", browser: "another"), sides: player.sides }
+  mover = open_panel(1, browser: "another")
   for one in [player, mover] {
     for (side, earlier) in [(9, "x"), (1, "x-8")] { one.write(side, earlier) }
     one.tab.click(one.leaf(10))
