@@ -48,13 +48,9 @@ test "a commission is waiting where it was left, and another follows it" {
 
 // The generator works in floats, so this pins it in the page's own JavaScript too.
 test "a commission's address opens the same panel as ever, and its saved game plays on" {
-  tab = open_tab("/fresh/apprentice/2")
-  tab.store(
-    :local,
-    "gold-leaf",
-    `{"records":{"fresh/apprentice/2":{"moves":[{"leaf":5,"entry":"25"}]}}}`,
-  )
-  tab.reload()
+  player = open_commission(:apprentice, 2)
+  player.reload_with(`{"records":{"fresh/apprentice/2":{"moves":[{"leaf":5,"entry":"25"}]}}}`)
+  tab = player.tab
   expect tab.texts(css(".leaf")) == ["", "", "", "", "6", "25", "", "19", "", "", ""]
   expect tab.texts(css(".tally")) == ["3 of 11 gilded"]
 

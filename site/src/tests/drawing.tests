@@ -4,15 +4,10 @@ import ./steps { Player, finish_by_hints, open_commission, open_panel }
 
 with test_tabs
 
-fn Player.gold(self, position: Int, attribute: Str) -> F64 {
-  text = @tab.attribute(css(".gold:nth-of-type({position}) .metal"), attribute) else ""
-  text.to_float() else panic("that leaf isn't in gold")
-}
-
 test "the finished drawing has every square at its true size and place" {
   player = open_panel(1)
   for side in [15, 1, 9, 10, 4, 14, 18] { player.write(side, "{side}") }
-  wait(2s)
+  gold = player.gold()
 
   // The panel is 33 by 32, and is centered in a sheet of 1000 by 840 with margins of 46.
   unit = 748.0 / 32.0
@@ -21,10 +16,10 @@ test "the finished drawing has every square at its true size and place" {
     (14, 0, 18), (18, 0, 0),
   ]
   for at, (side, left, top) in squares {
-    expect (player.gold(at + 1, "width") - F64(side) * unit).abs() < 0.1
-    expect (player.gold(at + 1, "height") - F64(side) * unit).abs() < 0.1
-    expect (player.gold(at + 1, "x") - 500.0 - (F64(left) - 16.5) * unit).abs() < 0.1
-    expect (player.gold(at + 1, "y") - 46.0 - F64(top) * unit).abs() < 0.1
+    expect (gold[at].width - F64(side) * unit).abs() < 0.1
+    expect (gold[at].height - F64(side) * unit).abs() < 0.1
+    expect (gold[at].x - 500.0 - (F64(left) - 16.5) * unit).abs() < 0.1
+    expect (gold[at].y - 46.0 - F64(top) * unit).abs() < 0.1
   }
 }
 
@@ -38,14 +33,6 @@ test "only a settled side moves the sketch, and not a letter or a guess that hap
   player.write(15, "15")
   wait(2s)
   expect player.seam_path() != rough
-}
-
-// The outlines that the pattern book draws for its first panel.
-fn Player.pictured(self) -> Text? {
-  @tab.click("Pattern book")
-  path = @tab.attribute(css(`.pattern[href="/panel/1"] .seams:not(.faint)`), "d")
-  @tab.back()
-  path
 }
 
 test "the pattern book pictures a panel just as its sketch stands, and no truer" {

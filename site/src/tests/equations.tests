@@ -9,8 +9,6 @@ fn after_hints(panel: Int, moves: Int) -> Player {
   player
 }
 
-fn Player.lines(self) -> List<Text> { @tab.texts(css(".equations .sum")) }
-
 fn Player.ungathered(self) -> List<Text> { @tab.texts(css(".ungathered")) }
 
 test "picking a seam's line marks the seam, and shows its equation ungathered" {
@@ -133,7 +131,7 @@ test "making or rubbing out a line leaves a half-typed entry alone, by pointer o
   set_time_limit(120s)
   player = after_hints(12, 11)
   player.tab.click(player.leaf(43))
-  for key in ["4", "+"] { player.tab.press(key) }
+  player.type_keys("4+")
   key = each(none, some("space"), some("enter"))
   for target in carriage_door + ["Cancel x", "Rub out 4y = 52"] {
     if key is some(pressed) {
@@ -164,7 +162,7 @@ test "a second Delete, or one on a seam's line, doesn't reach the sketch" {
   player.tab.click("Solve for x")
   readings = player.readings()
   player.tab.click("3x − 5y = −72")
-  for _ in 0..2 { player.tab.press("delete") }
+  player.press_times("delete", 2)
   expect player.own_lines() == ["x − 11y = −192"] and player.readings() == readings
   player.tab.click(masterpiece[0])
   player.tab.press("delete")
@@ -239,15 +237,6 @@ test "Delete rubs out one line after another, if the player goes to each" {
   expect player.lines() == carriage_door
 }
 
-fn Player.tab_to(self, target: Str) {
-  for _ in 0..40 {
-    if @tab.is_focused(target) { return }
-    @tab.press("tab")
-  }
-
-  panic("the Tab key never got there")
-}
-
 test "lines can be combined by the keyboard alone, and that's still flawless" {
   set_time_limit(120s)
   player = open_panel(12)
@@ -263,7 +252,7 @@ test "lines can be combined by the keyboard alone, and that's still flawless" {
   }
 
   expect player.tab.is_focused("4y = 52")
-  for key in "y=52/4".chars { player.tab.press("{key}") }
+  player.type_keys("y=52/4")
   player.tab.press("enter")
   player.write(30, "30")
   expect player.tab.texts(css(".result h2")) == ["Flawlessly gilded"]
@@ -283,8 +272,7 @@ test "two tabs share their lines, and a pick lapses when the other tab takes its
 test "a game that was saved before there were lines opens as it was left, and takes them" {
   player = open_panel(1)
   moves = `{"leaf":7,"entry":"x"},{"leaf":8,"entry":"y"},{"leaf":6,"entry":"x+y"}`
-  player.tab.store(:local, "gold-leaf", `{"records":{"panel/1":{"moves":[` + moves + "]}}}")
-  player.tab.reload()
+  player.reload_with(`{"records":{"panel/1":{"moves":[` + moves + "]}}}")
   expect player.reading(10) == "x + y" and player.lines() == ["x = 1", "x − y = −8"]
   player.cancel("x", "x = 1", "x − y = −8")
   player.tab.reload()

@@ -28,7 +28,7 @@ const icon_moves: List<(Int, Text)> = [
 test "solving the letter lays the rest of the gold one leaf at a time" {
   player = open_panel(6)
   for (side, entry) in icon_moves { player.write(side, entry) }
-  expect player.tab.texts(css(".equations .sum")) == ["9x = 63"]
+  expect player.lines() == ["9x = 63"]
   player.write(7, "7")
   expect player.tab.count(css(".gold")) == 3
   wait(3s)

@@ -3,10 +3,6 @@ import ./steps { Player, open_panel }
 
 with test_tabs
 
-fn Player.press_all(self, keys: [Str]) {
-  for key in keys { @tab.press(key) }
-}
-
 test "a panel can be played by the keyboard alone" {
   player = open_panel(1)
   player.press_all(["right", "right", "7", "space", "+", "space", "8", "enter"])

@@ -13,7 +13,7 @@ const entries: List<(Int, Text)> = [
 fn Player.check_plays_on(self) {
   expect @tab.texts(css(".lettered")).size == 8
     and @reading(54) == "431x + 696w + 14791 − 993y − 513z"
-  expect @tab.count(css(".equations .sum")) == 4 and not @notice().is_empty()
+  expect @lines().size == 4 and not @notice().is_empty()
   expect [css(".keypad"), "Undo", "Start over", "Solve for w"].all(name => @tab.is_visible(name))
   finish_by_hints(@tab)
   expect @tab.texts(css(".leaf")) == ["44", "26", "41", "11", "15", "7", "4", "3", "57", "54"]
@@ -38,7 +38,6 @@ const saved = """
 test "a game that was saved with those eight amounts opens, and can be played on" {
   set_time_limit(120s)
   player = open_panel(3)
-  player.tab.store(:local, "gold-leaf", saved)
-  player.tab.reload()
+  player.reload_with(saved)
   player.check_plays_on()
 }

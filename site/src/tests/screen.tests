@@ -131,10 +131,10 @@ test "a new line is brought into view, whether a seam, a hint or the player made
   tab.set_reduced_motion(true)
   tab.resize(390, 600)
   window = BoundingBox { x: 0.0, y: 0.0, width: 390.0, height: 600.0 }
-  for _ in 0..40 { tab.press("h") }
+  player.press_times("h", 40)
   expect holds(window, tab.bounding_box("2x + 6y − 3z = 72"))
   for made in 3..6 {
-    for _ in 0..2 { tab.press("h") }
+    player.press_times("h", 2)
     expect holds(window, tab.bounding_box(css("#line-{made}")))
   }
 

@@ -1,43 +1,31 @@
 import test_tabs { css, wait }
 import ../rules/plan { indexes }
+import ../sketch/canvas { Rect }
 import ./steps { Player, open_panel }
 
 with test_tabs
 
-// The width and height of each leaf in gold, in the order in which they were laid, once the glide
-// has ended. The sheet is 1000 wide.
-fn Player.gold_sizes(self) -> List<(F64, F64)> {
-  wait(2s)
-  List.filled_by(@tab.count(css(".gold")), at => {
-    metal = css(".gold:nth-of-type({at + 1}) .metal")
-    sizes =
-      ["width", "height"].map(name => @tab.attribute(metal, name)?.to_float() else panic("no size"))
-    (sizes[0], sizes[1])
-  })
-}
-
 fn Player.has_squares(self, sides: [Int]) -> Bool {
-  sizes = @gold_sizes()
-  scale = sizes.sum(size => size.0) / F64(sides.sum())
-  sizes.size == sides.size and indexes(sides.size).all(at => {
-    (sizes[at].0 - F64(sides[at]) * scale).abs() < 1.0
-      and (sizes[at].1 - F64(sides[at]) * scale).abs() < 1.0
+  gold = @gold()
+  scale = gold.sum(leaf => leaf.width) / F64(sides.sum())
+  gold.size == sides.size and indexes(sides.size).all(at => {
+    (gold[at].width - F64(sides[at]) * scale).abs() < 1.0
+      and (gold[at].height - F64(sides[at]) * scale).abs() < 1.0
   })
 }
 
-fn Player.drawing(self) -> (Text?, List<(F64, F64)>) {
-  sizes = @gold_sizes()
-  (@seam_path(), sizes)
-}
+data Drawing { gold: List<Rect>, seams: Text? }
+
+fn Player.drawing(self) -> Drawing { Drawing { gold: @gold(), seams: @seam_path() } }
 
 test "the switch squares the givens, isn't a move, and puts every leaf back when it's off" {
   player = open_panel(1)
   rough = player.drawing()
-  expect rough.1[0].0 > rough.1[0].1 and not player.tab.is_checked("Square up")
+  expect rough.gold[0].width > rough.gold[0].height and not player.tab.is_checked("Square up")
   player.tab.click("Square up")
   expect player.tab.is_checked("Square up") and player.has_squares([7, 8])
   expect player.tally() == "2 of 9 gilded" and player.tab.is_disabled("Undo")
-  expect player.tab.stored(:local, "gold-leaf") is none
+  expect player.saved() is none
   player.tab.click("Square up")
   expect not player.tab.is_checked("Square up") and player.drawing() == rough
 }
@@ -67,33 +55,24 @@ test "neither a letter nor a number in pencil is squared, whether it's right or 
   expect player.drawing() == squared
 }
 
-fn Player.pictured(self, number: Int) -> Text? {
-  @tab.click("Pattern book")
-  @tab.attribute(css(".pattern[href=\"/panel/{number}\"] .seams:not(.faint)"), "d")
-}
-
 test "the keyboard works the switch, which counts no hint and stays out of the pattern book" {
   set_time_limit(120s)
   player = open_panel(16)
-  for _ in 0..26 { player.tab.press("h") }
+  player.press_times("h", 26)
   sketch = player.drawing()
-  saved = player.tab.stored(:local, "gold-leaf")
-  for _ in 0..10 {
-    if not player.tab.is_focused("Square up") { player.tab.press("tab") }
-  }
-
+  saved = player.saved()
+  player.tab_to("Square up", within: 10)
   player.tab.press(each("space", "enter"))
   expect player.has_squares([8, 68, 60, 52])
-  expect player.tab.stored(:local, "gold-leaf") == saved and (saved else "").contains(`"hints":13`)
-  expect player.pictured(16) == sketch.0
-  player.tab.click(css(`.pattern[href="/panel/16"]`))
+  expect player.saved() == saved and (saved else "").contains(`"hints":13`)
+  expect player.pictured() == sketch.seams
   expect not player.tab.is_checked("Square up") and player.drawing() == sketch
 }
 
 test "the switch keeps the picked leaf and the entry, and a finished panel is as it would be" {
   player = open_panel(1)
   player.tab.click(player.leaf(15))
-  for key in ["7", "+"] { player.tab.press(key) }
+  player.type_keys("7+")
   if each(false, true) {
     player.tab.press_in("Square up", "space")
   } else {
@@ -115,7 +94,7 @@ test "the switch keeps the picked leaf and the entry, and a finished panel is as
 
   expect player.drawing() == twin.drawing()
   expect player.tab.is_visible("Flawlessly gilded") and not player.tab.is_visible("Square up")
-  expect player.tab.stored(:local, "gold-leaf") == twin.tab.stored(:local, "gold-leaf")
+  expect player.saved() == twin.saved()
   player.tab.click("Next panel")
   expect not player.tab.is_checked("Square up")
 }
@@ -124,11 +103,11 @@ test "after a click on the switch or its words, the keys go on with the entry" {
   player = open_panel(1)
   player.tab.resize(1280, 800)
   player.tab.click(player.leaf(15))
-  for key in ["1", "5"] { player.tab.press(key) }
+  player.type_keys("15")
   player.tab.point_at(css(".square-up"), each(10.0, 80.0), 10.0)
   player.tab.pointer_down()
   player.tab.pointer_up()
-  for key in ["space", "enter"] { player.tab.press(key) }
+  player.press_all(["space", "enter"])
   expect player.reading(15) == "15" and player.tab.is_checked("Square up")
 }
 
@@ -161,7 +140,7 @@ test "the switch is off whenever a panel is opened or started over" {
   }
 
   expect not player.tab.is_checked("Square up")
-  expect player.gold_sizes()[0].0 > 1.1 * player.gold_sizes()[0].1
+  expect player.gold()[0].width > 1.1 * player.gold()[0].height
 }
 
 test "the squares glide into place, unless the player has asked for less motion" {
@@ -172,7 +151,7 @@ test "the squares glide into place, unless the player has asked for less motion"
   player.tab.click("Square up")
   wait(200ms)
   early = player.seam_path()
-  expect early != rough and (player.drawing().0 == early) == is_still
+  expect early != rough and (player.drawing().seams == early) == is_still
 }
 
 test "How to play mentions the switch" {

@@ -1,7 +1,8 @@
 // Steps that the page tests share. They name a leaf by its true side, since no two are alike.
-import test_tabs { BrowserTab, css, open_blank_tab }
+import test_tabs { BrowserTab, css, open_blank_tab, wait }
 import ../play/job { FreshNumber, Job, Source }
 import ../puzzles/grade { Grade }
+import ../sketch/canvas { Rect }
 
 pub data Player { tab: BrowserTab, sides: List<Int> }
 
@@ -39,6 +40,28 @@ pub fn Player.write(self, side: Int, entry: Str) {
   @tab.click("Write")
 }
 
+pub fn Player.press_all(self, keys: [Str]) {
+  for key in keys { @tab.press(key) }
+}
+
+pub fn Player.press_times(self, key: Str, times: Int) {
+  for _ in 0..times { @tab.press(key) }
+}
+
+// Presses the key for each character, wherever the focus is.
+pub fn Player.type_keys(self, text: Str) {
+  for key in text.chars { @tab.press("{key}") }
+}
+
+pub fn Player.tab_to(self, target: Str, within: Int = 40) {
+  for _ in 0..within {
+    if @tab.is_focused(target) { return }
+    @tab.press("tab")
+  }
+
+  panic("the Tab key never got there")
+}
+
 // What a screen reader says is on the leaf.
 pub fn Player.reading(self, side: Int) -> Text {
   (@tab.name_of(@leaf(side)).cut(':').1 else "").trim()
@@ -48,7 +71,41 @@ pub fn Player.notice(self) -> Text { @tab.texts(css(".notice")).join("") }
 
 pub fn Player.tally(self) -> Text { @tab.texts(css(".tally")).join("") }
 
+// All the lines in the Equations box.
+pub fn Player.lines(self) -> List<Text> { @tab.texts(css(".equations .sum")) }
+
+pub fn Player.saved(self) -> Text? { @tab.stored(:local, "gold-leaf") }
+
+// Opens the page again, in a browser that has saved just this text.
+pub fn Player.reload_with(self, saved: Str) {
+  @tab.store(:local, "gold-leaf", saved)
+  @tab.reload()
+}
+
 pub fn Player.seam_path(self) -> Text? { @tab.attribute(css(".seams:not(.faint)"), "d") }
+
+// The seams on this panel's card in the pattern book. The player comes back by that card.
+pub fn Player.pictured(self) -> Text? {
+  card = ".pattern[href=\"{@tab.address()}\"]"
+  @tab.click("Pattern book")
+  path = @tab.attribute(css("{card} .seams:not(.faint)"), "d")
+  @tab.click(css(card))
+  path
+}
+
+// The leaves in gold, in the order in which they were laid, once the glide has ended. The sheet is
+// 1000 by 840.
+pub fn Player.gold(self) -> List<Rect> {
+  wait(2s)
+  List.filled_by(@tab.count(css(".gold")), at => {
+    metal = css(".gold:nth-of-type({at + 1}) .metal")
+    measures = ["x", "y", "width", "height"].map(name => {
+      @tab.attribute(metal, name)?.to_float() else panic("the gold has no such measure")
+    })
+
+    Rect { x: measures[0], y: measures[1], width: measures[2], height: measures[3] }
+  })
+}
 
 pub fn Player.follow_hints(self, moves: Int) {
   for _ in 0..moves { follow_hint(@tab) }

@@ -83,6 +83,6 @@ test "the middle of each unsolved leaf picks it, whenever the hints have moved t
     }
 
     _ = game.play(hint.move())
-    for _ in 0..2 { player.tab.press("h") }
+    player.press_times("h", 2)
   }
 }

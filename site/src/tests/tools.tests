@@ -35,7 +35,7 @@ test "a hint looks past a wrong pencil mark, and drops an entry that is refused"
 test "Hint hands in what's typed, as a move of its own, and counts one hint" {
   player = open_panel(1)
   player.tab.click(player.leaf(15))
-  for key in ["1", "5"] { player.tab.press(key) }
+  player.type_keys("15")
   if each(false, true) { player.tab.press("h") } else { player.tab.click("Hint") }
   expect player.reading(15) == "15" and player.tally() == "3 of 9 gilded"
   expect player.notice() == "The marked seam gives this leaf: 7 + ? = 8."
@@ -64,7 +64,7 @@ test "no hint is given or counted if what Hint hands in finishes the panel" {
   last = each(9, 18)
   for side in [15, 1, 9, 10, 4, 14, 18].filter(it => it != last) { player.write(side, "{side}") }
   player.tab.click(player.leaf(last))
-  for key in "{last}".chars { player.tab.press("{key}") }
+  player.type_keys("{last}")
   if each(false, true) { player.tab.press("h") } else { player.tab.click("Hint") }
   expect player.tab.texts(css(".result h2")) == ["Flawlessly gilded"]
 }

@@ -5,8 +5,6 @@ with test_tabs
 
 fn Player.seams(self) -> List<Text> { @tab.texts(css(".seams-list .sum")) }
 
-fn Player.equations(self) -> List<Text> { @tab.texts(css(".equations .sum")) }
-
 test "a leaf's four seams are written out, and the one that gives it is marked on the sketch" {
   player = open_panel(1)
   expect player.tab.count(css(".bars rect")) == 0
@@ -31,10 +29,10 @@ test "a letter is named, carried to an equation and solved" {
   player.write(9, "x")
   player.write(10, "2x - 8")
   expect player.reading(9) == "x" and player.reading(10) == "2x − 8, in pencil"
-  expect player.equations() == []
+  expect player.lines() == []
   player.write(1, "x - 8")
   expect player.notice() == "That closes a seam, which gives you an equation: x − 1 = 8."
-  expect player.equations() == ["x = 9"] and player.reading(10) == "2x − 8"
+  expect player.lines() == ["x = 9"] and player.reading(10) == "2x − 8"
 
   player.write(9, "7")
   expect player.notice() == "That doesn't agree with the seams. Check your working."
@@ -44,18 +42,18 @@ test "a letter is named, carried to an equation and solved" {
   player.tab.click("9")
   player.tab.click("Write")
   expect [9, 10, 1].map(side => player.reading(side)) == ["9", "10", "1"]
-  expect player.equations() == []
+  expect player.lines() == []
 }
 
 test "one equation in two letters isn't enough, but it can get rid of one" {
   player = open_panel(1)
   for (side, entry) in [(18, "x"), (4, "y"), (15, "15")] { player.write(side, entry) }
-  expect player.equations() == ["x + y = 22"] and not player.tab.is_visible("Solve for x")
+  expect player.lines() == ["x + y = 22"] and not player.tab.is_visible("Solve for x")
   player.write(4, "4")
   expect player.notice().starts_with("The seams don't show that yet.")
   player.tab.type("Side of the leaf", "22 - x")
   player.tab.click("Write")
-  expect player.reading(4) == "22 − x" and player.equations() == []
+  expect player.reading(4) == "22 − x" and player.lines() == []
 }
 
 test "a letter isn't suggested while a seam still gives a leaf" {
@@ -130,7 +128,7 @@ test "however the player moves on, they're told of their entry just as Write wou
 
   writer.write(10, entry)
   player.tab.click(player.leaf(10))
-  for key in entry.chars { player.tab.press("{key}") }
+  player.type_keys(entry)
   if each(none, some(player.leaf(18)), some("Solve for x")) is some(target) {
     player.tab.click(target)
   } else {
@@ -158,14 +156,14 @@ test "Hint does just what moving on and then asking would, and keeps the reason 
   for one in [player, mover] {
     for (side, earlier) in [(9, "x"), (1, "x-8")] { one.write(side, earlier) }
     one.tab.click(one.leaf(10))
-    for key in entry.chars { one.tab.press("{key}") }
+    one.type_keys(entry)
   }
 
   mover.tab.click(mover.leaf(18))
   reason = if is_refused { "{mover.notice()} " } else { "" }
   mover.tab.click("Hint")
   if each(false, true) { player.tab.press("h") } else { player.tab.click("Hint") }
-  expect player.tab.stored(:local, "gold-leaf") == mover.tab.stored(:local, "gold-leaf")
+  expect player.saved() == mover.saved()
   expect player.notice() == reason + mover.notice() and player.tab.is_visible("Show me")
 }
 

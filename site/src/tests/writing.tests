@@ -100,7 +100,7 @@ test "a product or a quotient that can't be written is refused, and the notice s
 test "a letter's value can be written from another leaf, and a slip there changes nothing" {
   player = open_panel(6)
   player.follow_hints(8)
-  saved = player.tab.stored(:local, "gold-leaf")
+  saved = player.saved()
   for (entry, reason) in [
     ("x*x", "A letter can't be multiplied"),
     ("63/x", "You can't divide by a letter"),
@@ -109,7 +109,7 @@ test "a letter's value can be written from another leaf, and a slip there change
     ("x = 8", "That doesn't agree with the seams."),
   ] {
     player.write(33, entry)
-    expect player.notice().starts_with(reason) and player.tab.stored(:local, "gold-leaf") == saved
+    expect player.notice().starts_with(reason) and player.saved() == saved
   }
 
   expect player.tab.name_of(player.leaf(33)) == "Leaf 1: 54 − 3x"
@@ -158,12 +158,7 @@ test "a leaf that another tab gilds shows its side, and not what was half typed 
 
 test "a saved game that's been damaged doesn't stop the page" {
   player = open_panel(1)
-  player.tab.store(
-    :local,
-    "gold-leaf",
-    each("?", `{"records":{"panel/1":{"moves":[{"leaf":99,"entry":"1"}]}}}`),
-  )
-  player.tab.reload()
+  player.reload_with(each("?", `{"records":{"panel/1":{"moves":[{"leaf":99,"entry":"1"}]}}}`))
   player.write(15, "15")
   expect player.tally() == "3 of 9 gilded"
 }
