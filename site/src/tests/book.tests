@@ -70,7 +70,15 @@ test "a half-typed entry doesn't follow the player to another panel" {
 
 test "an address that names no panel says so" {
   tab = open_tab(
-    each("/panel/0", "/panel/21", "/panel/x", "/fresh/master/0", "/fresh/king/1", "/nowhere")
+    each(
+      "/panel/0",
+      "/panel/21",
+      "/panel/x",
+      "/fresh/master/0",
+      "/fresh/apprentice/1000000",
+      "/fresh/king/1",
+      "/nowhere",
+    )
   )
   expect tab.texts(css("h1")) == ["There's no such panel"]
 }
@@ -91,6 +99,15 @@ test "Next panel passes over a commission that repeats a lower one, up to No. 20
   tab = open_tab("/fresh/master/{finished}")
   finish_by_hints(tab)
   expect tab.attribute("Next panel", "href") == "/fresh/master/{next}"
+}
+
+test "after the last commission, Next panel starts again from the first that isn't a repeat" {
+  set_time_limit(120s)
+  (grade, next) = each((Grade.journeyman, 1), (Grade.apprentice, 2))
+  tab = open_commission(grade, 999_999).tab
+  finish_by_hints(tab)
+  tab.click("Next panel")
+  expect tab.address() == "/fresh/{grade.name}/{next}"
 }
 
 test "the card passes over a commission that repeats the book, unless it's under way" {

@@ -66,6 +66,14 @@ test "combining lines adds them after the seams', and changes nothing else, even
   expect player.tab.has_text(css(".summary"), "You used three letters and 20 hints.")
 }
 
+test "the notice says so when a new line has been put in lowest terms" {
+  set_time_limit(120s)
+  player = after_hints(20, 20)
+  player.cancel("x", masterpiece[0], masterpiece[2])
+  expect player.notice()
+    == "11 × (2x + 6y − 3z = 72) minus 2 × (11x − 9y − 12z = −288) cancels x, and leaves 28y − 3z = 456 in lowest terms."
+}
+
 test "a line can't be made twice, and Undo takes back making one or rubbing one out" {
   set_time_limit(120s)
   player = after_hints(20, 20)
@@ -279,6 +287,40 @@ test "a game that was saved before there were lines opens as it was left, and ta
   expect player.reading(10) == "x + y" and player.own_lines() == ["y = 9"]
 }
 
+fn player_with_one_line() -> Player {
+  player = open_panel(1)
+  for (side, entry) in [(1, "x"), (9, "y"), (10, "x+y")] { player.write(side, entry) }
+  player.cancel("x", "x = 1", "x − y = −8")
+  player
+}
+
+const saved_work = `{"records":{"panel/1":{"moves":[{"leaf":7,"entry":"x"},{"leaf":8,"entry":"y"},{"leaf":6,"entry":"x+y"},{"leaf":-1,"entry":"","work":{"combine":{"first":{"number":-1,"x":1,"y":0,"z":0,"w":0},"second":{"number":8,"x":1,"y":-1,"z":0,"w":0},"letter":"x"}}},{"leaf":-1,"entry":"","work":{"rub_out":{"number":-9,"x":0,"y":1,"z":0,"w":0}}}],"hints":0,"is_gilded":false}}}`
+
+test "making a line and rubbing it out are saved as they always were, and open from that text" {
+  player = player_with_one_line()
+  player.tab.click("Rub out y = 9")
+  expect player.saved() == saved_work
+
+  other = open_panel(1, browser: "another")
+  other.reload_with(saved_work)
+  expect other.lines() == ["x = 1", "x − y = −8"]
+  other.tab.click("Undo")
+  expect other.lines() == ["x = 1", "x − y = −8", "y = 9"]
+}
+
+test "Undo stays on the picked leaf for a line, and goes to its own leaf for an entry" {
+  player = player_with_one_line()
+  player.tab.click(player.leaf(18))
+  player.type_keys("4+")
+  expect player.own_lines() == ["y = 9"] and player.tab.value("Side of the leaf") == "4+"
+  player.tab.click("Undo")
+  expect player.own_lines() == [] and player.picked_leaf() == "Leaf 1: blank"
+  expect player.tab.value("Side of the leaf") == ""
+  expect player.notice() == "Took back your last move."
+  player.tab.click("Undo")
+  expect player.picked_leaf() == "Leaf 7: blank"
+}
+
 test "Hint quotes the first line that has one letter, and picks that letter's leaf" {
   set_time_limit(120s)
   player = after_hints(16, 12)
@@ -286,9 +328,9 @@ test "Hint quotes the first line that has one letter, and picks that letter's le
   player.tab.click("Hint")
   expect player.notice()
     == "The line 2y = 104 has just one letter. Write the value of y on this leaf."
-  expect player.tab.name_of(css(".leaf[aria-current]")) == "Leaf 12: y"
+  expect player.picked_leaf() == "Leaf 12: y"
   player.tab.click("Show me")
-  expect player.tab.name_of(css(".leaf[aria-current]")) == "Leaf 12: 52"
+  expect player.picked_leaf() == "Leaf 12: 52"
 }
 
 test "otherwise Hint marks two lines, Show me combines them, and each such hint is counted" {

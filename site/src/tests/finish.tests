@@ -19,6 +19,16 @@ test "a finished panel is framed and measured, and leads on to the next" {
   expect player.tab.texts(css("h1")) == ["The Inkstand"]
 }
 
+test "a panel's story is told only once it's finished" {
+  player = open_panel(1)
+  player.follow_hints(6)
+  expect not player.tab.screen().contains("Moroń")
+  player.follow_hints(1)
+  expect player.tab.texts(css(".result .story")) == [
+    "Zbigniew Moroń published this rectangle in 1925. None can be cut into fewer unequal squares.",
+  ]
+}
+
 // The Icon has 9 given, and these carry x round from the leaf whose side is 7.
 const icon_moves: List<(Int, Text)> = [
   (7, "x"), (2, "9-x"), (16, "x+9"), (25, "x+18"), (36, "36"), (5, "2x-9"), (28, "4x"),

@@ -67,6 +67,14 @@ pub fn Player.reading(self, side: Int) -> Text {
   (@tab.name_of(@leaf(side)).cut(':').1 else "").trim()
 }
 
+pub fn Player.picked_leaf(self) -> Text { @tab.name_of(css(".leaf[aria-current]")) }
+
+// Picks a leaf, and gives what the page then says.
+pub fn Player.notice_on(self, side: Int) -> Text {
+  @tab.click(@leaf(side))
+  @notice()
+}
+
 pub fn Player.notice(self) -> Text { @tab.texts(css(".notice")).join("") }
 
 pub fn Player.tally(self) -> Text { @tab.texts(css(".tally")).join("") }

@@ -79,6 +79,20 @@ test "Show me makes its own move, whatever has been typed since the hint" {
   expect player.reading(1) == "blank"
 }
 
+test "a hint rubs out the last letter, where all four are spent and don't reach every leaf" {
+  set_time_limit(120s)
+  player = open_panel(20)
+  for (side, entry) in [(50, "x"), (19, "y"), (42, "z"), (37, "w")] { player.write(side, entry) }
+  expect player.notice_on(15)
+    == "All four letters are in use, and no seam has just one blank. Solve a letter, or rub one out."
+  player.tab.click("Hint")
+  expect player.picked_leaf() == "Leaf 20: w"
+  expect player.notice()
+    == "There aren't enough letters left to reach every leaf. Rub out w, and use it elsewhere."
+  player.tab.click("Show me")
+  expect [50, 19, 42, 37].map(side => player.reading(side)) == ["x", "y", "z", "blank"]
+}
+
 test "rubbing out a letter takes what was written with it, and Undo brings it all back" {
   player = open_panel(1)
   player.write(9, "x")

@@ -56,6 +56,38 @@ test "one equation in two letters isn't enough, but it can get rid of one" {
   expect player.reading(4) == "22 − x" and player.lines() == []
 }
 
+test "a refused entry stays in the field until Escape drops it, and each refusal has its reason" {
+  player = open_panel(1)
+  for (side, entry) in [(18, "x"), (4, "y"), (15, "15")] { player.write(side, entry) }
+  expect player.lines() == ["x + y = 22"]
+  expect player.tab.is_visible("That isn't yet enough to fix a letter. Carry on to find another.")
+  for (side, entry, reason) in [
+    (14, "3-3", "A side is a whole number, and at least 1."),
+    (4, "y", "That's true, but no simpler. Write a letter's value on the leaf that it names."),
+  ] {
+    player.write(side, entry)
+    expect player.notice() == reason and player.tab.value("Side of the leaf") == entry
+    player.tab.press("escape")
+    expect player.tab.value("Side of the leaf") == ""
+  }
+
+  player.write(4, "22-x")
+  expect player.notice() == "So y = 22 − x, wherever it was written."
+}
+
+test "where a letter is needed, the notice says what to do on each kind of leaf" {
+  player = open_panel(6)
+  expect player.notice()
+    == "No seam has just one blank. Pick a leaf that might unlock one, and name its side with a letter."
+  expect player.notice_on(33)
+    == "No seam has just one blank, so it's time to name a side. Write x here, or on a likelier leaf."
+  expect player.notice_on(9) == "This leaf is 9 on every side, whatever the sketch suggests."
+  for (side, entry) in [(7, "x"), (2, "9-x")] { player.write(side, entry) }
+  expect player.notice_on(7)
+    == "Carry x along the seams, until they give enough equations to fix it."
+  expect player.notice_on(2) == "This leaf will settle once its letters are known."
+}
+
 test "a letter isn't suggested while a seam still gives a leaf" {
   player = open_panel(1)
   player.tab.click(player.leaf(14))

@@ -163,6 +163,18 @@ test "a saved game that's been damaged doesn't stop the page" {
   expect player.tally() == "3 of 9 gilded"
 }
 
+test "a saved move that makes no sense is kept as it was written, until Undo takes it back" {
+  move = each(`{"leaf":99,"entry":"1"}`, `{"leaf":-1,"entry":""}`)
+  player = open_panel(1)
+  player.reload_with(`{"records":{"panel/1":{"moves":[` + move + "]}}}")
+  player.write(15, "15")
+  expect (player.saved() else "").contains(move + `,{"leaf":1,"entry":"15"}]`)
+  player.tab.click("Undo")
+  expect player.picked_leaf() == "Leaf 2: blank"
+  player.tab.click("Undo")
+  expect player.tab.count(css(".leaf[aria-current]")) == 0 and player.tab.is_disabled("Undo")
+}
+
 test "play goes on when the browser has no room to save it" {
   player = open_panel(1)
   player.tab.set_storage_full(true)
