@@ -1,6 +1,5 @@
+import ../puzzles/assortment { grade_of, puzzle_of }
 import ../puzzles/book { patterns }
-import ../puzzles/fresh { fresh_puzzle }
-import ../puzzles/grade { Grade }
 import ../rules/game { Game, Puzzle }
 import ../rules/samples { leaf_of }
 
@@ -20,9 +19,8 @@ test "the hints finish each panel in the book with just as many letters as its g
 test "the same goes for fresh panels" {
   set_time_limit(120s)
   for seed in 100..160 {
-    grade = Grade.all[seed % 4]
-    game = played_by_hints(fresh_puzzle(grade, seed))
-    expect game.board.is_finished() and game.letters_named == grade.letters
+    game = played_by_hints(puzzle_of(seed))
+    expect game.board.is_finished() and game.letters_named == grade_of(seed).letters
   }
 }
 

@@ -2,13 +2,19 @@ import ./lines { equations }
 import ./notation { parse, written }
 import ./samples { leaf_of, nine, settled_sides, twenty_one }
 
-// Moroń's rectangle, with only its smallest leaf given.
-fn puzzle() -> Puzzle { Puzzle { panel: nine(), givens: [leaf_of(nine(), 1)] } }
+// Moroń's rectangle, with these sides given.
+fn given(sides: [Int]) -> Puzzle {
+  Puzzle { panel: nine(), givens: sides.map(side => leaf_of(nine(), side)) }
+}
+
+fn from_one() -> Puzzle { given([1]) }
+
+fn from_seven_and_eight() -> Puzzle { given([7, 8]) }
 
 fn on(side: Int, entry: Str) -> Move { Move { leaf: leaf_of(nine(), side), entry } }
 
 fn carried() -> Game {
-  Game.after(puzzle(), [
+  Game.after(from_one(), [
     on(7, "x"), on(8, "x+1"), on(9, "x+2"), on(10, "x+3"),
     on(15, "2x+1"), on(4, "4"), on(14, "x+7"), on(18, "x+11"),
   ])
@@ -36,7 +42,7 @@ test "x = 7 on any unsolved leaf does just what 7 on the leaf called x does" {
   (letter, home) = each(("x", 7), ("y", 9))
   for side in [7, 8, 9, 14, 18] {
     for amount in ["7", "8", "9", "0", "x", "x+2", "y-2", "z", "14/2", "x*y", "?"] {
-      var there = Game.after(puzzle(), moves[..played]), here = copy there
+      var there = Game.after(from_one(), moves[..played]), here = copy there
       expect said(edit here, on(side, "{letter} = {amount}")) == said(edit there, on(home, amount))
       expect here.board.marks == there.board.marks and here.settled == there.settled
     }
@@ -62,7 +68,7 @@ test "the sides are listed in the order in which they were settled" {
 }
 
 test "each kind of mistake gets its own refusal" {
-  var game = Game.after(puzzle(), [on(7, "x"), on(8, "x+1")])
+  var game = Game.after(from_one(), [on(7, "x"), on(8, "x+1")])
   expect game.play(on(1, "1")) fails Refusal.already_settled
   expect game.play(on(9, "x+")) fails Refusal.slip(:unreadable)
   expect game.play(on(9, "3-3")) fails Refusal.not_positive
@@ -76,8 +82,7 @@ test "each kind of mistake gets its own refusal" {
 }
 
 test "an entry that the equations rule out is contradicted, even if they fix none of its letters" {
-  given = Puzzle { panel: nine(), givens: [leaf_of(nine(), 7), leaf_of(nine(), 8)] }
-  var game = Game.after(given, [on(18, "x"), on(4, "y"), on(15, "15")])
+  var game = Game.after(from_seven_and_eight(), [on(18, "x"), on(4, "y"), on(15, "15")])
 
   // The seams say that x + y = 22, and no more.
   expect game.play(on(4, "23-x")) fails Refusal.contradicted
@@ -93,25 +98,23 @@ test "taking a letter back rubs out every mark that has it, and no other" {
 }
 
 test "one letter can be written in terms of another" {
-  var game = Game.after(puzzle(), [on(7, "x"), on(8, "y"), on(15, "x+y")])
+  var game = Game.after(from_one(), [on(7, "x"), on(8, "y"), on(15, "x+y")])
   expect game.play(on(8, "x+1")) == :replaced(:y, parse("x+1"))
   expect game.board.marks[leaf_of(nine(), 15)] == :ink(parse("2x+1"))
   expect game.board.is_free(:y) and game.letters_named == 2
 }
 
 test "a true substitution is refused just if it would make an amount too large to write" {
-  given = Puzzle { panel: nine(), givens: [leaf_of(nine(), 7), leaf_of(nine(), 8)] }
-  var game = Game.after(given, [on(1, "x"), on(9, "y"), on(10, "x+y")])
+  var game = Game.after(from_seven_and_eight(), [on(1, "x"), on(9, "y"), on(10, "x+y")])
   expect game.play(on(9, "999x-990")) fails Refusal.grows_too_large
   expect game.play(on(9, "998x-989")) == :replaced(:y, parse("998x-989"))
 }
 
 test "a true side settles its leaf alone, where getting rid of a letter would make too much" {
-  given = Puzzle { panel: nine(), givens: [leaf_of(nine(), 7), leaf_of(nine(), 8)] }
   moves = [on(1, "x"), on(9, "y"), on(10, "x+y")]
-  var game = Game.after(given, moves)
+  var game = Game.after(from_seven_and_eight(), moves)
   expect game.play(on(10, "10")) == :replaced(:x, parse("10-y"))
-  game = Game.after(given, moves + [on(15, "999x-999y+8007")])
+  game = Game.after(from_seven_and_eight(), moves + [on(15, "999x-999y+8007")])
   expect game.play(on(10, "10")) == :settled_alone(10)
   expect game.settled.map(it => it.side) == [7, 8, 10]
   expect game.board.marks[leaf_of(nine(), 15)] == :ink(parse("999x-999y+8007"))
@@ -120,7 +123,7 @@ test "a true side settles its leaf alone, where getting rid of a letter would ma
 
 test "the whole answer in pencil finishes the panel, and a near miss doesn't" {
   moves = [7, 8, 9, 10, 15, 4, 14].map(side => on(side, "{side}"))
-  var game = Game.after(puzzle(), moves)
+  var game = Game.after(from_one(), moves)
   expect game.play(on(18, "19")) is :clashed(_)
   expect not game.board.is_finished()
   expect game.play(on(18, "18")) == :balanced_throughout
@@ -129,7 +132,7 @@ test "the whole answer in pencil finishes the panel, and a near miss doesn't" {
 
 test "saved moves that make no sense are passed over" {
   moves = [Move { leaf: -1, entry: "3" }, Move { leaf: 9, entry: "3" }, on(7, "?"), on(7, "x")]
-  expect Game.after(puzzle(), moves).board.home_of(:x) == leaf_of(nine(), 7)
+  expect Game.after(from_one(), moves).board.home_of(:x) == leaf_of(nine(), 7)
 }
 
 test "whatever the player has done, the solver can finish from there" (picks: List<(u8, u8)>) {
@@ -145,7 +148,6 @@ test "whatever the player has done, the solver can finish from there" (picks: Li
 }
 
 test "saved work on lines that aren't there is passed over, however large they are" {
-  given = Puzzle { panel: nine(), givens: [leaf_of(nine(), 7), leaf_of(nine(), 8)] }
   moves = [on(1, "x"), on(9, "y"), on(10, "x+y"), on(4, "z")]
   (first, second) = (parse("2x + y - z - 7"), parse("x - y + 8"))
   made_up = each(parse("x + y - 10"), Amount { x: Int.max_value(), y: Int.min_value() })
@@ -156,6 +158,7 @@ test "saved work on lines that aren't there is passed over, however large they a
     :combine(Combination { first, second: first, letter: :y }),
     :rub_out(first),
   ] {
-    expect Game.after(given, moves + [Move.of(work)]).lines() == [parse("x - 1"), first, second]
+    expect Game.after(from_seven_and_eight(), moves + [Move.of(work)]).lines()
+      == [parse("x - 1"), first, second]
   }
 }

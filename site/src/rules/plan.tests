@@ -1,7 +1,5 @@
 import random { Rng }
-import ../puzzles/book { patterns }
-import ../puzzles/fresh { fresh_puzzle }
-import ../puzzles/grade { Grade }
+import ../puzzles/assortment { book_and_fresh }
 import ./box { has_crossing }
 import ./panel { lay_squares }
 import ./samples { twenty_one, twenty_one_sides }
@@ -44,8 +42,8 @@ fn slide(edit boxes: List<Box>, seam: Seam, edit rng: Rng) {
 test "however a panel's seams are slid about, its plan and its numbering stay the same" {
   set_time_limit(120s)
   var rng = random.new(1)
-  fresh = indexes(40).map(seed => fresh_puzzle(Grade.all[seed % 4], seed).panel.plan)
-  for plan in patterns.map(it => it.puzzle.panel.plan) + fresh {
+  for puzzle in book_and_fresh(40) {
+    plan = puzzle.panel.plan
     var boxes = plan.leaves.map(it => Box {
       left: 4 * it.left,
       top: 4 * it.top,

@@ -3,9 +3,8 @@
 // algebra, and the game has to agree with them after every move.
 import random { Rng }
 import ../play/hints { next_hint }
+import ../puzzles/assortment { book_and_fresh }
 import ../puzzles/book { patterns }
-import ../puzzles/fresh { fresh_puzzle }
-import ../puzzles/grade { Grade }
 import ./amount { Amount, Letter }
 import ./game { Game, Move, Outcome, Puzzle, Refusal }
 import ./lines { Combination }
@@ -262,13 +261,9 @@ fn Player.take_turn(edit self) {
   expect @game.board.marks == @notes.map(note => note.map(it => Mark.ink(it)) else Mark.blank)
 }
 
-fn puzzles() -> List<Puzzle> {
-  patterns.map(it => it.puzzle) + indexes(20).map(seed => fresh_puzzle(Grade.all[seed % 4], seed))
-}
-
 test "each right move is accepted, whichever letters the player chooses" {
   set_time_limit(120s)
-  for puzzle in puzzles() {
+  for puzzle in book_and_fresh(20) {
     for seed in 0..100 {
       var player = Player(puzzle, seed)
       while not player.game.board.is_finished() { player.take_turn() }
@@ -278,7 +273,7 @@ test "each right move is accepted, whichever letters the player chooses" {
 
 test "lines are made, rewritten and dropped by the rules, and the same entries are accepted" {
   set_time_limit(240s)
-  for puzzle in puzzles() {
+  for puzzle in book_and_fresh(20) {
     for seed in 0..25 {
       var player = Player(puzzle, seed)
       while not player.game.board.is_finished() { player.take_turn_with_lines(seed % 5 + 1) }
@@ -288,7 +283,7 @@ test "lines are made, rewritten and dropped by the rules, and the same entries a
 
 test "the hints are accepted, and finish the panel, from wherever the player has got to" {
   set_time_limit(120s)
-  for puzzle in puzzles() {
+  for puzzle in book_and_fresh(20) {
     for seed in 0..100 {
       var player = Player(puzzle, seed)
       for _ in 0..player.rng.below(200) { player.take_turn_with_lines(seed % 2) }

@@ -1,6 +1,4 @@
-import ../puzzles/book { patterns }
-import ../puzzles/fresh { fresh_puzzle }
-import ../puzzles/grade { Grade }
+import ../puzzles/assortment { book_and_fresh }
 import ../rules/plan { indexes }
 import ./canvas { rect_of }
 import ./rough { rough_layout }
@@ -64,9 +62,7 @@ fn check_presses(rects: [Rect], settled: [Settled]) {
 
 test "the middle of an unsolved leaf is its own, and the smallest can be pressed beyond its edges" {
   set_time_limit(240s)
-  puzzles =
-    patterns.map(it => it.puzzle) + indexes(60).map(seed => fresh_puzzle(Grade.all[seed % 4], seed))
-  for seed, puzzle in puzzles {
+  for seed, puzzle in book_and_fresh(60) {
     plan = puzzle.panel.plan
     (rough, sides) = (rough_layout(plan), shuffled_sides(puzzle.panel, seed))
     for count in 1..sides.size {

@@ -4,7 +4,7 @@ import ../puzzles/grade { Grade }
 import ../rules/game { Game, Puzzle }
 import ./canvas { panel_rect, rect_of }
 import ./rough { rough_layout }
-import ./stages { in_order_of_hints, shuffled_sides, thinnest }
+import ./stages { orders_of_play, shuffled_sides, thinnest }
 import ./straighten { straightened }
 
 // How far each settled leaf's width and height are from its side, at the scale that fits them best.
@@ -71,16 +71,14 @@ fn check_stage(plan: Plan, sketch: Layout, settled: [Settled]) -> Bool {
   false
 }
 
-// Goes in the hints' order, in a random one, and with the largest first, which leaves the least
-// room for the rest. Returns whether each stage came out square.
+// Returns whether each stage came out square.
 fn check_each_stage(puzzle: Puzzle) -> List<Bool> {
-  (plan, givens) = (puzzle.panel.plan, Game(puzzle).settled)
+  (plan, given) = (puzzle.panel.plan, puzzle.givens.size)
   rough = rough_layout(plan)
-  rest = shuffled_sides(puzzle.panel, 1).filter(it => not puzzle.givens.has(it.leaf))
   var found = List<Bool>()
-  for all in [in_order_of_hints(puzzle), givens + rest, givens + rest.sorted_by(it => -it.side)] {
-    for count in givens.size..all.size {
-      sketch = straightened(plan, rough, all[..count], givens.size)
+  for all in orders_of_play(puzzle) {
+    for count in given..all.size {
+      sketch = straightened(plan, rough, all[..count], given)
       found.push(check_stage(plan, sketch, all[..count]))
     }
   }

@@ -33,3 +33,11 @@ pub fn in_order_of_hints(puzzle: Puzzle) -> List<Settled> {
   while next_step(game.board) is some(step) { _ = game.play(move_for(step)) }
   game.settled
 }
+
+// Each starts from the puzzle's own givens. They go on in the hints' order, in a random one, and
+// with the largest first, which leaves the least room for the rest.
+pub fn orders_of_play(puzzle: Puzzle) -> List<List<Settled>> {
+  givens = Game(puzzle).settled
+  rest = shuffled_sides(puzzle.panel, 1).filter(it => not puzzle.givens.has(it.leaf))
+  [in_order_of_hints(puzzle), givens + rest, givens + rest.sorted_by(it => -it.side)]
+}

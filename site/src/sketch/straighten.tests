@@ -1,12 +1,13 @@
+import ../puzzles/assortment { puzzle_of }
 import ../puzzles/book { patterns }
 import ../puzzles/fresh { fresh_puzzle }
 import ../puzzles/grade { Grade }
-import ../rules/game { Game, Puzzle }
+import ../rules/game { Puzzle }
 import ../rules/panel { Panel }
 import ../rules/plan { indexes, last_line }
 import ./canvas { rect_of }
 import ./rough { rough_layout }
-import ./stages { in_order_of_hints, shuffled_sides, thinnest }
+import ./stages { in_order_of_hints, orders_of_play, shuffled_sides, thinnest }
 
 // Where the lines truly are, worked out from all of the sides.
 fn true_places(leaves: [Box], sides: [Int]) -> List<Int> {
@@ -69,14 +70,10 @@ fn check_straightening(panel: Panel, seed: Int) {
   for given in 1..=2 { check_each_step(panel, shuffled_sides(panel, seed), given) }
 }
 
-// Starts from the puzzle's own givens, and goes on in the hints' order, in a random one, and with
-// the largest first, which leaves the least room for the rest.
 fn check_as_played(puzzle: Puzzle) {
-  game = Game(puzzle)
-  rest = shuffled_sides(puzzle.panel, 1).filter(it => not puzzle.givens.has(it.leaf))
-  check_each_step(puzzle.panel, game.settled + rest, puzzle.givens.size)
-  check_each_step(puzzle.panel, game.settled + rest.sorted_by(it => -it.side), puzzle.givens.size)
-  check_each_step(puzzle.panel, in_order_of_hints(puzzle), puzzle.givens.size)
+  for settled in orders_of_play(puzzle) {
+    check_each_step(puzzle.panel, settled, puzzle.givens.size)
+  }
 }
 
 test "each settled side brings the drawing closer to the truth, and the same leaves still meet" {
@@ -88,9 +85,7 @@ test "each settled side brings the drawing closer to the truth, and the same lea
 
 test "fresh panels straighten too" {
   set_time_limit(120s)
-  for seed in 0..40 {
-    check_straightening(fresh_puzzle(Grade.all[seed % 4], seed).panel, seed)
-  }
+  for seed in 0..40 { check_straightening(puzzle_of(seed).panel, seed) }
 }
 
 test "a puzzle straightens from its own givens, of which an Apprentice panel has two" {
