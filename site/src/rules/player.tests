@@ -12,7 +12,7 @@ import ./marks { Mark }
 import ./notation { written }
 import ./plan { Seam, indexes }
 
-type Player {
+type ModelPlayer {
   game: Game,
   sides: List<Int>,
   notes: List<Amount?>,
@@ -20,30 +20,30 @@ type Player {
   rng: Rng,
 }
 
-fn Player.new(puzzle: Puzzle, seed: Int) -> Player {
+fn ModelPlayer.new(puzzle: Puzzle, seed: Int) -> ModelPlayer {
   sides = puzzle.panel.answer()
   var notes: List<Amount?> = List.filled(sides.size, none)
   for leaf in puzzle.givens { notes[leaf] = Amount { number: sides[leaf] } }
-  Player { game: Game(puzzle), sides, notes, rng: random.new(seed) }
+  ModelPlayer { game: Game(puzzle), sides, notes, rng: random.new(seed) }
 }
 
-fn Player.enter(edit self, leaf: Int, amount: Amount) -> Outcome {
+fn ModelPlayer.enter(edit self, leaf: Int, amount: Amount) -> Outcome {
   @game.play(Move { leaf, entry: written(amount) })
 }
 
 // One side's total less the other's, leaving out the blanks.
-fn Player.excess(self, seam: Seam) -> Amount {
+fn ModelPlayer.excess(self, seam: Seam) -> Amount {
   var total = Amount {}
   for leaf in seam.before { total = total.plus(@notes[leaf] else continue) }
   for leaf in seam.after { total = total.minus(@notes[leaf] else continue) }
   total
 }
 
-fn Player.blanks(self, seam: Seam) -> List<Int> {
+fn ModelPlayer.blanks(self, seam: Seam) -> List<Int> {
   (seam.before + seam.after).filter(leaf => @notes[leaf] is none)
 }
 
-fn Player.equations(self) -> List<Amount> {
+fn ModelPlayer.equations(self) -> List<Amount> {
   @game.board.plan.seams.filter(seam => @blanks(seam).is_empty()).map(seam => @excess(seam))
 }
 
@@ -67,29 +67,46 @@ fn rank(amounts: [Amount]) -> Int {
   found
 }
 
-fn Player.is_fixed(self, amount: Amount) -> Bool {
+fn ModelPlayer.is_fixed(self, amount: Amount) -> Bool {
   rank(@equations() + [amount]) == rank(@equations())
 }
 
-fn Player.home(self, letter: Letter) -> Int? { try @notes.find(Amount.of(letter)) }
+fn ModelPlayer.home(self, letter: Letter) -> Int? { try @notes.find(Amount.of(letter)) }
 
-fn Player.name(edit self, letter: Letter) {
+fn ModelPlayer.name(edit self, letter: Letter) {
   leaf = @rng.below(@notes.size)
   if @notes[leaf] is not none or @home(letter) is not none { return }
   expect @enter(leaf, Amount.of(letter)) == :named(letter)
   @notes[leaf] = Amount.of(letter)
 }
 
-fn Player.carry(edit self) {
+// Draws a seam. If it has just one blank, this is that leaf and what the seam gives for it.
+fn ModelPlayer.draw_blank(edit self) -> (Int, Amount)? {
   seam = copy @game.board.plan.seams[@rng.below(@game.board.plan.seams.size)]
-  [leaf] = @blanks(seam) else return
-  amount = @excess(seam).times(if seam.before.has(leaf) { -1 } else { 1 })
-  expect @enter(leaf, amount.plus(Amount { number: 1 })) is :clashed(_)
+  [leaf] = @blanks(seam) else return none
+  (leaf, @excess(seam).times(if seam.before.has(leaf) { -1 } else { 1 }))
+}
+
+fn ModelPlayer.ink(edit self, leaf: Int, amount: Amount) {
   expect @enter(leaf, amount) is :inked(_)
   @notes[leaf] = amount
 }
 
-fn Player.solve(edit self, letter: Letter) {
+fn ModelPlayer.carry(edit self) {
+  (leaf, amount) = @draw_blank() else return
+  expect @enter(leaf, amount.plus(Amount { number: 1 })) is :clashed(_)
+  @ink(leaf, amount)
+}
+
+// Carries an amount that's true but outlandish, by adding multiples of the seams' lines to it.
+fn ModelPlayer.carry_wildly(edit self) {
+  (leaf, plain) = @draw_blank() else return
+  var amount = plain
+  for line in @seam_lines() { amount = amount.plus(line.times(@rng.below(41) - 20)) }
+  if not is_too_large(amount) { @ink(leaf, amount) }
+}
+
+fn ModelPlayer.solve(edit self, letter: Letter) {
   leaf = @home(letter) else return
   (right, wrong) = (Amount { number: @sides[leaf] }, Amount { number: @sides[leaf] + 1 })
   expect (@game.board.value_of(letter) is not none) == @is_fixed(Amount.of(letter))
@@ -105,7 +122,7 @@ fn Player.solve(edit self, letter: Letter) {
 
 // Writes the true side over any amount in letters. That gets rid of the first letter that it can,
 // and otherwise settles just that leaf.
-fn Player.settle(edit self) {
+fn ModelPlayer.settle(edit self) {
   leaf = @rng.below(@notes.size)
   note = copy @notes[leaf] else return
   if note.is_number() { return }
@@ -128,7 +145,7 @@ fn Player.settle(edit self) {
 }
 
 // Uses an equation to write the letter in terms of the others, if that takes no fractions.
-fn Player.eliminate(edit self, letter: Letter) {
+fn ModelPlayer.eliminate(edit self, letter: Letter) {
   for equation in @equations() {
     by = Amount.of(letter).minus(equation.divided(equation.count(letter)) else continue)
     leaf = @home(letter) else panic("a letter that's in use names a leaf")
@@ -137,7 +154,7 @@ fn Player.eliminate(edit self, letter: Letter) {
   }
 }
 
-fn Player.replace(edit self, letter: Letter, by: Amount) {
+fn ModelPlayer.replace(edit self, letter: Letter, by: Amount) {
   leaf = @home(letter) else panic("a letter that's in use names a leaf")
   if @notes_with(letter, by) is some(notes) {
     expect @enter(leaf, by) == :replaced(letter, by)
@@ -149,7 +166,7 @@ fn Player.replace(edit self, letter: Letter, by: Amount) {
 }
 
 // The notes with this amount in place of the letter, unless that makes one too large.
-fn Player.notes_with(self, letter: Letter, by: Amount) -> List<Amount?>? {
+fn ModelPlayer.notes_with(self, letter: Letter, by: Amount) -> List<Amount?>? {
   notes = @notes.map(note => note.map(it => it.replacing(letter, by)))
   if not by.is_number() and notes.any(note => note is some(amount) and is_too_large(amount)) {
     return none
@@ -163,7 +180,7 @@ fn is_too_large(amount: Amount) -> Bool {
   amount.number.abs() > 99_999 or [amount.x, amount.y, amount.z, amount.w].any(it => it.abs() > 999)
 }
 
-fn Player.take_back(edit self, letter: Letter) {
+fn ModelPlayer.take_back(edit self, letter: Letter) {
   leaf = @home(letter) else return
   expect @game.play(Move { leaf, entry: "" }) == :took_back(letter)
   for edit note in @notes {
@@ -183,7 +200,7 @@ fn tidied(equation: Amount) -> Amount {
   positive
 }
 
-fn Player.seam_lines(self) -> List<Amount> {
+fn ModelPlayer.seam_lines(self) -> List<Amount> {
   var lines = List<Amount>()
   for equation in @equations() {
     if rank(lines + [equation]) > lines.size { lines.push(tidied(equation)) }
@@ -192,7 +209,7 @@ fn Player.seam_lines(self) -> List<Amount> {
   lines
 }
 
-fn Player.lines(self) -> List<Amount> { @seam_lines() + @own_lines }
+fn ModelPlayer.lines(self) -> List<Amount> { @seam_lines() + @own_lines }
 
 // Counts up to the least common multiple.
 fn canceled(first: Amount, second: Amount, letter: Letter) -> Amount {
@@ -202,7 +219,7 @@ fn canceled(first: Amount, second: Amount, letter: Letter) -> Amount {
   tidied(first.times(multiple).minus(second.times(other_multiple)))
 }
 
-fn Player.combine(edit self, letter: Letter) {
+fn ModelPlayer.combine(edit self, letter: Letter) {
   lines = @lines().filter(line => line.count(letter) != 0)
   if lines.size < 2 { return }
   (first, second) = (lines[@rng.below(lines.size)], lines[@rng.below(lines.size)])
@@ -220,18 +237,18 @@ fn Player.combine(edit self, letter: Letter) {
   }
 }
 
-fn Player.rub_out_line(edit self) {
+fn ModelPlayer.rub_out_line(edit self) {
   if @own_lines.is_empty() { return }
   line = @own_lines.remove(@rng.below(@own_lines.size))
   expect @game.play(Move.of(:rub_out(line))) succeeds
 }
 
-fn Player.rewrite_lines(edit self, letter: Letter, by: Amount) {
+fn ModelPlayer.rewrite_lines(edit self, letter: Letter, by: Amount) {
   @own_lines = @own_lines.map(line => tidied(line.replacing(letter, by)))
 }
 
 // Takes a turn on the leaves, and then up to this many in the Equations box.
-fn Player.take_turn_with_lines(edit self, most: Int) {
+fn ModelPlayer.take_turn_with_lines(edit self, most: Int) {
   @take_turn()
   for line in replace(edit @own_lines, []) {
     if line.is_number() or @lines().has(line) or is_too_large(line) { continue }
@@ -247,7 +264,7 @@ fn Player.take_turn_with_lines(edit self, most: Int) {
 }
 
 // Many turns pass with no move, since what's drawn isn't possible.
-fn Player.take_turn(edit self) {
+fn ModelPlayer.take_turn(edit self) {
   letter = Letter.all[@rng.below(4)]
   match @rng.below(100) {
     0 => @take_back(letter)
@@ -265,7 +282,7 @@ test "each right move is accepted, whichever letters the player chooses" {
   set_time_limit(120s)
   for puzzle in book_and_fresh(20) {
     for seed in 0..100 {
-      var player = Player(puzzle, seed)
+      var player = ModelPlayer(puzzle, seed)
       while not player.game.board.is_finished() { player.take_turn() }
     }
   }
@@ -275,7 +292,7 @@ test "lines are made, rewritten and dropped by the rules, and the same entries a
   set_time_limit(240s)
   for puzzle in book_and_fresh(20) {
     for seed in 0..25 {
-      var player = Player(puzzle, seed)
+      var player = ModelPlayer(puzzle, seed)
       while not player.game.board.is_finished() { player.take_turn_with_lines(seed % 5 + 1) }
     }
   }
@@ -285,7 +302,7 @@ test "the hints are accepted, and finish the panel, from wherever the player has
   set_time_limit(120s)
   for puzzle in book_and_fresh(20) {
     for seed in 0..100 {
-      var player = Player(puzzle, seed)
+      var player = ModelPlayer(puzzle, seed)
       for _ in 0..player.rng.below(200) { player.take_turn_with_lines(seed % 2) }
       for _ in 0..100 {
         _ = player.game.play((next_hint(player.game) else break).move())
@@ -296,19 +313,8 @@ test "the hints are accepted, and finish the panel, from wherever the player has
   }
 }
 
-// Carries an amount that's true but outlandish, by adding multiples of the seams' lines to it.
-fn Player.carry_wildly(edit self) {
-  seam = copy @game.board.plan.seams[@rng.below(@game.board.plan.seams.size)]
-  [leaf] = @blanks(seam) else return
-  var amount = @excess(seam).times(if seam.before.has(leaf) { -1 } else { 1 })
-  for line in @seam_lines() { amount = amount.plus(line.times(@rng.below(41) - 20)) }
-  if is_too_large(amount) { return }
-  expect @enter(leaf, amount) is :inked(_)
-  @notes[leaf] = amount
-}
-
 // Whether schoolbook elimination gets down to this letter without passing the limits.
-fn Player.can_isolate(self, wanted: Letter) -> Bool {
+fn ModelPlayer.can_isolate(self, wanted: Letter) -> Bool {
   var rows = @seam_lines()
   for letter in Letter.all.filter(it => it != wanted) {
     pivot = rows.remove(rows.find_where(row => row.count(letter) != 0) else continue)
@@ -324,7 +330,7 @@ fn Player.can_isolate(self, wanted: Letter) -> Bool {
 
 // Follows the hints for as long as they combine lines, and checks the one that comes next. Returns
 // how many that took, or none if the limits were in the way.
-fn Player.combine_by_hints(edit self) -> Int? {
+fn ModelPlayer.combine_by_hints(edit self) -> Int? {
   var count = 0
   while next_hint(@game) is some(:combine(pair)) {
     expect @game.lines().all(line => line.letters().size > 1) and count < 6
@@ -349,7 +355,7 @@ test "whatever lines the player has made, six hints reach one with one letter, l
   var counts = Set<Int?>()
   for pattern in patterns[10..] {
     for seed in 0..60 {
-      var player = Player(pattern.puzzle, seed)
+      var player = ModelPlayer(pattern.puzzle, seed)
       for _ in 0..300 {
         letter = Letter.all[player.rng.below(4)]
         player.name(letter)
