@@ -3,8 +3,9 @@
 import ../rules/amount { Amount }
 import ../rules/board { Board }
 import ../rules/elimination { next_combination }
-import ../rules/game { Game, Move }
+import ../rules/game { Game }
 import ../rules/lines { Combination, has_one_letter, seam_lines }
+import ../rules/move { Move }
 import ../rules/notation { written, written_line }
 import ../rules/solver { Step, amount_to_carry, next_step, step_to_solve }
 import ./wording { seam_question }
@@ -44,7 +45,7 @@ pub fn Hint.advice(self, board: Board) -> Text {
 pub fn Hint.move(self) -> Move {
   match self {
     :step(step) | :divide(_, step) => move_for(step)
-    :combine(pair) => Move.of(:combine(pair))
+    :combine(pair) => :combine(pair)
   }
 }
 
@@ -63,9 +64,9 @@ fn advice(board: Board, step: Step) -> Text {
 
 pub fn move_for(step: Step) -> Move {
   match step {
-    :carry(leaf, _, amount) => Move { leaf, entry: written(amount) }
-    :name(leaf, letter) => Move { leaf, entry: letter.name }
-    :solve(leaf, _, value) => Move { leaf, entry: "{value}" }
-    :take_back(leaf, _) => Move { leaf, entry: "" }
+    :carry(leaf, _, amount) => :write(leaf, written(amount))
+    :name(leaf, letter) => :write(leaf, letter.name)
+    :solve(leaf, _, value) => :write(leaf, "{value}")
+    :take_back(leaf, _) => :rub_out(leaf)
   }
 }

@@ -30,7 +30,7 @@ test "the hints rub a letter out, where the next amount would be too large to wr
     (31, "x"), (19, "y"), (24, "w"), (14, "y-5"), (3, "z"), (11, "y-z-5"), (39, "x+y-2z-5"),
     (20, "x+z+5-y"), (31, "527w-524y-2z-2655"),
   ]
-  moves = entries.map(((side, entry)) => Move { leaf: leaf_of(puzzle.panel, side), entry })
+  moves = entries.map(((side, entry)) => Move.write(leaf_of(puzzle.panel, side), entry))
   var game = Game.after(puzzle, moves)
   var said = List<Text>()
   while next_hint(game) is some(hint) {

@@ -3,8 +3,9 @@
 import random { Rng }
 import ../puzzles/book { patterns }
 import ../rules/amount { Amount, Letter }
-import ../rules/game { Game, Move }
+import ../rules/game { Game }
 import ../rules/lines { Combination }
+import ../rules/move { Move }
 import ../rules/notation { written }
 import ../rules/plan { indexes }
 import ./guidance { guidance, telling_seam }
@@ -37,21 +38,18 @@ fn any_leaf(edit rng: Rng, game: Game) -> Int {
 
 fn any_move(edit rng: Rng, game: Game, sides: [Int]) -> Move {
   (leaf, lines, letter) = (any_leaf(edit rng, game), game.lines(), Letter.all[rng.below(4)])
-  if game.board.free_letters().first() is some(free) { return Move { leaf, entry: free.name } }
+  if game.board.free_letters().first() is some(free) { return :write(leaf, free.name) }
   amount = outlandish(edit rng, game, sides, sides[leaf])
   match rng.below(20) {
-    0 => Move { leaf, entry: "" }
-    1 => Move { leaf, entry: "{sides[leaf]}" }
-    2 | 3 => Move {
-      leaf,
-      entry: written(Amount { ..amount, number: rng.between(-99_999, 99_999) }),
-    }
-    4 => Move { leaf, entry: written(amount.replacing(letter, Amount { number: 1 })) }
+    0 => :rub_out(leaf)
+    1 => :write(leaf, "{sides[leaf]}")
+    2 | 3 => :write(leaf, written(Amount { ..amount, number: rng.between(-99_999, 99_999) }))
+    4 => :write(leaf, written(amount.replacing(letter, Amount { number: 1 })))
     5 | 6 if not lines.is_empty() => {
       (first, second) = (lines[rng.below(lines.size)], lines[rng.below(lines.size)])
-      Move.of(:combine(Combination { first, second, letter }))
+      :combine(Combination { first, second, letter })
     }
-    else => Move { leaf, entry: written(amount) }
+    else => :write(leaf, written(amount))
   }
 }
 

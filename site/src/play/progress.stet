@@ -3,11 +3,13 @@
 import json { Json }
 import storage
 import ../puzzles/repeats { is_repeat }
-import ../rules/game { Game, Move }
+import ../rules/game { Game }
+import ../rules/move { Move }
 import ./job { Job, Source }
+import ./saved_move { SavedMove, moves_in }
 
 // `is_gilded` is noted so that a panel needn't be made afresh to learn whether it's finished.
-pub data Record { moves: List<Move> = [], hints: u16 = 0, is_gilded: Bool = false }
+pub data Record { moves: List<SavedMove> = [], hints: u16 = 0, is_gilded: Bool = false }
 
 pub fn Record.is_untouched(self) -> Bool { @moves.is_empty() and @hints == 0 }
 
@@ -18,7 +20,11 @@ live saved = storage.slot("gold-leaf", Saved {})
 
 pub fn record_of(source: Source) -> Record { @saved.value.records.get(source.key()) else Record {} }
 
-pub fn game_of(job: Job) -> Game { Game.after(job.puzzle, record_of(job.source).moves) }
+pub fn game_of(job: Job) -> Game { record_of(job.source).game(job) }
+
+fn Record.game(self, job: Job) -> Game {
+  Game.after(job.puzzle, moves_in(@moves, job.puzzle.panel.plan))
+}
 
 // The first panel that's worth offering, from this one on.
 pub fn first_to_offer(from: Source) -> Source {
@@ -36,8 +42,8 @@ fn is_passed_over(source: Source, record: Record) -> Bool {
 pub fn add_move(job: Job, move: Move) {
   @saved.change(it => {
     edit record = it.record_for(job.source)
-    record.moves.push(move)
-    record.is_gilded = Game.after(job.puzzle, record.moves).board.is_finished()
+    record.moves.push(SavedMove.of(move))
+    record.is_gilded = record.game(job).board.is_finished()
   })
 }
 
@@ -45,7 +51,7 @@ pub fn undo_move(job: Job) {
   @saved.change(it => {
     edit record = it.record_for(job.source)
     _ = record.moves.pop()
-    record.is_gilded = Game.after(job.puzzle, record.moves).board.is_finished()
+    record.is_gilded = record.game(job).board.is_finished()
   })
 }
 

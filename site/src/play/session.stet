@@ -1,18 +1,20 @@
 // A sitting at one panel: which leaf and lines are picked, what's being typed, and what was last
 // said.
 import ../rules/amount { Amount, Letter }
-import ../rules/game { Game, Move, Outcome, Refusal }
+import ../rules/game { Game }
 import ../rules/lines { Combination, equations }
 import ../rules/marks { Mark }
+import ../rules/move { Move, Outcome, Refusal }
 import ./guidance { guidance, telling_seam }
 import ./hints { Hint, next_hint }
 import ./job { Job }
 import ./progress
+import ./saved_move { SavedMove, moves_in }
 import ./wording { Notice, after_refusal, explain, new_equation, tell }
 
 pub helper session(job: Job) {
   pub live record = progress.record_of(job.source)
-  pub live game = Game.after(job.puzzle, @record.moves)
+  pub live game = Game.after(job.puzzle, moves_in(@record.moves, job.puzzle.panel.plan))
   pub live is_finished = @game.board.is_finished()
   pub var selected: Int? = none
   var typed = ""
@@ -33,8 +35,8 @@ pub helper session(job: Job) {
   pub var has_rubbed_out_line = false
 
   // A notice or a hint stands only for as long as nothing else is played, here or in another tab.
-  var notice: (Notice, List<Move>)? = none
-  var hinted: (Hint, List<Move>)? = none
+  var notice: (Notice, List<SavedMove>)? = none
+  var hinted: (Hint, List<SavedMove>)? = none
   pub live is_hinting = @hinted is some((_, moves)) and moves == @record.moves
 
   pub live can_write = @selected is some(leaf) and @game.board.settled(leaf) is none
@@ -77,10 +79,10 @@ pub helper session(job: Job) {
   // Returns whether that made a line.
   pub fn cancel(letter: Letter) -> Bool {
     [first, second] = @picked_lines else return false
-    play(Move.of(:combine(Combination { first, second, letter }))) is none
+    play(:combine(Combination { first, second, letter })) is none
   }
 
-  pub fn rub_out_line(line: Amount) { _ = play(Move.of(:rub_out(line))) }
+  pub fn rub_out_line(line: Amount) { _ = play(:rub_out_line(line)) }
 
   pub fn go_to_letter(letter: Letter) {
     @notice = none
@@ -117,7 +119,7 @@ pub helper session(job: Job) {
 
   pub fn rub_out() {
     @typed = ""
-    if @can_rub_out { _ = write("") }
+    if @can_rub_out and @selected is some(leaf) { _ = play(:rub_out(leaf)) }
   }
 
   // A hint moves on to its own leaf, so what was typed is handed in first.
@@ -139,7 +141,7 @@ pub helper session(job: Job) {
 
   pub fn undo() {
     last = @record.moves.last() else return
-    turn_to(leaf_for(last))
+    turn_to(if last.move(@game.board.plan) is some(move) { leaf_for(move) } else { none })
     @new_line = none
     progress.undo_move(job)
     say(Notice { text: "Took back your last move." })
@@ -154,10 +156,7 @@ pub helper session(job: Job) {
   fn say(take said: Notice) { @notice = (said, @record.moves) }
 
   // Work in the Equations box stays with the leaf that's picked.
-  fn leaf_for(move: Move) -> Int? {
-    if move.work is not none { return @selected }
-    if 0 <= move.leaf < @game.board.marks.size { move.leaf } else { none }
-  }
+  fn leaf_for(move: Move) -> Int? { move.leaf() else @selected }
 
   fn turn_to(leaf: Int?) {
     (@selected, @typed, @picked_seam, @hinted) = (leaf, "", none, none)
@@ -172,10 +171,8 @@ pub helper session(job: Job) {
   }
 
   fn hand_in() -> Refusal? {
-    if @draft.is_blank() { none } else { write(copy @draft) }
+    if @draft.is_blank() { none } else { play(:write(try @selected, @draft)) }
   }
-
-  fn write(entry: Str) -> Refusal? { play(Move { leaf: try @selected, entry }) }
 
   // An entry that's refused stays in the field, to be corrected, and the result says why.
   fn play(move: Move) -> Refusal? {
@@ -186,10 +183,10 @@ pub helper session(job: Job) {
     }
 
     report = tell(outcome, @game, after)
-    if move.work is none { @typed = "" }
+    if move.leaf() is not none { @typed = "" }
     (@picks, @picked_seam) = ([], seam_behind(outcome, @game, after))
     @new_line = line_added(outcome, @game, after)
-    @has_rubbed_out_line = outcome is :worked(:rub_out(_))
+    @has_rubbed_out_line = outcome is :rubbed_out_line(_)
     progress.add_move(job, move)
     say(report)
     none
@@ -203,7 +200,7 @@ fn seam_behind(outcome: Outcome, before: Game, after: Game) -> Int? {
 }
 
 fn line_added(outcome: Outcome, before: Game, after: Game) -> Amount? {
-  if outcome is :worked(:combine(pair)) { pair.line() } else { new_equation(before, after)?.line() }
+  if outcome is :combined(pair) { pair.line() } else { new_equation(before, after)?.line() }
 }
 
 fn is_erasable(mark: Mark) -> Bool {

@@ -1,8 +1,9 @@
 // What the page says about a move.
 import ../rules/amount { largest_count, largest_number }
 import ../rules/board { Board }
-import ../rules/game { Game, Outcome, Refusal }
+import ../rules/game { Game }
 import ../rules/lines { Combination, Equation, equations }
+import ../rules/move { Outcome, Refusal }
 import ../rules/notation { longest_entry, terms, written, written_line }
 
 pub type Tone = plain | good | bad
@@ -79,8 +80,8 @@ pub fn tell(outcome: Outcome, before: Game, after: Game) -> Notice {
       text: "Rubbed out {letter.name}, and everything that was written with it.",
     }
     :balanced_throughout => good("Every seam balances.")
-    :worked(:combine(pair)) => good(working(pair))
-    :worked(:rub_out(line)) => Notice { text: "Rubbed out {written_line(line)}." }
+    :combined(pair) => good(working(pair))
+    :rubbed_out_line(line) => Notice { text: "Rubbed out {written_line(line)}." }
   }
 }
 

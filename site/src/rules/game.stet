@@ -1,53 +1,17 @@
 // A game takes what the player writes on a leaf, and decides what it means.
 import ./amount { Amount, Letter }
 import ./board { Board }
-import ./lines { Combination, Flaw, flaw_in, gathered, kept, seam_lines }
+import ./lines { Combination, flaw_in, gathered, kept, seam_lines }
 import ./marks {
   Mark, has_same_blanks, is_settled, keeps_numbers, keeps_others, keeps_settled, stays_in_reach,
 }
-import ./notation { Slip, parse_entry }
+import ./move { Move, Outcome, Refusal }
+import ./notation { parse_entry }
 import ./panel { Panel }
 import ./plan { indexes }
 import ./solver { solved }
 
 pub data Puzzle { panel: Panel, givens: List<Int> }
-
-// An empty entry rubs the leaf out. A move that has `work` does just that, and is on no leaf.
-pub data Move { leaf: Int, entry: Text, work: Work? = none }
-
-// What can be done in the Equations box. It names a line by what it says and not by its place, so
-// that it can't fall on another line if a second tab has just played.
-pub type Work = combine(Combination) | rub_out(line: Amount)
-
-// This is saved in the shape that moves have always had, so an older page passes over it.
-pub fn Move.of(work: Work) -> Move { Move { leaf: -1, entry: "", work } }
-
-pub type Outcome =
-  | inked(seam: Int)
-  | penciled
-  | clashed(seam: Int)
-  | named(Letter)
-  | replaced(letter: Letter, by: Amount)
-  | settled_alone(side: Int)
-  | rubbed_out
-  | took_back(Letter)
-  | balanced_throughout
-  | worked(Work)
-
-// A move that's refused changes nothing.
-pub type Refusal =
-  | slip(Slip)
-  | already_settled
-  | not_positive
-  | unknown_letter(Letter)
-  | in_ink
-  | contradicted
-  | not_yet_shown
-  | no_simpler
-  | needs_fractions
-  | grows_too_large
-  | no_such_lines
-  | flawed(Flaw)
 
 pub data Settled { leaf: Int, side: Int }
 
@@ -100,7 +64,7 @@ pub fn Game.new(puzzle: Puzzle) -> Game {
   Game { board: start, settled: newly_settled(start, []), start }
 }
 
-// Saved moves may have been edited by hand, so those that make no sense are passed over.
+// Saved moves may have been edited by hand, so those that are refused are passed over.
 pub fn Game.after(puzzle: Puzzle, moves: [Move]) -> Game {
   // Whatever was played, each side that's settled is the panel's own.
   claim result.board.sides == puzzle.panel.answer()
@@ -108,9 +72,7 @@ pub fn Game.after(puzzle: Puzzle, moves: [Move]) -> Game {
 
   var game = Game(puzzle)
   for move in moves {
-    if move.work is not none or 0 <= move.leaf < game.board.marks.size {
-      _ = game.play(move) catch _ { continue }
-    }
+    _ = game.play(move) catch _ { continue }
   }
 
   game
@@ -125,94 +87,77 @@ pub fn Game.play(edit self, move: Move) -> Outcome {
   claim every at, it in old @settled { @settled[at] == it }
 
   // No move solves a leaf for the player, and only rubbing out a letter takes away other work.
-  claim if succeeds {
-    touches_no_other(old @board.marks, @board.marks, move.leaf, result)
+  claim if succeeds and move.leaf() is some(leaf) {
+    touches_no_other(old @board.marks, @board.marks, leaf, result)
   }
+
+  // Work in the Equations box changes the player's lines, and nothing else.
+  claim if move.leaf() is none { identical(self, Game { ..old self, own_lines: @own_lines }) }
 
   // An answer that's all penciled in is the one that gets settled.
   claim if succeeds and result == :balanced_throughout {
     (every mark in @board.marks { is_settled(mark) })
-      and keeps_numbers(old @board.marks, @board.marks, move.leaf)
+      and move is :write(leaf, _)
+      and keeps_numbers(old @board.marks, @board.marks, leaf)
   }
 
-  // Work in the Equations box changes the player's lines, and nothing else.
-  claim if move.work is not none { identical(self, Game { ..old self, own_lines: @own_lines }) }
-
-  spec is_written =
-    move.work is none and not move.entry.is_blank() and not is_settled(old @board.marks[move.leaf])
-  claim if is_written
-      and read(old @board, move) returns (leaf, entered)
-      and succeeds
-      and old @board.marks[leaf] is not :ink(_) {
+  spec meant = meaning_of(move, old @board)
+  claim if meant is some((leaf, entered)) and succeeds and old @board.marks[leaf] is not :ink(_) {
     @board.marks[leaf].amount() == entered
   }
 
   // Where a seam has one leaf left, the right number settles it, whatever was penciled there.
-  claim if is_written
-      and read(old @board, move) returns (leaf, entered)
+  claim if meant is some((leaf, entered))
       and (old @board).is_due(leaf, entered)
       and old @board.marks[leaf] is not :ink(_) {
     succeeds and @board.marks[leaf] == :ink(entered)
   }
 
   // A number that the equations fix as the side of a leaf in letters always settles that leaf.
-  claim if is_written
-      and read(old @board, move) returns (leaf, entered)
-      and is_fixed_at(old @board, leaf, entered) {
+  claim if meant is some((leaf, entered)) and is_fixed_at(old @board, leaf, entered) {
     succeeds and @board.marks[leaf] == :ink(entered)
   }
 
   // Where it gets rid of no letter, the other leaves keep their amounts.
   claim if succeeds and result is :settled_alone(_) {
-    keeps_others(old @board.marks, @board.marks, move.leaf)
+    move is :write(leaf, _) and keeps_others(old @board.marks, @board.marks, leaf)
   }
 
   // A letter that's free can name any leaf that isn't in ink.
-  claim if is_written
-      and read(old @board, move) returns (leaf, entered)
-      and names_a_side(old @board, leaf, entered) {
+  claim if meant is some((leaf, entered)) and names_a_side(old @board, leaf, entered) {
     succeeds and @board.marks[leaf] == :ink(entered) and @letters_named == old @letters_named + 1
   }
 
   // A right entry is never called wrong.
-  claim if read(old @board, move) returns (leaf, entered) and fails Refusal.contradicted {
-    @board.worth_of(entered) != @board.sides[leaf]
+  claim if fails Refusal.contradicted {
+    meant is some((leaf, entered)) and @board.worth_of(entered) != @board.sides[leaf]
   }
 
-  if move.work is some(work) {
-    @own_lines = after_work(@board, @own_lines, work)
-    return :worked(work)
+  outcome = match move {
+    :write(leaf, entry) => enter(edit @board, leaf, entry, @start)
+    :rub_out(leaf) => erase(edit @board, leaf)
+    :combine(pair) => allow_combining(pair, @lines())
+    :rub_out_line(line) => allow_rubbing_out(line, @own_lines)
   }
 
-  if @board.settled(move.leaf) is not none { fail Refusal.already_settled }
-  if move.entry.is_blank() {
-    erased = erase(edit @board, move.leaf)
-    @own_lines = kept(@board, @own_lines)
-    return erased
-  }
-
-  (target, amount) = read(@board, move)
-  var outcome = write(edit @board, target, amount)
   if outcome is :named(_) { @letters_named += 1 }
-  if outcome is :replaced(letter, by) {
-    @own_lines = @own_lines.map(line => gathered(line.replacing(letter, by)))
-  }
-
-  @board.ink_in()
-  proof stays_in_reach(@board.plan.seams, old @board.marks, @board.marks, target)
-  if is_right_in_pencil(@board) {
-    (@board, outcome) = (confirmed(@board, @start), :balanced_throughout)
-  }
-
   @settled += newly_settled(@board, @settled)
-  @own_lines = kept(@board, @own_lines)
+  @own_lines = lines_after(outcome, @board, @own_lines)
   outcome
+}
+
+// The leaf that a move's entry is meant for, and its amount, if it's written on an unsolved leaf
+// and can be read.
+spec fn meaning_of(move: Move, board: Board) -> (Int, Amount)? {
+  :write(leaf, entry) = move else return none
+  if is_settled(board.marks[leaf]) { return none }
+  read(board, leaf, entry) catch _ { return none }
 }
 
 // Whatever lines the player has made, a move on a leaf is accepted or refused alike, and leaves the
 // same marks.
 pub proof fn lines_decide_no_entry(game: Game, move: Move) {
-  require move.work is none
+  require move.leaf() is not none
   claim if marks_after(game, move) returns marks
       and marks_after(Game { ..game, own_lines: [] }, move) returns without_lines {
     marks == without_lines
@@ -235,40 +180,56 @@ pub fn Game.lines(self) -> List<Amount> {
   seam_lines(@board) + @own_lines
 }
 
-fn after_work(board: Board, own_lines: [Amount], work: Work) -> List<Amount> {
-  match work {
-    :combine(pair) => {
-      lines = seam_lines(board) + own_lines
-      if not (lines.has(pair.first) and lines.has(pair.second) and pair.is_possible()) {
-        fail Refusal.no_such_lines
-      }
+fn allow_combining(pair: Combination, lines: [Amount]) -> Outcome {
+  if not (lines.has(pair.first) and lines.has(pair.second) and pair.is_possible()) {
+    fail Refusal.no_such_lines
+  }
 
-      line = pair.line()
-      if flaw_in(line, lines) is some(flaw) { fail Refusal.flawed(flaw) }
-      own_lines + [line]
-    }
-    :rub_out(line) => {
-      if not own_lines.has(line) { fail Refusal.no_such_lines }
-      own_lines.filter(other => other != line)
-    }
+  if flaw_in(pair.line(), lines) is some(flaw) { fail Refusal.flawed(flaw) }
+  :combined(pair)
+}
+
+fn allow_rubbing_out(line: Amount, own_lines: [Amount]) -> Outcome {
+  if not own_lines.has(line) { fail Refusal.no_such_lines }
+  :rubbed_out_line(line)
+}
+
+// The player's lines after any move, given the board that it left.
+fn lines_after(outcome: Outcome, board: Board, own_lines: [Amount]) -> List<Amount> {
+  match outcome {
+    :combined(pair) => own_lines + [pair.line()]
+    :rubbed_out_line(line) => own_lines.filter(other => other != line)
+    :replaced(letter, by) =>
+      kept(board, own_lines.map(line => gathered(line.replacing(letter, by))))
+    else => kept(board, own_lines)
   }
 }
 
-// The leaf that an entry is meant for, and its amount. "x = 6" is meant for the leaf called x.
-fn read(board: Board, move: Move) -> (Int, Amount) {
-  claim if parse_entry(move.entry) returns (none, amount) {
-    succeeds and result == (move.leaf, amount)
-  }
+// Writes an entry, and inks all that follows from it. `start` is the board with just its givens.
+fn enter(edit board: Board, leaf: Int, entry: Str, start: Board) -> Outcome {
+  if board.settled(leaf) is not none { fail Refusal.already_settled }
+  (target, amount) = read(board, leaf, entry)
+  outcome = write(edit board, target, amount)
+  board.ink_in()
+  proof stays_in_reach(board.plan.seams, old board.marks, board.marks, target)
+  if not is_right_in_pencil(board) { return outcome }
+  board = confirmed(board, start)
+  :balanced_throughout
+}
 
-  claim if parse_entry(move.entry) returns (some(letter), amount) {
+// The leaf that an entry is meant for, and its amount. "x = 6" is meant for the leaf called x.
+fn read(board: Board, leaf: Int, entry: Str) -> (Int, Amount) {
+  claim if parse_entry(entry) returns (none, amount) { succeeds and result == (leaf, amount) }
+
+  claim if parse_entry(entry) returns (some(letter), amount) {
     succeeds == board.marks.has(:ink(Amount.of(letter)))
       and if succeeds {
         board.marks[result.0] == :ink(Amount.of(letter)) and result.1 == amount
       }
   }
 
-  (subject, amount) = parse_entry(move.entry) catch slip { fail Refusal.slip(slip) }
-  letter = subject else return (move.leaf, amount)
+  (subject, amount) = parse_entry(entry) catch slip { fail Refusal.slip(slip) }
+  letter = subject else return (leaf, amount)
   (board.home_of(letter) else fail Refusal.unknown_letter(letter), amount)
 }
 
@@ -318,6 +279,7 @@ fn erase(edit board: Board, leaf: Int) -> Outcome {
   claim if succeeds { touches_no_other(old board.marks, board.marks, leaf, result) }
   claim if fails { identical(board, old board) }
 
+  if board.settled(leaf) is not none { fail Refusal.already_settled }
   if board.marks[leaf] is :ink(amount) {
     letter = amount.as_letter() else fail Refusal.in_ink
     board.take_back(letter)

@@ -11,7 +11,9 @@ fn from_one() -> Puzzle { given([1]) }
 
 fn from_seven_and_eight() -> Puzzle { given([7, 8]) }
 
-fn on(side: Int, entry: Str) -> Move { Move { leaf: leaf_of(nine(), side), entry } }
+fn on(side: Int, entry: Str) -> Move { :write(leaf_of(nine(), side), entry) }
+
+fn off(side: Int) -> Move { :rub_out(leaf_of(nine(), side)) }
 
 fn carried() -> Game {
   Game.after(from_one(), [
@@ -70,10 +72,12 @@ test "the sides are listed in the order in which they were settled" {
 test "each kind of mistake gets its own refusal" {
   var game = Game.after(from_one(), [on(7, "x"), on(8, "x+1")])
   expect game.play(on(1, "1")) fails Refusal.already_settled
+  expect game.play(off(1)) fails Refusal.already_settled
+  expect game.play(on(9, " ")) fails Refusal.slip(:unreadable)
   expect game.play(on(9, "x+")) fails Refusal.slip(:unreadable)
   expect game.play(on(9, "3-3")) fails Refusal.not_positive
   expect game.play(on(9, "y+1")) fails Refusal.unknown_letter(:y)
-  expect game.play(on(8, "")) fails Refusal.in_ink
+  expect game.play(off(8)) fails Refusal.in_ink
   expect game.play(on(7, "7")) fails Refusal.not_yet_shown
   expect game.play(on(8, "x+2")) fails Refusal.contradicted
   expect game.play(on(8, "x+1")) fails Refusal.no_simpler
@@ -92,7 +96,7 @@ test "an entry that the equations rule out is contradicted, even if they fix non
 
 test "taking a letter back rubs out every mark that has it, and no other" {
   var game = carried()
-  expect game.play(on(7, "")) == :took_back(:x)
+  expect game.play(off(7)) == :took_back(:x)
   expect game.board.marks.count(mark => mark != :blank) == 2
   expect game.board.settled(leaf_of(nine(), 4)) == 4 and game.letters_named == 1
 }
@@ -130,17 +134,12 @@ test "the whole answer in pencil finishes the panel, and a near miss doesn't" {
   expect game.board.is_finished()
 }
 
-test "saved moves that make no sense are passed over" {
-  moves = [Move { leaf: -1, entry: "3" }, Move { leaf: 9, entry: "3" }, on(7, "?"), on(7, "x")]
-  expect Game.after(from_one(), moves).board.home_of(:x) == leaf_of(nine(), 7)
-}
-
 test "whatever the player has done, the solver can finish from there" (picks: List<(u8, u8)>) {
   entries = ["x", "y", "z", "w", "", "x+2", "x+y", "999x-999y+99999", "z-w", "7", "9", "99999"]
   panel = twenty_one()
-  moves = picks.map(((leaf, entry)) => Move {
-    leaf: Int(leaf) % 21,
-    entry: entries[Int(entry) % entries.size],
+  moves = picks.map(((leaf, entry)) => {
+    (at, text) = (Int(leaf) % 21, entries[Int(entry) % entries.size])
+    if text.is_empty() { Move.rub_out(at) } else { :write(at, text) }
   })
 
   game = Game.after(Puzzle { panel, givens: [leaf_of(panel, 2)] }, moves)
@@ -152,13 +151,13 @@ test "saved work on lines that aren't there is passed over, however large they a
   (first, second) = (parse("2x + y - z - 7"), parse("x - y + 8"))
   made_up = each(parse("x + y - 10"), Amount { x: Int.max_value(), y: Int.min_value() })
   for work in [
-    Work.combine(Combination { first, second: made_up, letter: :y }),
+    Move.combine(Combination { first, second: made_up, letter: :y }),
     :combine(Combination { first: made_up, second, letter: :y }),
     :combine(Combination { first, second, letter: :w }),
     :combine(Combination { first, second: first, letter: :y }),
-    :rub_out(first),
+    :rub_out_line(first),
   ] {
-    expect Game.after(from_seven_and_eight(), moves + [Move.of(work)]).lines()
+    expect Game.after(from_seven_and_eight(), moves + [work]).lines()
       == [parse("x - 1"), first, second]
   }
 }

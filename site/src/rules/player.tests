@@ -6,9 +6,10 @@ import ../play/hints { next_hint }
 import ../puzzles/assortment { book_and_fresh }
 import ../puzzles/book { patterns }
 import ./amount { Amount, Letter }
-import ./game { Game, Move, Outcome, Puzzle, Refusal }
+import ./game { Game, Puzzle }
 import ./lines { Combination }
 import ./marks { Mark }
+import ./move { Move, Outcome, Refusal }
 import ./notation { written }
 import ./plan { Seam, indexes }
 
@@ -28,7 +29,7 @@ fn ModelPlayer.new(puzzle: Puzzle, seed: Int) -> ModelPlayer {
 }
 
 fn ModelPlayer.enter(edit self, leaf: Int, amount: Amount) -> Outcome {
-  @game.play(Move { leaf, entry: written(amount) })
+  @game.play(:write(leaf, written(amount)))
 }
 
 // One side's total less the other's, leaving out the blanks.
@@ -182,7 +183,7 @@ fn is_too_large(amount: Amount) -> Bool {
 
 fn ModelPlayer.take_back(edit self, letter: Letter) {
   leaf = @home(letter) else return
-  expect @game.play(Move { leaf, entry: "" }) == :took_back(letter)
+  expect @game.play(:rub_out(leaf)) == :took_back(letter)
   for edit note in @notes {
     if note is some(amount) and amount.count(letter) != 0 { note = none }
   }
@@ -223,7 +224,7 @@ fn ModelPlayer.combine(edit self, letter: Letter) {
   lines = @lines().filter(line => line.count(letter) != 0)
   if lines.size < 2 { return }
   (first, second) = (lines[@rng.below(lines.size)], lines[@rng.below(lines.size)])
-  move = Move.of(:combine(Combination { first, second, letter }))
+  move = Move.combine(Combination { first, second, letter })
   line = canceled(first, second, letter)
   if line.is_number() {
     expect @game.play(move) fails Refusal.flawed(:no_letters)
@@ -240,7 +241,7 @@ fn ModelPlayer.combine(edit self, letter: Letter) {
 fn ModelPlayer.rub_out_line(edit self) {
   if @own_lines.is_empty() { return }
   line = @own_lines.remove(@rng.below(@own_lines.size))
-  expect @game.play(Move.of(:rub_out(line))) succeeds
+  expect @game.play(:rub_out_line(line)) succeeds
 }
 
 fn ModelPlayer.rewrite_lines(edit self, letter: Letter, by: Amount) {
@@ -334,7 +335,7 @@ fn ModelPlayer.combine_by_hints(edit self) -> Int? {
   var count = 0
   while next_hint(@game) is some(:combine(pair)) {
     expect @game.lines().all(line => line.letters().size > 1) and count < 6
-    expect @game.play(Move.of(:combine(pair))) succeeds
+    expect @game.play(:combine(pair)) succeeds
     count += 1
   }
 
@@ -346,7 +347,7 @@ fn ModelPlayer.combine_by_hints(edit self) -> Int? {
   }
 
   leaf = @home(line.letters()[0]) else panic("a letter that's in use names a leaf")
-  expect hint.lines() == [line] and hint.move() == Move { leaf, entry: "{@sides[leaf]}" }
+  expect hint.lines() == [line] and hint.move() == :write(leaf, "{@sides[leaf]}")
   count
 }
 
