@@ -7,9 +7,15 @@ limits site
   // The sketch never uses an unsolved size. Nothing that draws can ask a panel for its answer, have
   // the solver find it, or play a game of its own.
   only site/src/puzzles/, site/src/rules/board may use site/src/rules/panel.Panel.answer
-  only site/src/rules/game may use site/src/rules/board.Board.new, site/src/rules/solver.solved
-  only site/src/rules/game, site/src/play/ may use site/src/rules/solver.stet
+  only site/src/rules/game may use site/src/rules/board.Board.new
+  only site/src/rules/confirming may use site/src/rules/solver.solved
+  only site/src/rules/confirming, site/src/play/ may use site/src/rules/solver.stet
   only site/src/play/ may use site/src/rules/game.stet
+
+  // The parts of a move are reached only through a game.
+  only site/src/rules/game may use site/src/rules/entry.stet, site/src/rules/work.stet
+  only site/src/rules/game, site/src/rules/entry may use site/src/rules/writing.stet
+  only site/src/rules/entry may use site/src/rules/confirming.stet
 
   // Nor can it work out what a seam gives, or what a letter stands for, ahead of the player.
   only site/src/rules/, site/src/play/ may use site/src/rules/marks.forced_by, site/src/rules/board.Board.value_of

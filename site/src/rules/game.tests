@@ -1,6 +1,7 @@
-import ./lines { equations }
+import ./lines { Combination, equations }
 import ./notation { parse, written }
 import ./samples { leaf_of, nine, settled_sides, twenty_one }
+import ./solver { solved }
 
 // Moroń's rectangle, with these sides given.
 fn given(sides: [Int]) -> Puzzle {

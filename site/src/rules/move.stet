@@ -32,6 +32,8 @@ pub type Outcome =
   | combined(Combination)
   | rubbed_out_line(Amount)
 
+pub spec fn Outcome.is_work(self) -> Bool { self is :combined(_) | :rubbed_out_line(_) }
+
 // A move that's refused changes nothing.
 pub type Refusal =
   | slip(Slip)
