@@ -77,7 +77,7 @@ pub helper session(job: Job) {
   }
 
   // Returns whether that made a line.
-  pub fn cancel(letter: Letter) -> Bool {
+  pub fn cancel_letter(letter: Letter) -> Bool {
     [first, second] = @picked_lines else return false
     play(:combine(Combination { first, second, letter })) is none
   }

@@ -31,19 +31,19 @@ pub view Workbench(job: Job) {
       if @sitting.is_finished {
         <Result job={job} sitting={@sitting}/>
       } else {
-        <Desk sitting={@sitting}/>
+        <Desk sitting={@sitting} keys={@keys}/>
       }
     </div>
   </main>
 }
 
-view Desk(sitting: session) {
+view Desk(sitting: session, keys: keyboard) {
   <SquareUp sitting={sitting}/>
   <p class="notice" role="status" data-tone={sitting.message.tone}>
     <span><Unbroken text={sitting.message.text}/></span>
   </p>
   <Entry sitting={sitting}/>
   <Tools sitting={sitting}/>
-  <Equations sitting={sitting}/>
+  <Equations sitting={sitting} keys={keys}/>
   if sitting.selected is some(leaf) { <Seams sitting={sitting} leaf={leaf}/> } else { <Primer/> }
 }

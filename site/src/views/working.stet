@@ -1,6 +1,7 @@
 // The player's working: the sums along a leaf's seams, and the equations that have turned up.
 import icons { Icon }
 import ../play/guidance { solvable_letters }
+import ../play/keys { keyboard }
 import ../play/session { session }
 import ../play/wording { relation, term_of }
 import ../rules/amount { Amount, Letter }
@@ -57,7 +58,7 @@ pub view Unbroken(text: Str) {
   }
 }
 
-pub view Equations(sitting: session) {
+pub view Equations(sitting: session, keys: keyboard) {
   live found = equations(sitting.game.board)
   live solvable = solvable_letters(sitting.game.board)
 
@@ -70,13 +71,7 @@ pub view Equations(sitting: session) {
 
   if @found.is_empty() { return }
 
-  // A space presses a button here, and isn't added to an entry that's under way. Nor does Delete
-  // go on to rub out the leaf that's picked.
-  <section
-    class="equations"
-    tabindex="-1"
-    on.keydown={if event.key is " " | "Delete" { event.stop_propagation() }}
-  >
+  <section class="equations" tabindex="-1" on.keydown={keys.press_in_box(event, :rest_of_box)}>
     <header>
       <h2>
         if sitting.lines.size == 1 { "Equation" } else { "Equations" }
@@ -97,7 +92,7 @@ pub view Equations(sitting: session) {
         <div role="group" aria-labelledby="own-lines">
           <h3 id="own-lines">"Your lines"</h3>
           for at, line in sitting.game.own_lines key written_line(line) {
-            <OwnLine sitting={sitting} line={line} at={@found.size + at}/>
+            <OwnLine sitting={sitting} keys={keys} line={line} at={@found.size + at}/>
           }
         </div>
       }
@@ -122,8 +117,8 @@ view SeamLine(sitting: session, equation: Equation, at: Int) {
   </div>
 }
 
-view OwnLine(sitting: session, line: Amount, at: Int) {
-  <div class="own-line" on.keydown={if event.key == "Delete" { sitting.rub_out_line(line) }}>
+view OwnLine(sitting: session, keys: keyboard, line: Amount, at: Int) {
+  <div class="own-line" on.keydown={keys.press_in_box(event, :own_line(line))}>
     <Line sitting={sitting} line={line} at={at}/>
     <button
       class="ghost small icon"
@@ -161,7 +156,9 @@ view Canceling(sitting: session) {
     for letter in @shared {
       <button
         class="small primary"
-        on.click={if sitting.cancel(letter) { Window.focus("line-{sitting.lines.size - 1}") }}
+        on.click={
+          if sitting.cancel_letter(letter) { Window.focus("line-{sitting.lines.size - 1}") }
+        }
       >
         "Cancel {letter.name}"
       </button>
