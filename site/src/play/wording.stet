@@ -1,8 +1,9 @@
 // What the page says about a move.
 import ../rules/amount { largest_count, largest_number }
 import ../rules/board { Board }
+import ../rules/equation { Equation }
 import ../rules/game { Game }
-import ../rules/lines { Combination, Equation, equations }
+import ../rules/lines { Combination, equations }
 import ../rules/move { Outcome, Refusal }
 import ../rules/notation { longest_entry, terms, written, written_line }
 

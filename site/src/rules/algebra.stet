@@ -56,9 +56,7 @@ fn reduced(equations: [Amount], statement: Amount) -> Row {
       }
     }
 
-    pivot = rows.remove(rows.find_where(row => row.has(letter)) else continue)
-    rest = rest.without(letter, pivot)
-    rows = cancel_in_all(rows, letter, pivot)
+    if eliminate(edit rows, letter) is some(pivot) { rest = rest.without(letter, pivot) }
   }
 
   rest
@@ -84,9 +82,7 @@ pub fn solve_for(equations: [Amount], wanted: Letter) -> Int? {
       if Int(gone) < done and gone != wanted { all_lack(rows, gone) }
     }
 
-    if letter == wanted { continue }
-    pivot = rows.remove(rows.find_where(row => row.has(letter)) else continue)
-    rows = cancel_in_all(rows, letter, pivot)
+    if letter != wanted { _ = eliminate(edit rows, letter) }
   }
 
   last = try rows.first_where(row => row.has(wanted))
@@ -101,28 +97,36 @@ pub fn solve_for(equations: [Amount], wanted: Letter) -> Int? {
   if division.remainder.is_zero() { try division.quotient.to_int() } else { none }
 }
 
-fn cancel_in_all(rows: [Row], letter: Letter, pivot: Row) -> List<Row> {
-  require pivot.has(letter)
+// Takes out the first row that has the letter, and uses it to cancel that letter from the rest. The
+// result is that row, the pivot.
+fn eliminate(edit rows: List<Row>, letter: Letter) -> Row? {
+  claim if result is some(pivot) { pivot.has(letter) }
   claim every values: Values {
-    if all_are_zero(rows, values) and pivot.worth(values) == 0 { all_are_zero(result, values) }
+    if all_are_zero(old rows, values) {
+      all_are_zero(rows, values) and if result is some(pivot) { pivot.worth(values) == 0 }
+    }
   }
 
   claim every gone: Letter {
-    if gone == letter or (all_lack(rows, gone) and not pivot.has(gone)) { all_lack(result, gone) }
+    if gone == letter or all_lack(old rows, gone) { all_lack(rows, gone) }
   }
 
-  var canceled = List<Row>()
-  for row in rows { canceled.push(row.without(letter, pivot)) }
-  canceled
+  pivot = rows.remove(try rows.find_where(row => row.has(letter)))
+  rows = rows.map(row => row.without(letter, pivot))
+  pivot
 }
 
-pub fn in_lowest_terms(row: Amount) -> Amount {
-  claim every values: Values { (worth(result, values) == 0) == (worth(row, values) == 0) }
-  claim every gone: Letter {
-    if row.count(gone) == 0 { result.count(gone) == 0 }
+pub fn in_lowest_terms(equation: Amount) -> Amount {
+  claim every values: Values {
+    (worth(result, values) == 0) == (worth(equation, values) == 0)
   }
 
-  row.divided(common_factor([row.number, row.x, row.y, row.z, row.w])) else row
+  claim every gone: Letter {
+    if equation.count(gone) == 0 { result.count(gone) == 0 }
+  }
+
+  factor = common_factor([equation.number, equation.x, equation.y, equation.z, equation.w])
+  equation.divided(factor) else equation
 }
 
 // The greatest number that divides all of these, or 0 if they're all 0.

@@ -49,7 +49,8 @@ pub fn Amount.as_letter(self) -> Letter? {
   Letter.all.first_where(letter => self == Amount.of(letter))
 }
 
-// Whether it's small enough to write on a leaf, and to work with and never overflow.
+// Whether it's small enough to write on a leaf, or as a line of the player's. Solving several such
+// amounts together can still outgrow an Int, so the algebra works in rows, which have no limit.
 pub fn Amount.is_modest(self) -> Bool {
   @number.abs() <= largest_number
     and Letter.all.all(letter => @count(letter).abs() <= largest_count)

@@ -2,6 +2,7 @@
 // ink only when the seams force it.
 import ./algebra { all_hold, follows, rules_out, solve_for }
 import ./amount { Amount, Letter, Values, turns_into, worth }
+import ./equation { Equation }
 import ./marks {
   Mark, are_right, forced_by, inked_total, is_in_reach, is_settled, is_truthful, written_total,
 }
@@ -205,14 +206,31 @@ pub fn Board.differences(self) -> List<Amount> {
     if @balances_in_ink(values) { all_hold(result, values) }
   }
 
-  var found = List<Amount>()
-  for seam in @plan.seams {
+  @all_equations().map(it => it.difference())
+}
+
+// One for each seam that's all in ink, unless its two sides read the same.
+pub fn Board.all_equations(self) -> List<Equation> {
+  claim every it in result {
+    @bears_out(it) and worth(it.before, @values) == worth(it.after, @values)
+  }
+
+  var found = List<Equation>()
+  for at, seam in @plan.seams {
     before = inked_total(@marks, seam.before) else continue
     after = inked_total(@marks, seam.after) else continue
-    if before != after { found.push(before.minus(after)) }
+    if before != after { found.push(Equation { seam: at, before, after }) }
   }
 
   found
+}
+
+pub spec fn Board.bears_out(self, equation: Equation) -> Bool {
+  every values: Values {
+    if @balances_in_ink(values) {
+      worth(equation.before, values) == worth(equation.after, values)
+    }
+  }
 }
 
 // The letter's value, if the seams that are all in ink leave it only one.

@@ -20,28 +20,31 @@ pub fn next_combination(seam_lines: [Amount], own_lines: [Amount]) -> Combinatio
 
 // The routes of one step, from any two lines.
 fn shortcuts(lines: [Amount]) -> List<Route> {
-  rows = lines.map(line => Route { line })
-  Letter.all.flat_map(letter => without(letter, rows, []).filter(row => has_one_letter(row.line)))
+  routes = lines.map(line => Route { line })
+  Letter.all.flat_map(
+    letter => routes_lacking(letter, routes, []).filter(route => has_one_letter(route.line))
+  )
 }
 
-// The routes that get rid of one letter after another, in any order and by any pairs of rows.
-fn eliminations(rows: [Route], lines: [Amount]) -> List<Route> {
-  var found = rows.filter(row => has_one_letter(row.line))
-  rest = rows.filter(row => not has_one_letter(row.line))
+// The routes that get rid of one letter after another, in any order and by any pairs of lines.
+fn eliminations(routes: [Route], lines: [Amount]) -> List<Route> {
+  var found = routes.filter(route => has_one_letter(route.line))
+  rest = routes.filter(route => not has_one_letter(route.line))
   for letter in Letter.all {
-    if rest.any(row => row.line.count(letter) != 0) {
-      found += eliminations(without(letter, rest, lines), lines)
+    if rest.any(route => route.line.count(letter) != 0) {
+      found += eliminations(routes_lacking(letter, rest, lines), lines)
     }
   }
 
   found
 }
 
-// The rows that lack the letter, and those that come of canceling it from two that have it.
-fn without(letter: Letter, rows: [Route], lines: [Amount]) -> List<Route> {
-  var found = rows.filter(row => row.line.count(letter) == 0)
-  for at, first in rows {
-    for second in rows[at + 1..] {
+// The routes whose lines lack the letter, and those that come of canceling it from two that have
+// it.
+fn routes_lacking(letter: Letter, routes: [Route], lines: [Amount]) -> List<Route> {
+  var found = routes.filter(route => route.line.count(letter) == 0)
+  for at, first in routes {
+    for second in routes[at + 1..] {
       found.push(joined(first, second, letter, lines) else continue)
     }
   }

@@ -1,40 +1,19 @@
 // The lines of the Equations box. Like any equation here, a line is an amount that comes to zero,
 // so 9x = 63 is kept as 9x − 63.
-import ./algebra { common_factor, follows, in_lowest_terms }
+import ./algebra { common_factor, follows }
 import ./amount { Amount, Letter, Values, worth }
 import ./board { Board }
-import ./marks { inked_total }
-
-// A seam that's all in ink, and whose totals say something about the letters.
-pub data Equation { seam: Int, before: Amount, after: Amount }
-
-pub fn Equation.line(self) -> Amount {
-  claim every values: Values {
-    (worth(result, values) == 0) == (worth(@before, values) == worth(@after, values))
-  }
-
-  gathered(@before.minus(@after))
-}
-
-spec fn is_borne_out(equation: Equation, board: Board) -> Bool {
-  every values: Values {
-    if board.balances_in_ink(values) {
-      worth(equation.before, values) == worth(equation.after, values)
-    }
-  }
-}
+import ./equation { Equation, gathered, starts_negative }
 
 // The equations that the board shows, without those that only repeat the others.
 pub fn equations(board: Board) -> List<Equation> {
-  claim every it in result { is_borne_out(it, board) }
+  claim every it in result { board.bears_out(it) }
 
   var found = List<Equation>(), differences = List<Amount>()
-  for at, seam in board.plan.seams {
-    before = inked_total(board.marks, seam.before) else continue
-    after = inked_total(board.marks, seam.after) else continue
-    if follows(differences, before.minus(after)) { continue }
-    differences.push(before.minus(after))
-    found.push(Equation { seam: at, before, after })
+  for equation in board.all_equations() {
+    if follows(differences, equation.difference()) { continue }
+    differences.push(equation.difference())
+    found.push(equation)
   }
 
   found
@@ -47,21 +26,6 @@ pub fn seam_lines(board: Board) -> List<Amount> {
 }
 
 pub fn has_one_letter(line: Amount) -> Bool { line.letters().size == 1 }
-
-// The same equation with its first letter positive, and in lowest terms. With just one letter it
-// isn't divided, since the last division is the player's.
-pub fn gathered(equation: Amount) -> Amount {
-  claim every values: Values {
-    (worth(result, values) == 0) == (worth(equation, values) == 0)
-  }
-
-  line = if equation.letters().size > 1 { in_lowest_terms(equation) } else { equation }
-  if starts_negative(line) { line.times(-1) } else { line }
-}
-
-fn starts_negative(equation: Amount) -> Bool {
-  equation.letters().first() is some(letter) and equation.count(letter) < 0
-}
 
 // Two lines, and a letter to cancel from them.
 pub data Combination { first: Amount, second: Amount, letter: Letter }

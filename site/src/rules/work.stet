@@ -1,7 +1,8 @@
 // Work in the Equations box, and what becomes of the player's lines after any move.
 import ./amount { Amount }
 import ./board { Board }
-import ./lines { Combination, flaw_in, gathered, kept }
+import ./equation { gathered }
+import ./lines { Combination, flaw_in, kept }
 import ./move { Outcome, Refusal }
 
 pub fn allow_combining(pair: Combination, lines: [Amount]) -> Outcome {

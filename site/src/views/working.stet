@@ -6,7 +6,8 @@ import ../play/session { session }
 import ../play/wording { relation, term_of }
 import ../rules/amount { Amount, Letter }
 import ../rules/board { Board }
-import ../rules/lines { Equation, equations }
+import ../rules/equation { Equation }
+import ../rules/lines { equations }
 import ../rules/notation { phrases, written, written_line }
 
 const edges: List<Text> = ["Top", "Right", "Bottom", "Left"]
