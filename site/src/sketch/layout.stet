@@ -1,6 +1,7 @@
 // A layout says where each of a plan's lines is drawn.
 import ../rules/box { Box, flip_all }
 import ../rules/plan { Order, Plan, orders_of }
+import ./places { Places }
 
 // Layouts are this wide. It's fine enough that whole numbers will do.
 pub const full_width = 100_000
@@ -22,12 +23,16 @@ pub fn Layout.place(self, leaf: Box) -> Box {
   }
 }
 
+pub fn Layout.places(self) -> Places {
+  Places { across: as_floats(@across), down: as_floats(@down) }
+}
+
 // Rounds the places to make a layout, in which the same leaves meet as in the plan.
-pub fn Layout.faithful(plan: Plan, across: [F64], down: [F64]) -> Layout {
-  scale = F64(full_width) / span(across)
+pub fn Layout.faithful(plan: Plan, places: Places) -> Layout {
+  scale = F64(full_width) / places.width()
   Layout {
-    across: in_order(rounded(across, scale), orders_of(plan.leaves)),
-    down: in_order(rounded(down, scale), orders_of(flip_all(plan.leaves))),
+    across: in_order(rounded(places.across, scale), orders_of(plan.leaves)),
+    down: in_order(rounded(places.down, scale), orders_of(flip_all(plan.leaves))),
   }
 }
 
@@ -36,9 +41,7 @@ pub fn Layout.toward(self, other: Layout, share: F64) -> Layout {
   Layout { across: mixed(@across, other.across, share), down: mixed(@down, other.down, share) }
 }
 
-pub fn span(places: [F64]) -> F64 { places[places.size - 1] - places[0] }
-
-pub fn as_floats(places: [Int]) -> List<F64> { places.map(place => F64(place)) }
+fn as_floats(places: [Int]) -> List<F64> { places.map(place => F64(place)) }
 
 fn rounded(places: [F64], scale: F64) -> List<Int> {
   places.map(place => whole((place - places[0]) * scale))

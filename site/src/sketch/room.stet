@@ -9,7 +9,7 @@ import ../rules/box { Box, flip_all }
 import ../rules/game { Settled }
 import ../rules/plan { Plan, orders_of }
 import ./canvas { Rect, rect_of, sheet_scale, sheet_width }
-import ./layout { Layout, as_floats, span }
+import ./layout { Layout }
 import ./ties { Tie, tied }
 
 pub const least_room = sheet_width / 40.0
@@ -19,9 +19,6 @@ pub const widened_room = least_room * 1.001
 const widenings = 3
 const sweeps = 20
 const halvings = 8
-
-// A layout that hasn't been rounded, or scaled to the full width.
-data Places { across: List<F64>, down: List<F64> }
 
 pub fn has_room(plan: Plan, layout: Layout, settled: [Settled]) -> Bool {
   for leaf, lines in plan.leaves {
@@ -68,25 +65,22 @@ pub fn toward_with_room(
 fn safely_toward(plan: Plan, from: Layout, fit: Layout, share: F64, settled: [Settled]) -> Layout? {
   claim if result is some(layout) { has_room(plan, layout, settled) }
 
-  (start, goal) = (Places.of(from), Places.of(fit))
+  // It doesn't matter where a drawing lies.
+  (start, goal) = (from.places().centered(), fit.places().centered())
 
   // The fit is taken at the scale at which it's nearest.
   scale = start.dot(goal) / goal.dot(goal)
-  var moved = Places {
-    across: blend(start.across, 1.0 - share, goal.across, share * scale),
-    down: blend(start.down, 1.0 - share, goal.down, share * scale),
-  }
+  var moved = start.times(1.0 - share).plus(goal.times(share * scale))
 
   // Widening a leaf may widen the panel, which is then drawn smaller.
   for _ in 0..widenings {
-    room = widened_room / sheet_scale(span(moved.across), span(moved.down))
-    moved = Places {
-      across: widened(plan.leaves, moved.across, settled, room),
-      down: widened(flip_all(plan.leaves), moved.down, settled, room),
-    }
+    room = widened_room / sheet_scale(moved.width(), moved.height())
+    across = room_ties(plan.leaves, moved.across, settled, room)
+    down = room_ties(flip_all(plan.leaves), moved.down, settled, room)
+    moved = tied(moved, across, down, sweeps)
   }
 
-  layout = Layout.faithful(plan, moved.across, moved.down)
+  layout = Layout.faithful(plan, moved)
   if moved.dot(moved) <= start.dot(start) and has_room(plan, layout, settled) {
     layout
   } else {
@@ -95,7 +89,7 @@ fn safely_toward(plan: Plan, from: Layout, fit: Layout, share: F64, settled: [Se
 }
 
 // The room isn't taken from anything else that's narrow, such as the place where two leaves meet.
-fn widened(leaves: [Box], places: [F64], settled: [Settled], room: F64) -> List<F64> {
+fn room_ties(leaves: [Box], places: [F64], settled: [Settled], room: F64) -> List<Tie> {
   var ties = orders_of(leaves).map(order => {
     length = min(room, places[order.second] - places[order.first])
     Tie { first: order.first, second: order.second, length, is_rigid: false }
@@ -106,26 +100,5 @@ fn widened(leaves: [Box], places: [F64], settled: [Settled], room: F64) -> List<
     ties.push(Tie { first: lines.left, second: lines.right, length: room, is_rigid: false })
   }
 
-  tied(places, ties, sweeps)
-}
-
-// The places are measured from their middle, since it doesn't matter where a drawing lies.
-fn Places.of(layout: Layout) -> Places {
-  Places { across: centered(layout.across), down: centered(layout.down) }
-}
-
-fn Places.dot(self, other: Places) -> F64 {
-  var total = 0.0
-  for line, place in @across { total += place * other.across[line] }
-  for line, place in @down { total += place * other.down[line] }
-  total
-}
-
-fn centered(places: [Int]) -> List<F64> {
-  middle = F64(places.sum()) / F64(places.size)
-  as_floats(places).map(place => place - middle)
-}
-
-fn blend(one: [F64], part: F64, other: [F64], other_part: F64) -> List<F64> {
-  List.filled_by(one.size, line => one[line] * part + other[line] * other_part)
+  ties
 }

@@ -2,7 +2,8 @@
 import random { Rng }
 import ../rules/box { Box, flip_all }
 import ../rules/plan { Order, Plan, last_line, orders_of }
-import ./layout { Layout, span }
+import ./layout { Layout }
+import ./places { Places, span }
 
 const height_over_width = 0.8
 const revisions = 120
@@ -26,7 +27,8 @@ pub fn rough_layout(plan: Plan) -> Layout {
     if revised < least { least = revised } else { draft[revision % 2].gaps[at] = earlier }
   }
 
-  Layout.faithful(plan, draft[0].places(), draft[1].places().map(it => it * height_over_width))
+  down = draft[1].places().map(it => it * height_over_width)
+  Layout.faithful(plan, Places { across: draft[0].places(), down })
 }
 
 // A leaf is awkward if it looks like a square, or has little room to write in.

@@ -1,6 +1,7 @@
 // Finds where lines come to rest between springs. Unlike ties, springs may ask for more than can be
 // had, and then the stiffer ones have their way.
 import ../rules/plan { indexes }
+import ./places { Places }
 
 // A spring wants two lines to be `length` apart, and `units` more at a scale that all springs
 // share. It pushes them apart if they're nearer, and may pull them together if they're further.
@@ -21,11 +22,19 @@ const most_turns = 5000
 
 // Each line is also held to its place, with a stiffness of 1. The scale is free, so some spring
 // that can pull has to have units.
-//
+pub fn at_rest(places: Places, across: [Spring], down: [Spring]) -> Places? {
+  // The scale links the two directions, so their lines are the unknowns of one set of equations.
+  uprights = places.across.size
+  renumbered =
+    down.map(it => Spring { ..it, first: uprights + it.first, second: uprights + it.second })
+  rest = try balanced(places.across + places.down, across + renumbered)
+  Places { across: rest[..uprights], down: rest[uprights..] }
+}
+
 // This is Murty's method. It guesses which springs bear a load, finds the rest that those would
 // give, and corrects the first guess that's wrong there. Only rounding could keep it from ending,
 // and then the result is none.
-pub fn at_rest(places: [F64], springs: [Spring]) -> List<F64>? {
+fn balanced(places: [F64], springs: [Spring]) -> List<F64>? {
   var is_loaded = springs.map(spring => spring.can_pull)
   for _ in 0..most_turns {
     rest = solution(forces(places, springs, is_loaded))

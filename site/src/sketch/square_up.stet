@@ -2,9 +2,9 @@
 // it's given only the plan and the sides that are settled.
 import ../rules/box { Box, flip_all }
 import ../rules/game { Settled }
-import ../rules/plan { Plan, last_line, orders_of }
+import ../rules/plan { Order, Plan, last_line, orders_of }
 import ./canvas { margin, sheet_height, sheet_scale, sheet_width }
-import ./layout { Layout, as_floats, keeps }
+import ./layout { Layout, keeps }
 import ./room { has_room, is_unsolved, widened_room }
 import ./springs { Spring, at_rest }
 
@@ -30,31 +30,22 @@ pub fn squared_up(plan: Plan, sketch: Layout, settled: [Settled]) -> Layout {
   // A finished panel is true already.
   if settled.size == plan.leaves.size { return sketch }
 
-  // The lines of both directions are one list, in the sheet's units.
-  scale = sheet_scale(F64(sketch.width()), F64(sketch.height()))
-  places = as_floats(sketch.across + sketch.down).map(place => place * scale)
-  uprights = sketch.across.size
-  across = springs(plan.leaves, settled, places, 0, sheet_width)
-  down = springs(flip_all(plan.leaves), settled, places, uprights, sheet_height)
-  rest = at_rest(places, across + down) else return sketch
-  layout = Layout.faithful(plan, rest[..uprights], rest[uprights..])
+  // The springs are measured in the sheet's units.
+  places = sketch.places().times(sheet_scale(F64(sketch.width()), F64(sketch.height())))
+  across = springs(plan.leaves, settled, places.across, sheet_width)
+  down = springs(flip_all(plan.leaves), settled, places.down, sheet_height)
+  layout = Layout.faithful(plan, at_rest(places, across, down) else return sketch)
   if has_room(plan, layout, settled) { layout } else { sketch }
 }
 
-fn springs(
-  leaves: [Box],
-  settled: [Settled],
-  places: [F64],
-  offset: Int,
-  sheet_size: F64,
-) -> List<Spring> {
+fn springs(leaves: [Box], settled: [Settled], places: [F64], sheet_size: F64) -> List<Spring> {
   // The only sizes that pull on the drawing are the settled ones, each on its own leaf.
   claim every spring in result {
     if spring.can_pull {
       any it in settled {
         identical(spring.units, F64(it.side))
-          and spring.first == offset + leaves[it.leaf].left
-          and spring.second == offset + leaves[it.leaf].right
+          and spring.first == leaves[it.leaf].left
+          and spring.second == leaves[it.leaf].right
       }
     } else {
       spring.units == 0.0 or spring.units == 1.0
@@ -62,28 +53,30 @@ fn springs(
   }
 
   var found = settled.map(it => {
-    (first, second) = (offset + leaves[it.leaf].left, offset + leaves[it.leaf].right)
+    (first, second) = (leaves[it.leaf].left, leaves[it.leaf].right)
     Spring { first, second, units: F64(it.side), stiffness: square, can_pull: true }
   })
 
   // This one runs backward, so it pushes the edges in. A larger panel would be drawn smaller.
-  far_edge = offset + last_line(leaves)
   found.push(Spring {
-    first: far_edge,
-    second: offset,
+    first: last_line(leaves),
+    second: 0,
     length: 2.0 * margin - sheet_size,
     stiffness: must_hold,
   })
 
   for leaf, box in leaves {
     if not is_unsolved(leaf, settled) { continue }
-    (first, second) = (offset + box.left, offset + box.right)
-    found.push(Spring { first, second, length: widened_room, stiffness: must_hold })
+    found.push(Spring {
+      first: box.left,
+      second: box.right,
+      length: widened_room,
+      stiffness: must_hold,
+    })
   }
 
   // Leaves that meet do so along at least 1, as they do in the true panel.
-  for order in orders_of(leaves) {
-    (first, second) = (offset + order.first, offset + order.second)
+  for Order { first, second } in orders_of(leaves) {
     length = min(ample_room, places[second] - places[first])
     found.push(Spring { first, second, units: 1.0, stiffness: must_hold })
     found.push(Spring { first, second, length, stiffness: easy_to_see })

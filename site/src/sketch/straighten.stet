@@ -7,7 +7,7 @@
 import ../rules/box { Box, flip_all }
 import ../rules/game { Settled }
 import ../rules/plan { Plan, orders_of }
-import ./layout { Layout, as_floats }
+import ./layout { Layout }
 import ./room { has_room, toward_with_room }
 import ./ties { Tie, tied }
 
@@ -31,23 +31,30 @@ pub fn straightened(plan: Plan, rough: Layout, settled: [Settled], given: Size) 
   layout
 }
 
-// The lines of both directions are fitted as one list, since they have to share a scale.
+// The nearest drawing that meets all the ties at some scale, which both directions share.
 fn nearest_fit(plan: Plan, layout: Layout, settled: [Settled]) -> Layout {
-  uprights = layout.across.size
-  all_ties = ties(plan.leaves, settled, 0) + ties(flip_all(plan.leaves), settled, uprights)
-  places = nearest(as_floats(layout.across + layout.down), all_ties)
-  Layout.faithful(plan, places[..uprights], places[uprights..])
+  (across, down) = (ties(plan.leaves, settled), ties(flip_all(plan.leaves), settled))
+  var drawn = 0.0, squares = 0.0
+  for it in settled {
+    box = layout.place(plan.leaves[it.leaf])
+    drawn += F64(it.side * (box.width() + box.height()))
+    squares += F64(2 * it.side * it.side)
+  }
+
+  // The scale starts at its best guess, and gives way to a push much more easily than the lines do.
+  places = tied(layout.places(), across, down, sweeps, scale: drawn / squares, give: 40.0 / squares)
+  Layout.faithful(plan, places)
 }
 
 // The true panel meets every one of these, since no two of its lines that meet are under 1 apart.
-fn ties(leaves: [Box], settled: [Settled], offset: Int) -> List<Tie> {
+fn ties(leaves: [Box], settled: [Settled]) -> List<Tie> {
   // The only sizes that pull on the drawing are the settled ones, each on its own leaf.
   claim every tie in result {
     if tie.is_rigid {
       any it in settled {
         identical(tie.length, F64(it.side))
-          and tie.first == offset + leaves[it.leaf].left
-          and tie.second == offset + leaves[it.leaf].right
+          and tie.first == leaves[it.leaf].left
+          and tie.second == leaves[it.leaf].right
       }
     } else {
       tie.length == 1.0
@@ -55,29 +62,11 @@ fn ties(leaves: [Box], settled: [Settled], offset: Int) -> List<Tie> {
   }
 
   loose = orders_of(leaves).map(order => {
-    Tie { first: offset + order.first, second: offset + order.second, length: 1.0, is_rigid: false }
+    Tie { first: order.first, second: order.second, length: 1.0, is_rigid: false }
   })
 
   loose + settled.map(it => {
     box = leaves[it.leaf]
-    Tie {
-      first: offset + box.left,
-      second: offset + box.right,
-      length: F64(it.side),
-      is_rigid: true,
-    }
+    Tie { first: box.left, second: box.right, length: F64(it.side), is_rigid: true }
   })
-}
-
-// The nearest places that meet all the ties at some scale.
-fn nearest(take places: List<F64>, ties: [Tie]) -> List<F64> {
-  var scale = 0.0, squares = 0.0
-  for tie in ties {
-    if not tie.is_rigid { continue }
-    scale += tie.length * (places[tie.second] - places[tie.first])
-    squares += tie.length * tie.length
-  }
-
-  // The scale starts at its best guess, and gives way to a push much more easily than the lines do.
-  tied(places, ties, sweeps, scale: scale / squares, give: 40.0 / squares)
 }
