@@ -9,6 +9,8 @@ pub const margin = 46.0
 
 pub data Rect { x: F64, y: F64, width: F64, height: F64 }
 
+pub fn Rect.middle(self) -> (F64, F64) { (@x + @width / 2.0, @y + @height / 2.0) }
+
 // A panel is drawn as large as the margins allow.
 pub fn sheet_scale(width: F64, height: F64) -> F64 {
   min((sheet_width - 2.0 * margin) / width, (sheet_height - 2.0 * margin) / height)

@@ -4,6 +4,8 @@ import ../rules/game { Settled }
 import ./canvas { Rect, sheet_height, sheet_width }
 import ./room { is_unsolved, least_room }
 
+// A button is at least 20 pixels each way, which is about this much of the sheet on an upright
+// phone. A leaf that's thinner is hard to press without the rest of its button.
 const tiny_size = 60.0
 
 // How far a leaf can be pressed on each side of its middle, at most. Where two leaves can be
@@ -12,7 +14,7 @@ pub data Reach { up: F64, right: F64, down: F64, left: F64, layer: Int }
 
 pub fn reach_of(leaf: Int, rects: [Rect], settled: [Settled]) -> Reach {
   own = rects[leaf]
-  (x, y) = (own.x + own.width / 2.0, own.y + own.height / 2.0)
+  (x, y) = own.middle()
   layer = layer_of(leaf, rects, settled)
   var reach = Reach { up: y, right: sheet_width - x, down: sheet_height - y, left: x, layer }
   for other, rect in rects {
@@ -50,6 +52,9 @@ fn core_of(rect: Rect) -> Rect {
   }
 }
 
+// What a neighbor's button may cover at each end. Beyond the least room, a leaf is cut in three:
+// the middle third stays its own, and the others let a small leaf on either side be pressed more
+// easily.
 fn spare(length: F64) -> F64 { max(length - least_room, 0.0) / 3.0 }
 
 // Tiny leaves that are unsolved lie on top, and otherwise the smaller lies over the larger.

@@ -5,7 +5,7 @@ import ../rules/board { Board }
 import ../rules/notation { terms, written }
 import ../rules/plan { Plan, Seam }
 import ../sketch/canvas { Rect, bars, panel_rect, rect_of, sheet_height, sheet_width }
-import ../sketch/label { fitted }
+import ../sketch/label { Label, fitted }
 import ../sketch/layout { Layout }
 import ../sketch/reach { Reach, reach_of }
 import ./drawing { Block, Drawing }
@@ -65,6 +65,8 @@ view Leaf(sitting: session, leaf: Int, rect: Rect, reach: Reach) {
 
   live label = fitted(@writing, rect)
 
+  (x, y) = rect.middle()
+
   // Two leaves can be so close that a tap on each would otherwise be taken for a double press.
   <button
     id="leaf-{leaf}"
@@ -75,27 +77,42 @@ view Leaf(sitting: session, leaf: Int, rect: Rect, reach: Reach) {
     data-allow-double-press=""
     disabled={sitting.is_finished}
     tabindex={if (sitting.selected else 0) == leaf { 0 } else { -1 }}
-    style.left="{(rect.x + rect.width / 2.0) / sheet_width * 100.0}%"
-    style.top="{(rect.y + rect.height / 2.0) / sheet_height * 100.0}%"
-    style.width="{rect.width / sheet_width * 100.0}%"
-    style.height="{rect.height / sheet_height * 100.0}%"
+    style.left="{percent_across(x)}%"
+    style.top="{percent_down(y)}%"
+    style.width="{percent_across(rect.width)}%"
+    style.height="{percent_down(rect.height)}%"
     style.z-index={reach.layer}
     on.click={sitting.select(leaf)}
     on.focus={sitting.select(leaf)}
     on.keydown.enter={sitting.submit()}
   >
-    <span class="label" style.font-size="max(0.625rem, {@label.size / sheet_width * 100.0}cqw)">
-      for at, line in @label.lines key at { <span>{line}</span> }
-    </span>
-    <span
-      class="reach"
-      style.top="max(0px, 50% - {reach.up / sheet_width * 100.0}cqw)"
-      style.right="max(0px, 50% - {reach.right / sheet_width * 100.0}cqw)"
-      style.bottom="max(0px, 50% - {reach.down / sheet_width * 100.0}cqw)"
-      style.left="max(0px, 50% - {reach.left / sheet_width * 100.0}cqw)"
-    ></span>
+    <Writing label={@label}/>
+    <Pressable reach={reach}/>
   </button>
 }
+
+view Writing(label: Label) {
+  <span class="label" style.font-size="max(0.625rem, {percent_across(label.size)}cqw)">
+    for at, line in label.lines key at { <span>{line}</span> }
+  </span>
+}
+
+// The part of a leaf's button that's within its reach.
+view Pressable(reach: Reach) {
+  <span
+    class="reach"
+    style.top="max(0px, 50% - {percent_across(reach.up)}cqw)"
+    style.right="max(0px, 50% - {percent_across(reach.right)}cqw)"
+    style.bottom="max(0px, 50% - {percent_across(reach.down)}cqw)"
+    style.left="max(0px, 50% - {percent_across(reach.left)}cqw)"
+  ></span>
+}
+
+// A length in the sheet's units, as a percentage of its width. That's also its length in cqw,
+// whichever way it runs.
+fn percent_across(length: F64) -> F64 { length / sheet_width * 100.0 }
+
+fn percent_down(length: F64) -> F64 { length / sheet_height * 100.0 }
 
 fn look_of(board: Board, leaf: Int) -> Look {
   around = board.plan.seams_around(leaf)
