@@ -19,6 +19,21 @@ test "a finished panel is framed and measured, and leads on to the next" {
   expect player.tab.texts(css("h1")) == ["The Inkstand"]
 }
 
+test "the example in README.md works just as it's shown" {
+  player = open_panel(1)
+  for (side, entry) in [
+    (15, "7+8"), (1, "8-7"), (9, "1+8"), (10, "1+9"), (4, "10+1-7"), (14, "4+10"), (18, "14+4"),
+  ] {
+    player.tab.click(player.leaf(side))
+    player.type_keys(entry)
+    player.tab.press("enter")
+    expect player.reading(side) == "{side}"
+    if side == 15 { expect player.notice() == "The seam balances: 15 = 7 + 8." }
+  }
+
+  expect player.result()[..2] == ["Flawlessly gilded", "33 × 32"]
+}
+
 test "a panel's story is told only once it's finished" {
   player = open_panel(1)
   player.follow_hints(6)
