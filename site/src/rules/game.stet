@@ -85,12 +85,14 @@ pub fn Game.play(edit self, move: Move) -> Outcome {
   claim every at, it in old @settled { @settled[at] == it }
 
   // No move solves a leaf for the player, and only rubbing out a letter takes away other work.
-  claim if succeeds and move.leaf() is some(leaf) {
+  claim if succeeds and move is :write(leaf, _) | :rub_out(leaf) {
     touches_no_other(old @board.marks, @board.marks, leaf, result)
   }
 
   // Work in the Equations box changes the player's lines, and nothing else.
-  claim if move.leaf() is none { identical(self, Game { ..old self, own_lines: @own_lines }) }
+  claim if move is :combine(_) | :rub_out_line(_) {
+    identical(self, Game { ..old self, own_lines: @own_lines })
+  }
 
   // An answer that's all penciled in is the one that gets settled.
   claim if succeeds and result == :balanced_throughout {
@@ -147,7 +149,7 @@ pub fn Game.play(edit self, move: Move) -> Outcome {
 // Whatever lines the player has made, a move on a leaf is accepted or refused alike, and leaves the
 // same marks.
 pub proof fn lines_decide_no_entry(game: Game, move: Move) {
-  require move.leaf() is not none
+  require move is :write(_, _) | :rub_out(_)
   claim if marks_after(game, move) returns marks
       and marks_after(Game { ..game, own_lines: [] }, move) returns without_lines {
     marks == without_lines
